@@ -1,0 +1,51 @@
+const three_vertices = "v 0 0 0\nv 4 0 0\nv 0 4 -1\n"
+
+fn rewritten(text: Str) -> Text { format(parse(text).model).utf8_lossy() }
+
+test "a plain file is written back as it was" {
+  text = "mtllib ruins.mtl\n{three_vertices}f 1 2 3\nusemtl Material #25\nf 3 2 1\n"
+    + "usemtl moss\nf 2 3 1\nusemtl Material #25\nf 1 1 2\nusemtl\nf 3 1 2\n"
+  expect rewritten(text) == text
+  expect parse(text).model.triangles.map(triangle => triangle.material) == [0, 1, 2, 1, 0]
+  expect parse(text).left_out.is_empty()
+}
+
+test "what modeling tools write is understood" {
+  text = "\u{feff}# Rock\r\no rock\r\n\r\nv -0.000 0 0 # origin\r\n v\t4.0 0 0 0.5 0.5 1\r\n"
+    + "vt 0.5 0.5\nvn 0 0 1\ns off\nf -2/1/1 2//1 3/1\nv 0 +4 -1."
+  expect rewritten(text) == "{three_vertices}f 1 2 3\n"
+  expect parse(text).left_out == [:groups, :colors, :texture, :normals, :smoothing]
+}
+
+test "a name needn't be UTF-8" {
+  text = concat([three_vertices, "usemtl gr", [0xfc], "n\nf 1 2 3\n"])
+  expect format(parse(text).model) == text
+}
+
+test "any coordinates are read back" (vertices: List<Point>) {
+  model = Model { palette: Palette {}, vertices, triangles: [] }
+  expect parse(format(model)).model == model
+}
+
+fn expect_refused(line: Str, expected: Problem) {
+  _ = parse("{three_vertices}{line}") catch e {
+    expect e == BadLine { line_number: 4, problem: expected }
+    return
+  }
+
+  panic("the line was accepted")
+}
+
+test "a bad line is refused with its number" {
+  for line in ["v", "v 1 2", "v 1 2 3 4"] { expect_refused(line, :bad_vertex) }
+  for number in ["1.5", "1e3", "1.0e3", "nan", "9223372036854775808"] {
+    expect_refused("v 0 0 {number}", :bad_coordinate)
+  }
+
+  for line in ["f 1 2", "f 1 2 3 1"] { expect_refused(line, :not_a_triangle) }
+  for corner in ["0", "4", "-4", "x", "/1", "-9223372036854775808"] {
+    expect_refused("f 1 2 {corner}", :no_such_vertex)
+  }
+
+  for line in ["l 1 2", "solid rock"] { expect_refused(line, :unknown_statement) }
+}
