@@ -19,3 +19,27 @@ pub data Palette { libraries: List<Name> = [], materials: List<Name> = [] }
 pub data Model { palette: Palette, vertices: List<Point>, triangles: List<Triangle> }
 
 pub fn Triangle.corners(self) -> [VertexId; 3] { [@a, @b, @c] }
+
+pub fn Triangle.has(self, vertex: VertexId) -> Bool { @a == vertex or @b == vertex or @c == vertex }
+
+// The corner that follows `vertex`, counterclockwise.
+pub fn Triangle.next(self, vertex: VertexId) -> VertexId {
+  require @has(vertex)
+
+  if @a == vertex { @b } else if @b == vertex { @c } else { @a }
+}
+
+pub fn Triangle.previous(self, vertex: VertexId) -> VertexId {
+  require @has(vertex)
+
+  if @a == vertex { @c } else if @b == vertex { @a } else { @b }
+}
+
+pub fn Triangle.replacing(self, from: VertexId, to: VertexId) -> Triangle {
+  Triangle {
+    a: if @a == from { to } else { @a },
+    b: if @b == from { to } else { @b },
+    c: if @c == from { to } else { @c },
+    material: @material,
+  }
+}

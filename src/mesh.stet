@@ -1,0 +1,163 @@
+// A model at some level of detail, and the two steps that change the level.
+//
+// A collapse merges a vertex into a neighbor, its parent, which stays where it is. The two
+// triangles beside their edge, its wings, disappear, and the vertex's other triangles move to the
+// parent. No new position is ever made up, so the split that undoes a collapse is exact.
+import ./geometry { Face, dot, face_same_way, has_area, normal }
+import ./model { Model, Palette, Point, Triangle, TriangleId, VertexId }
+
+// Vertices and triangles have the same ids at every level, so the original order can be restored.
+pub data Mesh { vertices: Map<VertexId, Point>, triangles: Map<TriangleId, Triangle> }
+
+pub type Corner = Int where 0 <= it <= 2
+
+// A triangle beside the collapsed edge. `corner` says which of its corners the split's vertex is.
+// Its other corners and its material follow from the moved triangle next to it.
+pub data Wing { id: TriangleId, corner: Corner }
+
+// One refinement: the record of a collapse, with all that's needed to undo it.
+pub data Split {
+  vertex: VertexId,
+  parent: VertexId,
+  offset: Point,            // from the parent to the vertex
+  moved: List<TriangleId>,  // counterclockwise around the vertex, from the first wing to the last
+  first: Wing,
+  last: Wing,
+} where moved.size > 0
+
+pub const triangles_per_split = 2
+
+// Offsets wrap around, so that one fits in a Point however far apart its ends are.
+pub fn offset_between(from: Point, to: Point) -> Point {
+  claim shifted(from, result) == to
+
+  Point { x: to.x -% from.x, y: to.y -% from.y, z: to.z -% from.z }
+}
+
+fn shifted(point: Point, offset: Point) -> Point {
+  Point { x: point.x +% offset.x, y: point.y +% offset.y, z: point.z +% offset.z }
+}
+
+pub fn Wing.of(id: TriangleId, triangle: Triangle, vertex: VertexId) -> Wing {
+  Wing { id, corner: triangle.corners().find(vertex) else panic("a wing has the split's vertex") }
+}
+
+// Rotates the corners so that the first one comes at `corner`.
+fn rotated(triangle: Triangle, corner: Corner) -> Triangle {
+  match corner {
+    0 => triangle
+    1 => Triangle { ..triangle, a: triangle.c, b: triangle.a, c: triangle.b }
+    2 => Triangle { ..triangle, a: triangle.b, b: triangle.c, c: triangle.a }
+  }
+}
+
+pub fn Mesh.of(model: Model) -> Mesh {
+  var mesh = Mesh { vertices: Map(), triangles: Map() }
+  for id, point in model.vertices { mesh.vertices[id] = point }
+  for id, triangle in model.triangles { mesh.triangles[id] = triangle }
+  mesh
+}
+
+// Lists what's there in its original order, and renumbers the vertices to close the gaps.
+pub fn Mesh.to_model(self, take palette: Palette) -> Model {
+  var vertices = List<Point>(), new_ids = Map<VertexId, VertexId>()
+  for id in @vertices.keys().sorted() {
+    new_ids[id] = vertices.size
+    vertices.push(@vertices[id])
+  }
+
+  triangles = @triangles.keys().sorted().map(id => {
+    triangle = @triangles[id]
+    Triangle { ..triangle, a: new_ids[triangle.a], b: new_ids[triangle.b], c: new_ids[triangle.c] }
+  })
+
+  Model { palette, vertices, triangles }
+}
+
+// Where the triangle's corners are, or none if one of them isn't in the mesh.
+pub fn Mesh.face(self, triangle: Triangle) -> Face? {
+  Face {
+    a: try @vertices.get(triangle.a),
+    b: try @vertices.get(triangle.b),
+    c: try @vertices.get(triangle.c),
+  }
+}
+
+// The first wing and the last, in a mesh whose moved triangles are at the split's vertex.
+fn Mesh.wings(self, split: Split) -> (Triangle, Triangle) {
+  (vertex, parent) = (split.vertex, split.parent)
+  first = @triangles[split.moved[0]]
+  last = @triangles[split.moved[split.moved.size - 1]]
+  (
+    rotated(Triangle { ..first, a: vertex, b: parent, c: first.next(vertex) }, split.first.corner),
+    rotated(Triangle { ..last, a: vertex, b: last.previous(vertex), c: parent }, split.last.corner),
+  )
+}
+
+// Whether the record describes an edge of this mesh and the triangles around it.
+fn Mesh.is_described_by(self, split: Split) -> Bool {
+  parent_position = @vertices.get(split.parent) else return false
+  @vertices.get(split.vertex) == shifted(parent_position, split.offset)
+    and split.moved.all(id => {
+      @triangles.get(id) is some(moved) and moved.has(split.vertex) and not moved.has(split.parent)
+    })
+    and split.first.id != split.last.id
+    and @triangles.get(split.first.id) == @wings(split).0
+    and @triangles.get(split.last.id) == @wings(split).1
+}
+
+// Whether a moved triangle would still face the way that `before` does after the collapse.
+pub fn Mesh.keeps_facing(self, split: Split, id: TriangleId, before: Face) -> Bool {
+  after = @face(@triangles[id].replacing(split.vertex, split.parent)) else missing_corner()
+  face_same_way(before, after)
+}
+
+pub fn missing_corner() -> never { panic("a triangle's corners are always in its mesh") }
+
+// Makes the collapse that `split` undoes. Returns false, and changes nothing, if that would flip a
+// triangle or leave one without area.
+pub fn Mesh.collapse(edit self, split: Split) -> Bool {
+  require @is_described_by(split)
+
+  is_safe = split.moved.all(id => {
+    @keeps_facing(split, id, @face(@triangles[id]) else missing_corner())
+  })
+
+  if not is_safe { return false }
+
+  @triangles.swap_remove(split.first.id)
+  @triangles.swap_remove(split.last.id)
+  move_corners(edit @triangles, split.moved, split.vertex, split.parent)
+  @vertices.swap_remove(split.vertex)
+  true
+}
+
+// Undoes a collapse. Returns false, and changes nothing, if the record doesn't fit this mesh.
+pub fn Mesh.refine(edit self, split: Split) -> Bool {
+  parent_position = @vertices.get(split.parent) else return false
+  fits = not @vertices.has(split.vertex)
+    and split.moved.all(id => @triangles.get(id) is some(moved) and moved.has(split.parent))
+    and split.first.id != split.last.id
+    and not @triangles.has(split.first.id)
+    and not @triangles.has(split.last.id)
+  if not fits { return false }
+
+  @vertices[split.vertex] = shifted(parent_position, split.offset)
+  move_corners(edit @triangles, split.moved, split.parent, split.vertex)
+  (first, last) = @wings(split)
+  @triangles[split.first.id] = first
+  @triangles[split.last.id] = last
+  true
+}
+
+fn move_corners(
+  edit triangles: Map<TriangleId, Triangle>,
+  ids: [TriangleId],
+  from: VertexId,
+  to: VertexId,
+) {
+  for id in ids {
+    edit triangle = triangles[id]
+    triangle = triangle.replacing(from, to)
+  }
+}
