@@ -1,0 +1,64 @@
+// Models for the other tests.
+import random
+import ./model { MaterialId, Model, Palette, Point, Triangle, VertexId }
+
+pub fn stone_and_moss() -> Palette {
+  Palette {
+    libraries: [copy "ruins.mtl".bytes],
+    materials: [copy "stone".bytes, copy "moss".bytes],
+  }
+}
+
+// Adds a quad as two triangles. The diagonal and the corner that comes first are random.
+fn add_quad(
+  edit triangles: List<Triangle>,
+  corners: [VertexId; 4],
+  material: MaterialId,
+  edit rng: random.Rng,
+) {
+  start = rng.below(4)
+  (a, b) = (corners[start], corners[(start + 1) % 4])
+  (c, d) = (corners[(start + 2) % 4], corners[(start + 3) % 4])
+  triangles.extend([Triangle { a, b, c, material }, Triangle { a, b: c, c: d, material }])
+}
+
+// An open square of ground with `cells` cells to a side, 10 units each. The vertices are listed row
+// by row. It's stone in the columns before `moss_from`, and moss from there on.
+pub fn ground(cells: Size, roughness: Size, moss_from: Size, seed: u64 = 1) -> Model {
+  var rng = random.new(seed), vertices = List<Point>(), triangles = List<Triangle>()
+  for row in 0..=cells {
+    for column in 0..=cells {
+      at = vertices.size
+      vertices.push(Point { x: 10 * column, y: 10 * row, z: rng.below(roughness + 1) })
+      if row == cells or column == cells { continue }
+      material = if column < moss_from { 0 } else { 1 }
+      add_quad(edit triangles, [at, at + 1, at + cells + 2, at + cells + 1], material, edit rng)
+    }
+  }
+
+  Model { palette: stone_and_moss(), vertices, triangles }
+}
+
+// A closed stone ring, with `cells` cells each way around.
+pub fn torus(cells: Size, roughness: Size, seed: u64 = 1) -> Model {
+  var rng = random.new(seed), vertices = List<Point>(), triangles = List<Triangle>()
+  step = (360.0 / F64(cells)).to_radians()
+  for row in 0..cells {
+    for column in 0..cells {
+      thickness = F64(400 + rng.below(roughness + 1))
+      radius = 1000.0 + thickness * (step * F64(row)).cos()
+      vertices.push(Point {
+        x: rounded(radius * (step * F64(column)).cos()),
+        y: rounded(radius * (step * F64(column)).sin()),
+        z: rounded(thickness * (step * F64(row)).sin()),
+      })
+
+      (near, far, next) = (row * cells, (row + 1) % cells * cells, (column + 1) % cells)
+      add_quad(edit triangles, [near + column, near + next, far + next, far + column], 0, edit rng)
+    }
+  }
+
+  Model { palette: stone_and_moss(), vertices, triangles }
+}
+
+fn rounded(number: F64) -> Int { number.round().to_int() else panic("the shapes are small") }
