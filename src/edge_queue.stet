@@ -1,0 +1,67 @@
+// The edges that are waiting to be collapsed, shortest first.
+import splitmix
+import ./geometry { squared_distance }
+import ./model { Point, VertexId }
+
+pub data Edge { low: VertexId, high: VertexId }
+
+pub fn Edge.between(one: VertexId, other: VertexId) -> Edge {
+  Edge { low: min(one, other), high: max(one, other) }
+}
+
+// Equal lengths come in a scrambled but fixed order. By id, a regular grid would lose all of its
+// detail on one side before any on the other.
+pub fn Edge.rank(self, vertices: [Point]) -> (F64, u64) {
+  scrambled = splitmix.mix(splitmix.mix(u64(@low)) ^ u64(@high))
+  (squared_distance(vertices[@low], vertices[@high]), scrambled)
+}
+
+data Entry { rank: (F64, u64), edge: Edge }
+
+fn comes_first(one: Entry, other: Entry) -> Bool { one.rank < other.rank }
+
+pub type EdgeQueue {
+  vertices: [Point],
+  ready: Heap<Entry> = Heap(),
+  parked: Set<Edge> = Set(),
+  parked_at: Map<VertexId, Set<Edge>> = Map(),  // may still have edges woken from their other end
+}
+
+pub fn EdgeQueue.new(vertices: [Point]) -> EdgeQueue { EdgeQueue { vertices } }
+
+pub fn EdgeQueue.push(edit self, edge: Edge) {
+  @ready.push(Entry { rank: edge.rank(@vertices), edge }, comes_first)
+}
+
+pub fn EdgeQueue.pop(edit self) -> Edge? { @ready.pop(comes_first)?.edge }
+
+// Sets aside an edge that can't be collapsed until the triangles at one of its ends change.
+pub fn EdgeQueue.park(edit self, edge: Edge) {
+  @parked.add(edge)
+  for vertex in [edge.low, edge.high] { @parked_at.get_or_insert(vertex, Set()).add(edge) }
+}
+
+// Puts the edges that are parked at a vertex back in line.
+pub fn EdgeQueue.wake(edit self, vertex: VertexId) {
+  edges = @parked_at.swap_remove(vertex) else return
+  for edge in edges {
+    if @parked.swap_remove(edge) { @push(edge) }
+  }
+}
+
+test "short edges come first, and a parked edge comes back once" {
+  vertices = [0, 10, 11, 15].map(x => Point { x, y: 0, z: 0 })
+  var queue = EdgeQueue(vertices)
+  for vertex in 0..3 { queue.push(Edge.between(vertex + 1, vertex)) }
+  expect queue.pop() == Edge { low: 1, high: 2 }
+
+  queue.park(Edge { low: 1, high: 2 })
+  queue.wake(3)
+  expect queue.pop() == Edge { low: 2, high: 3 }
+
+  queue.wake(2)
+  queue.wake(1)
+  expect queue.pop() == Edge { low: 1, high: 2 }
+  expect queue.pop() == Edge { low: 0, high: 1 }
+  expect queue.pop() is none
+}
