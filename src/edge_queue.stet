@@ -1,6 +1,6 @@
 // The edges that are waiting to be collapsed, shortest first.
 import splitmix
-import ./geometry { squared_distance }
+import ./geometry { distance }
 import ./model { Point, VertexId }
 
 pub data Edge { low: VertexId, high: VertexId }
@@ -9,16 +9,17 @@ pub fn Edge.between(one: VertexId, other: VertexId) -> Edge {
   Edge { low: min(one, other), high: max(one, other) }
 }
 
-// Equal lengths come in a scrambled but fixed order. By id, a regular grid would lose all of its
-// detail on one side before any on the other.
-pub fn Edge.rank(self, vertices: [Point]) -> (F64, u64) {
-  scrambled = splitmix.mix(splitmix.mix(u64(@low)) ^ u64(@high))
-  (squared_distance(vertices[@low], vertices[@high]), scrambled)
+// Edges whose turns are equal come in a scrambled but fixed order. By id, a regular grid would lose
+// all of its detail on one side before any on the other.
+fn Edge.scrambled(self) -> u64 { splitmix.mix(splitmix.mix(u64(@low)) ^ u64(@high)) }
+
+// An edge's turn is its length, unless it has been postponed.
+pub data Entry { edge: Edge, turn: F64 }
+
+fn comes_first(one: Entry, other: Entry) -> Bool {
+  if one.turn == other.turn { return one.edge.scrambled() < other.edge.scrambled() }
+  one.turn < other.turn
 }
-
-data Entry { rank: (F64, u64), edge: Edge }
-
-fn comes_first(one: Entry, other: Entry) -> Bool { one.rank < other.rank }
 
 pub type EdgeQueue {
   vertices: [Point],
@@ -30,10 +31,18 @@ pub type EdgeQueue {
 pub fn EdgeQueue.new(vertices: [Point]) -> EdgeQueue { EdgeQueue { vertices } }
 
 pub fn EdgeQueue.push(edit self, edge: Edge) {
-  @ready.push(Entry { rank: edge.rank(@vertices), edge }, comes_first)
+  @ready.push(
+    Entry { edge, turn: distance(@vertices[edge.low], @vertices[edge.high]) },
+    comes_first,
+  )
 }
 
-pub fn EdgeQueue.pop(edit self) -> Edge? { @ready.pop(comes_first)?.edge }
+pub fn EdgeQueue.pop(edit self) -> Entry? { @ready.pop(comes_first) }
+
+// Puts an edge back, behind all that are shorter than `turn`.
+pub fn EdgeQueue.postpone(edit self, edge: Edge, turn: F64) {
+  @ready.push(Entry { edge, turn }, comes_first)
+}
 
 // Sets aside an edge that can't be collapsed until the triangles at one of its ends change.
 pub fn EdgeQueue.park(edit self, edge: Edge) {
@@ -49,19 +58,22 @@ pub fn EdgeQueue.wake(edit self, vertex: VertexId) {
   }
 }
 
-test "short edges come first, and a parked edge comes back once" {
+test "short edges come first, a parked edge comes back once, and a postponed one waits" {
   vertices = [0, 10, 11, 15].map(x => Point { x, y: 0, z: 0 })
   var queue = EdgeQueue(vertices)
   for vertex in 0..3 { queue.push(Edge.between(vertex + 1, vertex)) }
-  expect queue.pop() == Edge { low: 1, high: 2 }
+  expect queue.pop()?.edge == Edge { low: 1, high: 2 }
 
   queue.park(Edge { low: 1, high: 2 })
   queue.wake(3)
-  expect queue.pop() == Edge { low: 2, high: 3 }
+  expect queue.pop()?.edge == Edge { low: 2, high: 3 }
 
   queue.wake(2)
   queue.wake(1)
-  expect queue.pop() == Edge { low: 1, high: 2 }
-  expect queue.pop() == Edge { low: 0, high: 1 }
+  expect queue.pop()?.edge == Edge { low: 1, high: 2 }
+
+  queue.postpone(Edge { low: 1, high: 2 }, 12.0)
+  expect queue.pop() == Entry { edge: Edge { low: 0, high: 1 }, turn: 10.0 }
+  expect queue.pop() == Entry { edge: Edge { low: 1, high: 2 }, turn: 12.0 }
   expect queue.pop() is none
 }

@@ -89,9 +89,9 @@ fn side(from: Point, to: Point) -> Estimate {
   Estimate { x: F64(i128(to.x) - from.x), y: F64(i128(to.y) - from.y), z: F64(i128(to.z) - from.z) }
 }
 
-pub fn squared_distance(from: Point, to: Point) -> F64 {
+pub fn distance(from: Point, to: Point) -> F64 {
   u = side(from, to)
-  u.x * u.x + u.y * u.y + u.z * u.z
+  (u.x * u.x + u.y * u.y + u.z * u.z).sqrt()
 }
 
 // Six times the volume that the face sweeps out when one of its corners moves to `target`.

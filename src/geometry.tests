@@ -25,7 +25,7 @@ test "one unit tells a sliver from a line across the whole range of coordinates"
 
 test "lengths and volumes" {
   floor = Face { a: at(0, 0, 0), b: at(2, 0, 0), c: at(0, 3, 0) }
-  expect squared_distance(at(1, 1, 1), at(2, 3, -1)) == 9.0
+  expect distance(at(1, 1, 1), at(2, 3, -1)) == 3.0
   expect swept_volume(floor, at(7, 7, 0)) == 0.0
   expect swept_volume(floor, at(7, 7, each(-5, 5))) == 30.0
 }

@@ -3,7 +3,7 @@
 // A collapse merges a vertex into a neighbor, its parent, which stays where it is. The two
 // triangles beside their edge, its wings, disappear, and the vertex's other triangles move to the
 // parent. No new position is ever made up, so the split that undoes a collapse is exact.
-import ./geometry { Face, dot, face_same_way, has_area, normal }
+import ./geometry { Face, face_same_way }
 import ./model { Model, Palette, Point, Triangle, TriangleId, VertexId }
 
 // Vertices and triangles have the same ids at every level, so the original order can be restored.
@@ -74,13 +74,8 @@ pub fn Mesh.to_model(self, take palette: Palette) -> Model {
   Model { palette, vertices, triangles }
 }
 
-// Where the triangle's corners are, or none if one of them isn't in the mesh.
-pub fn Mesh.face(self, triangle: Triangle) -> Face? {
-  Face {
-    a: try @vertices.get(triangle.a),
-    b: try @vertices.get(triangle.b),
-    c: try @vertices.get(triangle.c),
-  }
+pub fn Mesh.face(self, triangle: Triangle) -> Face {
+  Face { a: @vertices[triangle.a], b: @vertices[triangle.b], c: @vertices[triangle.c] }
 }
 
 // The first wing and the last, in a mesh whose moved triangles are at the split's vertex.
@@ -106,24 +101,16 @@ fn Mesh.is_described_by(self, split: Split) -> Bool {
     and @triangles.get(split.last.id) == @wings(split).1
 }
 
-// Whether a moved triangle would still face the way that `before` does after the collapse.
-pub fn Mesh.keeps_facing(self, split: Split, id: TriangleId, before: Face) -> Bool {
-  after = @face(@triangles[id].replacing(split.vertex, split.parent)) else missing_corner()
-  face_same_way(before, after)
+fn Mesh.keeps_facing(self, triangle: Triangle, split: Split) -> Bool {
+  face_same_way(@face(triangle), @face(triangle.replacing(split.vertex, split.parent)))
 }
-
-pub fn missing_corner() -> never { panic("a triangle's corners are always in its mesh") }
 
 // Makes the collapse that `split` undoes. Returns false, and changes nothing, if that would flip a
 // triangle or leave one without area.
 pub fn Mesh.collapse(edit self, split: Split) -> Bool {
   require @is_described_by(split)
 
-  is_safe = split.moved.all(id => {
-    @keeps_facing(split, id, @face(@triangles[id]) else missing_corner())
-  })
-
-  if not is_safe { return false }
+  if not split.moved.all(id => @keeps_facing(@triangles[id], split)) { return false }
 
   @triangles.swap_remove(split.first.id)
   @triangles.swap_remove(split.last.id)

@@ -62,3 +62,11 @@ pub fn torus(cells: Size, roughness: Size, seed: u64 = 1) -> Model {
 }
 
 fn rounded(number: F64) -> Int { number.round().to_int() else panic("the shapes are small") }
+
+pub type FewVertices = Int where 0 <= it < 8
+pub data Scrap { a: FewVertices, b: FewVertices, c: FewVertices, is_mossy: Bool }
+
+// Any triangle on the first few vertices, so that scraps often touch, repeat or have no area.
+pub fn Scrap.triangle(self) -> Triangle {
+  Triangle { a: @a, b: @b, c: @c, material: if @is_mossy { 1 } else { 0 } }
+}

@@ -1,0 +1,108 @@
+// Reduces a model to a coarse mesh by collapsing short edges, until none can safely be collapsed.
+import ./edge_queue { Edge, EdgeQueue, Entry }
+import ./fans { Fans, Plan }
+import ./geometry { Face, face_same_way, swept_volume }
+import ./mesh { Mesh, Split }
+import ./model { Model, Point, Triangle, VertexId }
+import ./seams { border_vertices, material_boundary_vertices }
+
+// A collapse that dents the shape waits as if its edge were this many times the size of the dent.
+// By length alone, a wall's corners get chipped while its flat faces still have triangles to spare.
+const dent_weight = 2.5
+
+// Applying the splits to `coarse`, in order, gives the original model.
+pub data Progression { coarse: Mesh, splits: List<Split> }
+
+// A way to collapse an edge: `vertex` goes, and `parent` stays.
+data Move { vertex: VertexId, parent: VertexId }
+
+type Outcome = collapsed(Plan) | postponed(turn: F64) | skipped
+
+pub fn simplify(model: Model) -> Progression {
+  pinned = border_vertices(model.triangles).union(material_boundary_vertices(model.triangles))
+  var mesh = Mesh.of(model), fans = Fans.of(model), queue = inner_edges(model)
+  var splits = List<Split>()
+  while queue.pop() is some(entry) {
+    if not mesh.vertices.has(entry.edge.low) or not mesh.vertices.has(entry.edge.high) { continue }
+    match collapse_edge(edit mesh, fans, model, pinned, entry) {
+      :skipped => queue.park(entry.edge)
+      :postponed(turn) => queue.postpone(entry.edge, turn)
+      :collapsed(plan) => {
+        fans.apply(plan)
+        queue_changed_edges(edit queue, plan)
+        splits.push(plan.split)
+      }
+    }
+  }
+
+  splits.reverse()
+  Progression { coarse: mesh, splits }
+}
+
+// An edge between two triangles runs one way in each, so one direction is enough to find it.
+fn inner_edges(model: Model) -> EdgeQueue {
+  var queue = EdgeQueue(model.vertices)
+  for triangle in model.triangles {
+    for low in triangle.corners() {
+      high = triangle.next(low)
+      if low < high { queue.push(Edge { low, high }) }
+    }
+  }
+
+  queue
+}
+
+fn queue_changed_edges(edit queue: EdgeQueue, plan: Plan) {
+  for neighbor in plan.new_neighbors() { queue.push(Edge.between(plan.split.parent, neighbor)) }
+  for neighbor in plan.rim { queue.wake(neighbor) }
+  queue.wake(plan.split.parent)
+}
+
+// Tries both directions, starting with the one that makes the smaller dent.
+fn collapse_edge(
+  edit mesh: Mesh,
+  fans: Fans,
+  original: Model,
+  pinned: Set<VertexId>,
+  entry: Entry,
+) -> Outcome {
+  Edge { low, high } = entry.edge
+  var moves = List<(F64, Move)>()
+  for move in [Move { vertex: high, parent: low }, Move { vertex: low, parent: high }] {
+    if pinned.has(move.vertex) { continue }
+    dent = assess(mesh, fans, original, move) else continue
+    moves.push((dent_weight * dent, move))
+  }
+
+  moves.sort_by(((turn, move)) => (turn, fans.around(move.vertex).size))
+  for (turn, move) in moves {
+    if turn > entry.turn { return :postponed(turn) }
+    plan = fans.plan(mesh, move.vertex, move.parent) else continue
+
+    // allow(slow-guard): it only visits the triangles that the collapse moves.
+    if mesh.collapse(plan.split) { return :collapsed(plan) }
+  }
+
+  :skipped
+}
+
+// Returns the size, as a length, of the dent or bulge that a move would make. Returns none if a
+// triangle would no longer face as it did in the original, since `Mesh.collapse` judges one step at
+// a time, and several small turns could add up to a flip.
+fn assess(mesh: Mesh, fans: Fans, original: Model, move: Move) -> F64? {
+  points = original.vertices[..]
+  var volume = 0.0
+  for id in fans.around(move.vertex) {
+    triangle = mesh.triangles[id]
+    if triangle.has(move.parent) { continue }
+    moved = face(points, triangle.replacing(move.vertex, move.parent))
+    if not face_same_way(face(points, original.triangles[id]), moved) { return none }
+    volume += swept_volume(moved, points[move.vertex])
+  }
+
+  volume.cbrt()
+}
+
+fn face(points: [Point], triangle: Triangle) -> Face {
+  Face { a: points[triangle.a], b: points[triangle.b], c: points[triangle.c] }
+}

@@ -1,0 +1,134 @@
+import ./obj
+import ./shapes { Scrap, ground, torus }
+
+// These helpers follow the spec's words, and share nothing with the code that they check.
+fn front(model: Model, triangle: Triangle) -> [Int; 3] {
+  corners = triangle.corners().map(vertex => model.vertices[vertex])
+  var sum = [0; 3]
+  for at, p in corners {
+    q = corners[(at + 1) % 3]
+    sum[0] += (p.y - q.y) * (p.z + q.z)
+    sum[1] += (p.z - q.z) * (p.x + q.x)
+    sum[2] += (p.x - q.x) * (p.y + q.y)
+  }
+
+  sum
+}
+
+fn is_unflipped(model: Model, before: Triangle, after: Triangle) -> Bool {
+  if before == after { return true }
+  (m, n) = (front(model, before), front(model, after))
+  m[0] * n[0] + m[1] * n[1] + m[2] * n[2] > 0
+}
+
+// The sides of triangles that have no triangle of the same material across them.
+fn seam_edges(triangles: [Triangle]) -> Set<(Size, Size, Size)> {
+  var sides = Set<(Size, Size, Size)>()
+  for t in triangles {
+    sides.extend([(t.a, t.b, t.material), (t.b, t.c, t.material), (t.c, t.a, t.material)])
+  }
+
+  sides.filter(((from, to, material)) => not sides.has((to, from, material)))
+}
+
+fn expect_rules_at_every_step(model: Model) {
+  Progression { coarse, splits } = simplify(model)
+  seams = seam_edges(model.triangles)
+  var mesh = copy coarse
+  for split in splits {
+    expect seam_edges(mesh.triangles.values()) == seams
+    expect mesh.vertices.all((id, point) => point == model.vertices[id])
+    expect mesh.triangles.all((_, t) => t.corners().all(vertex => mesh.vertices.has(vertex)))
+    expect mesh.triangles.all((id, t) => is_unflipped(model, model.triangles[id], t))
+    collapsed = mesh.triangles
+    expect mesh.refine(split)
+    expect collapsed.all((id, t) => is_unflipped(model, mesh.triangles[id], t))
+  }
+
+  expect mesh.to_model(model.palette) == model
+}
+
+type Cells = Int where 3 <= it <= 6
+
+test "the rules hold for open ground" (cells: Cells, roughness: u8, moss_from: Cells, seed: u64) {
+  expect_rules_at_every_step(ground(cells, roughness, moss_from, seed))
+}
+
+test "the rules hold for a closed shape" (cells: Cells, roughness: u8, seed: u64) {
+  expect_rules_at_every_step(torus(cells, roughness, seed))
+}
+
+test "the rules hold with holes, stray triangles and vertices in one place" (
+  holes: (u8?, u8?),
+  scraps: [Scrap?; 4],
+  twins: [(u8, u8); 3],
+  seed: u64,
+) {
+  var model = torus(5, 100, seed)
+  for hole in [holes.0, holes.1] {
+    if hole is some(at) { model.triangles.remove(at % model.triangles.size) }
+  }
+
+  model.triangles.append(scraps.filter_map(scrap => scrap?.triangle()))
+  for (one, other) in twins { model.vertices[one % 25] = model.vertices[other % 25] }
+  expect_rules_at_every_step(model)
+}
+
+test "the rules hold for any jumble of triangles" (scraps: List<Scrap>, seed: u64) {
+  triangles = scraps.map(scrap => scrap.triangle())
+  expect_rules_at_every_step(Model { ..torus(3, 100, seed), triangles })
+}
+
+test "it stops only when no edge can be collapsed" (cells: Cells, is_closed: Bool, seed: u64) {
+  model = if is_closed { torus(cells, 300, seed) } else { ground(cells, 30, 4, seed) }
+  coarse = simplify(model).coarse
+  pinned = Set.of(seam_edges(model.triangles).map(edge => edge.0))
+
+  // A removed triangle is stood in for by one on a spare vertex, so that the others keep their ids.
+  spare = model.vertices.size
+  fans = Fans.of(Model {
+    palette: model.palette,
+    vertices: model.vertices + [Point { x: 0, y: 0, z: 0 }],
+    triangles: List.filled_by(model.triangles.size, id => {
+      coarse.triangles.get(id) else Triangle { a: spare, b: spare, c: spare }
+    }),
+  })
+
+  var mesh = copy coarse
+  for _, triangle in coarse.triangles {
+    for vertex in triangle.corners() {
+      entry = Entry { edge: Edge.between(vertex, triangle.next(vertex)), turn: F64.infinity() }
+      expect collapse_edge(edit mesh, fans, model, pinned, entry) is :skipped
+    }
+  }
+}
+
+test "flat ground keeps an inner vertex only if each of its collapses would spoil a triangle" {
+  model = ground(8, 0, moss_from: each(4, 8), seed: u64(each(0..8)))
+  coarse = simplify(model).coarse
+  seams = seam_edges(model.triangles)
+  for vertex, _ in coarse.vertices {
+    if seams.any(edge => edge.0 == vertex) { continue }
+    fan = coarse.triangles.values().filter(t => t.has(vertex))
+    for parent in fan.map(t => t.next(vertex)) {
+      expect fan.any(t => not t.has(parent) and front(model, t.replacing(vertex, parent))[2] <= 0)
+    }
+  }
+}
+
+test "the shortest edge goes first" {
+  var model = ground(5, 0, moss_from: 5)
+  model.vertices[14].x += 7
+  first_collapse = simplify(model).splits.last() else panic("nothing was collapsed")
+  expect Edge.between(first_collapse.vertex, first_collapse.parent) == Edge { low: 14, high: 15 }
+}
+
+test "a solid keeps its corners while a flat face has a vertex to spare" {
+  // The last vertex is in the middle of the base, and the pyramid's shortest edge is elsewhere.
+  vertices = "v 0 0 0\nv 100 0 0\nv 100 40 0\nv 0 40 0\nv 50 20 90\nv 50 20 0\n"
+  sides = "f 1 2 5\nf 2 3 5\nf 3 4 5\nf 4 1 5\n"
+  base = "f 2 1 6\nf 3 2 6\nf 4 3 6\nf 1 4 6\n"
+  progression = simplify(obj.parse(vertices + sides + base).model)
+  expect progression.splits.last()?.vertex == 5
+  expect progression.coarse.triangles.size == 4
+}
