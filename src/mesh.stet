@@ -34,7 +34,7 @@ pub fn offset_between(from: Point, to: Point) -> Point {
   Point { x: to.x -% from.x, y: to.y -% from.y, z: to.z -% from.z }
 }
 
-fn shifted(point: Point, offset: Point) -> Point {
+pub fn shifted(point: Point, offset: Point) -> Point {
   Point { x: point.x +% offset.x, y: point.y +% offset.y, z: point.z +% offset.z }
 }
 

@@ -2,6 +2,7 @@
 import ./model { MaterialId, Model, Name, Palette, Point, Triangle, VertexId }
 
 pub table Problem   | message: Str {
+  bad_line_end      | "lines have to end with LF or CR LF"
   bad_vertex        | "a vertex needs three coordinates"
   bad_coordinate    | "a coordinate has to be a whole number that fits in 64 bits"
   not_a_triangle    | "a face needs exactly three corners, so triangulate the model first"
@@ -58,6 +59,7 @@ pub fn parse(contents: [u8]) -> Parsed {
 }
 
 fn Parser.read_line(edit self, line: [u8], vertex_count: Size) {
+  if line.has('\r') { fail Problem.bad_line_end }
   keyword = line.words().first() else return
   if keyword.starts_with("#") { return }
 

@@ -47,5 +47,6 @@ test "a bad line is refused with its number" {
     expect_refused("f 1 2 {corner}", :no_such_vertex)
   }
 
+  expect_refused("usemtl stone\rf 1 2 3", :bad_line_end)
   for line in ["l 1 2", "solid rock"] { expect_refused(line, :unknown_statement) }
 }

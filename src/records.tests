@@ -1,0 +1,51 @@
+import ./shapes { ground, stone_and_moss }
+
+test "a split, worked by hand" {
+  split = Split {
+    vertex: 300,
+    parent: 299,
+    offset: Point { x: -4, y: 0, z: 1 },
+    moved: [8, 6],
+    first: Wing { id: 7, corner: 1 },
+    last: Wing { id: 9, corner: 2 },
+  }
+
+  expect encode_splits([split]) == [0xac, 2, 1, 7, 0, 2, 14, 7, 2, 3, 6]
+}
+
+test "a coarse model, worked by hand" {
+  palette = Palette { materials: [copy "m".bytes] }
+  mesh = Mesh {
+    vertices: Map.of_pairs([(5, Point { x: 1, y: 3, z: 0 }), (2, Point { x: 1, y: 0, z: -1 })]),
+    triangles: Map.of_pairs([(4, Triangle { a: 5, b: 2, c: 5 })]),
+  }
+
+  expect encode_coarse(palette, mesh)
+    == concat([[0, 1, 1, 'm'], [2, 4, 2, 0, 1, 6, 0, 6, 2], [1, 8, 5, 5, 0, 0]])
+}
+
+test "any splits are read back" (splits: List<Split>) {
+  expect decode_splits(encode_splits(splits)) == splits
+}
+
+test "a coarse model is read back, wherever its vertices are" (points: [Point; 9]) {
+  var model = ground(2, 0, moss_from: 1)
+  model.vertices = copy points[..]
+  mesh = Mesh.of(model)
+  expect decode_coarse(encode_coarse(model.palette, mesh)) == (model.palette, mesh)
+}
+
+test "a coarse model can't name a vertex or a material that it lacks" {
+  var mesh = Mesh.of(ground(1, 0, moss_from: 1))
+  mesh.triangles[7] =
+    each(Triangle { a: 0, b: 1, c: 4 }, Triangle { a: 0, b: 1, c: 2, material: 2 })
+  expect decode_coarse(encode_coarse(stone_and_moss(), mesh)) fails Malformed {}
+}
+
+test "a name can't smuggle in a line" {
+  palette = Palette { ..stone_and_moss(), libraries: [copy "a.mtl\nf 1 2 3".bytes] }
+  mesh = Mesh.of(ground(1, 0, moss_from: 1))
+  expect decode_coarse(encode_coarse(palette, mesh)) fails Malformed {}
+}
+
+test "an id can't be negative" { expect decode_splits([0, 1]) fails Malformed {} }
