@@ -4,6 +4,13 @@ A *count* is an unsigned LEB128 number, and a *difference* is a signed number in
 
 An *id* is the position of a vertex or a triangle in the original model, from 0. Ids are the same at every level.
 
+## The header
+1. The bytes `PMSH`, and a byte for the version, which is 1.
+2. A list of at least one level. Each has a count of the model's triangles once it's applied, a count of its bytes, and their checksum.
+3. The checksum of the header so far.
+
+A checksum is a CRC-32, as in zip, in four little-endian bytes. The levels follow the header in order, with nothing between or after them. So a file that's cut short still says what each missing level would cost.
+
 ## Level 0: the coarse model
 1. A list of the names of material libraries.
 2. A list of the names of materials. The default material's name is empty.
