@@ -1,0 +1,86 @@
+import ./model { Point }
+import ./obj
+import ./shapes { ground, torus }
+
+// Every model from the coarse one to the original, made without going through a file.
+fn every_step(model: Model) -> List<Mesh> {
+  progression = simplify(model)
+  var mesh = copy progression.coarse
+  var steps: List<Mesh> = [mesh]
+  for split in progression.splits {
+    expect mesh.refine(split)
+    steps.push(mesh)
+  }
+
+  steps
+}
+
+test "each budget and each cut gives the most detailed model available" {
+  model = each(torus(6, 50), ground(6, 9, moss_from: 2))
+  (file, steps) = (pack(model), every_step(model))
+  levels = container.open(file).levels
+  expect levels.size >= 4
+  for size in levels.flat_map(level => [level.start, level.end - 1, level.end]) {
+    cut = container.open(file[..size])
+    available = levels.last_where(level => level.end <= size)?.triangles else 0
+    for budget in 0..model.triangles.size + 3 {
+      match steps.last_where(step => step.triangles.size <= min(budget, available)) {
+        some(best) => expect unpack(cut, budget).mesh == best
+        none if budget < levels[0].triangles => expect unpack(cut, budget) fails :over_budget
+        none => expect unpack(cut, budget) fails :cut_short
+      }
+    }
+  }
+}
+
+test "any coordinates are restored" (points: [Point; 16], unused: List<Point>) {
+  model = Model { ..torus(4, 0), vertices: points[..] + unused }
+  expect unpack(container.open(pack(model)), no_budget).model() == model
+}
+
+test "levels grow by a quarter, or by 16 triangles if that's more" {
+  counts = container.open(pack(torus(12, 0))).levels.map(level => level.triangles)
+  expect counts.last() == 288
+  for at in 1..counts.size - 1 {
+    expect counts[at] == counts[at - 1] + max(counts[at - 1] / 8 * 2, 16)
+  }
+}
+
+test "the final check refuses a file that restores something else" {
+  model = torus(5, 0)
+  file = pack(model)
+  var other = copy model
+  other.triangles.swap(0, 1)
+  expect restores(file, model)
+  expect not restores(file, other) and not restores(file[..file.size - 1], model)
+}
+
+test "damage matters only if the budget reaches it" {
+  var file = pack(torus(6, 0))
+  levels = container.open(file).levels
+  sound = unpack(container.open(file), levels[1].triangles)
+  file[levels[2].start] ^= 1
+  expect unpack(container.open(file), levels[1].triangles + 1) == sound
+  expect unpack(container.open(file), levels[1].triangles + 2) fails DamagedLevel { index: 2 }
+}
+
+const small_file: List<u8> = pack(ground(4, 9, moss_from: 1))
+
+test "a forged level with a good checksum is refused, or gives a valid model" (
+  is_coarse: Bool,
+  position: u16,
+  byte: u8,
+) {
+  var bodies = container.open(small_file).levels.map(level => {
+    Body { triangles: level.triangles, bytes: small_file[level.start..level.end] }
+  })
+
+  edit forged = bodies[if is_coarse { 0 } else { 1 }].bytes
+  forged[position % forged.size] = byte
+  unpacked = unpack(container.open(container.write(bodies)), no_budget) catch DamagedLevel(_) {
+    return
+  }
+
+  exported = obj.parse(obj.format(unpacked.model())).model
+  expect exported.triangles.size == 32 and exported.vertices.size == 25
+}
