@@ -5,11 +5,13 @@ import system
 import ./archive { NoModel, Unpacked, has_room, no_budget }
 import ./container { Container, DamagedLevel }
 import ./obj
+import ./report { report }
 
 // Stores a scenery model as a coarse shape and refinements, so one file serves any triangle budget.
 type Command =
-  | pack(model: cli.FileOrDash, out: cli.FileOrDash)  // turn an OBJ model into a pmesh file
+  | pack(model: cli.FileOrDash, out: cli.FileOrDash)           // make a pmesh file of an OBJ model
   | export(file: cli.FileOrDash, out: cli.FileOrDash, Limits)  // write the best OBJ model that fits
+  | levels(file: cli.FileOrDash)                               // list each level's cost in bytes
 
 data Limits {
   budget: Size?,  // the most triangles to export
@@ -40,6 +42,7 @@ fn run(command: Command) {
     :pack(model, out) => convert(model.path(), out.path(), bytes => pack(bytes))
     :export(file, out, limits) =>
       convert(file.path(), out.path(), bytes => export(bytes, limits.budget else no_budget))
+    :levels(file) => print_levels(file.path())
   }
 }
 
@@ -87,6 +90,14 @@ fn export(bytes: [u8], budget: Size) -> Converted {
   triangles = unpacked.mesh.triangles.size.with_noun("triangle", "triangles")
   messages.push("exported {triangles} from the first {file.levels[unpacked.level].end} bytes")
   Converted { bytes: obj.format(unpacked.model()), messages }
+}
+
+fn print_levels(from: Path?) {
+  bytes = io.reader_or_stdin(from).read_all()
+  file = open(bytes)
+  table = report(file)
+  io.with_stdout(add => add(table.text))
+  if table.first_damaged is some(level) { fail Refusal { message: describe_damage(file, level) } }
 }
 
 fn open(bytes: [u8]) -> Container {

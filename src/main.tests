@@ -69,6 +69,23 @@ test "a damaged file exports nothing" with scenarios {
   })
 }
 
+test "levels lists the costs, and fails only for damage" with scenarios {
+  table = """
+     level  triangles  bytes  total  status
+    header                22     22  ok
+         0          2     36     58  ok
+         1          4     10     68
+    """
+  with_tent(() => {
+    expect run_command("levels tent.pmesh") == CommandResult { stdout: "{table}  ok\n" }
+    expect run_command("levels -", input: packed_tent()[..60])
+      == CommandResult { stdout: "{table}  missing\n" }
+    refusal = says("level 1 is damaged, but --budget 2 still exports", 1)
+    expect run_command("levels -", input: damaged_at(60))
+      == CommandResult { ..refusal, stdout: "{table}  damaged\n" }
+  })
+}
+
 test "pack says what it refuses or leaves out" with scenarios {
   with_tent(() => {
     expect run_command("pack - out", input: "\nv 1 2")
