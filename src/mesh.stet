@@ -3,7 +3,7 @@
 // A collapse merges a vertex into a neighbor, its parent, which stays where it is. The two
 // triangles beside their edge, its wings, disappear, and the vertex's other triangles move to the
 // parent. No new position is ever made up, so the split that undoes a collapse is exact.
-import ./geometry { Face, face_same_way }
+import ./geometry { Face, dot, face_same_way, has_area, normal }
 import ./model { Model, Palette, Point, Triangle, TriangleId, VertexId }
 
 // Vertices and triangles have the same ids at every level, so the original order can be restored.
@@ -105,10 +105,26 @@ fn Mesh.keeps_facing(self, triangle: Triangle, split: Split) -> Bool {
   face_same_way(@face(triangle), @face(triangle.replacing(split.vertex, split.parent)))
 }
 
+spec fn is_unflipped(before: Face, after: Face) -> Bool {
+  has_area(after) and dot(normal(before), normal(after)) > 0
+}
+
 // Makes the collapse that `split` undoes. Returns false, and changes nothing, if that would flip a
 // triangle or leave one without area.
 pub fn Mesh.collapse(edit self, split: Split) -> Bool {
   require @is_described_by(split)
+  claim if not result { identical(self, old self) }
+
+  // No other vertex is moved or removed.
+  claim every id: VertexId {
+    id == split.vertex or @vertices.get(id) == (old @vertices).get(id)
+  }
+
+  // Each triangle is as it was, or else has area and faces the way that it did.
+  claim every id, after in @triangles {
+    (old @triangles).get(id) is some(before)
+      and (after == before or is_unflipped((old self).face(before), (old self).face(after)))
+  }
 
   if not split.moved.all(id => @keeps_facing(@triangles[id], split)) { return false }
 
@@ -121,6 +137,11 @@ pub fn Mesh.collapse(edit self, split: Split) -> Bool {
 
 // Undoes a collapse. Returns false, and changes nothing, if the record doesn't fit this mesh.
 pub fn Mesh.refine(edit self, split: Split) -> Bool {
+  claim never panics
+  claim if not result { identical(self, old self) }
+  claim if result { @triangles.size == old @triangles.size + triangles_per_split }
+  claim every id, point in old @vertices { @vertices.get(id) == point }
+
   parent_position = @vertices.get(split.parent) else return false
   fits = not @vertices.has(split.vertex)
     and split.moved.all(id => @triangles.get(id) is some(moved) and moved.has(split.parent))
@@ -143,8 +164,53 @@ fn move_corners(
   from: VertexId,
   to: VertexId,
 ) {
-  for id in ids {
+  proved require every id in ids { triangles.has(id) }
+  claim triangles.size == old triangles.size
+  claim are_moved(old triangles, triangles, ids, from, to)
+
+  for at, id in ids {
+    invariant triangles.size == old triangles.size
+    invariant are_moved(old triangles, triangles, ids[..at], from, to)
+
     edit triangle = triangles[id]
     triangle = triangle.replacing(from, to)
   }
+}
+
+spec fn are_moved(
+  before: Map<TriangleId, Triangle>,
+  after: Map<TriangleId, Triangle>,
+  ids: [TriangleId],
+  from: VertexId,
+  to: VertexId,
+) -> Bool {
+  every id: TriangleId {
+    if ids.has(id) and before.get(id) is some(triangle) {
+      after.get(id) == triangle.replacing(from, to)
+    } else {
+      after.get(id) == before.get(id)
+    }
+  }
+}
+
+// This is here for its claim: a split exactly undoes its collapse.
+pub fn is_undone(mesh: Mesh, split: Split) -> ProofOnly<Bool> {
+  require mesh.is_described_by(split)
+  claim result
+
+  var changed = copy mesh
+  if not changed.collapse(split) { return proof_only(true) }
+  is_refined = changed.refine(split)
+  prove is_refined
+  prove every id: VertexId { changed.vertices.get(id) == mesh.vertices.get(id) }
+  prove every id in split.moved { changed.triangles.get(id) == mesh.triangles.get(id) }
+  prove changed.triangles.get(split.first.id) == mesh.triangles.get(split.first.id)
+  prove changed.triangles.get(split.last.id) == mesh.triangles.get(split.last.id)
+  prove every id: TriangleId { changed.triangles.get(id) == mesh.triangles.get(id) }
+  proof_only(
+    is_refined and every id: Size {
+      changed.vertices.get(id) == mesh.vertices.get(id)
+        and changed.triangles.get(id) == mesh.triangles.get(id)
+    }
+  )
 }
