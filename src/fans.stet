@@ -29,6 +29,8 @@ pub fn Fans.around(self, vertex: VertexId) -> [TriangleId] { @by_vertex[vertex] 
 // Plans to collapse `vertex` into `parent`. Returns none if that would change how the surface is
 // connected, as by pinching a handle shut or flattening a solid into two faces.
 pub fn Fans.plan(self, mesh: Mesh, vertex: VertexId, parent: VertexId) -> Plan? {
+  claim if result is some(planned) { planned.split.vertex == vertex }
+
   ring = try @ring(mesh, vertex, parent)
   (first, last) = (ring[0].id, ring[ring.size - 1].id)
   plan = Plan {

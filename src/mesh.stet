@@ -52,8 +52,15 @@ fn rotated(triangle: Triangle, corner: Corner) -> Triangle {
 }
 
 pub fn Mesh.of(model: Model) -> Mesh {
+  claim every id: VertexId { result.vertices.get(id) == model.vertices.get(id) }
+
   var mesh = Mesh { vertices: Map(), triangles: Map() }
-  for id, point in model.vertices { mesh.vertices[id] = point }
+  for id, point in model.vertices {
+    invariant every done: VertexId { mesh.vertices.get(done) == model.vertices[..id].get(done) }
+
+    mesh.vertices[id] = point
+  }
+
   for id, triangle in model.triangles { mesh.triangles[id] = triangle }
   mesh
 }

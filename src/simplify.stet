@@ -4,7 +4,7 @@ import ./fans { Fans, Plan }
 import ./geometry { Face, face_same_way, swept_volume }
 import ./mesh { Mesh, Split }
 import ./model { Model, Point, Triangle, VertexId }
-import ./seams { border_vertices, material_boundary_vertices }
+import ./seams { border_vertices, is_open_edge, joins_materials, material_boundary_vertices }
 
 // A collapse that dents the shape waits as if its edge were this many times the size of the dent.
 // By length alone, a wall's corners get chipped while its flat faces still have triangles to spare.
@@ -18,11 +18,29 @@ data Move { vertex: VertexId, parent: VertexId }
 
 type Outcome = collapsed(Plan) | postponed(turn: F64) | skipped
 
+spec fn is_in_place(mesh: Mesh, model: Model, vertex: VertexId) -> Bool {
+  mesh.vertices.get(vertex) == model.vertices.get(vertex)
+}
+
 pub fn simplify(model: Model) -> Progression {
+  claim every from: VertexId {
+    every to: VertexId {
+      if is_open_edge(model.triangles, from, to) {
+        is_in_place(result.coarse, model, from) and is_in_place(result.coarse, model, to)
+      }
+    }
+  }
+
+  claim every vertex: VertexId {
+    if joins_materials(model.triangles, vertex) { is_in_place(result.coarse, model, vertex) }
+  }
+
   pinned = border_vertices(model.triangles).union(material_boundary_vertices(model.triangles))
   var mesh = Mesh.of(model), fans = Fans.of(model), queue = inner_edges(model)
   var splits = List<Split>()
   while queue.pop() is some(entry) {
+    invariant every vertex in pinned { is_in_place(mesh, model, vertex) }
+
     if not mesh.vertices.has(entry.edge.low) or not mesh.vertices.has(entry.edge.high) { continue }
     match collapse_edge(edit mesh, fans, model, pinned, entry) {
       :skipped => queue.park(entry.edge)
@@ -66,6 +84,8 @@ fn collapse_edge(
   pinned: Set<VertexId>,
   entry: Entry,
 ) -> Outcome {
+  claim every vertex in pinned { mesh.vertices.get(vertex) == (old mesh).vertices.get(vertex) }
+
   Edge { low, high } = entry.edge
   var moves = List<(F64, Move)>()
   for move in [Move { vertex: high, parent: low }, Move { vertex: low, parent: high }] {
