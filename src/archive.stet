@@ -16,6 +16,8 @@ const min_splits_per_level = 8
 pub const no_budget: Size = 1 << 56
 
 pub fn pack(model: Model) -> List<u8> {
+  claim restores(result, model)
+
   progression = simplify(model)
   var triangles = progression.coarse.triangles.size, rest = progression.splits[..]
   var bodies: List<Body> = [
@@ -51,9 +53,23 @@ pub type NoModel = over_budget | cut_short
 
 // Returns the most detailed model within the budget. Levels that it doesn't need aren't looked at.
 pub fn unpack(file: Container, budget: Size) -> Unpacked {
+  claim never panics
+  claim if succeeds { result.mesh.triangles.size <= budget }
+
+  // It only leaves room in the budget if it has used up every level that arrived whole.
+  claim if succeeds and result.mesh.triangles.size + 2 <= budget {
+    file.levels.get(result.level)?.triangles == result.mesh.triangles.size
+      and if file.levels.get(result.level + 1) is some(next) { file.bytes.size < next.end }
+  }
+
   if file.levels[0].triangles > budget { fail NoModel.over_budget }
   var unpacked = unpack_coarse(file)
   for index in 1..file.levels.size {
+    invariant unpacked.level == index - 1 and unpacked.mesh.triangles.size <= budget
+    invariant if has_room(unpacked.mesh, budget) {
+      unpacked.mesh.triangles.size == file.levels[index - 1].triangles
+    }
+
     if not has_room(unpacked.mesh, budget) { break }
     splits = read_group(file, index) else break
     if not refine_within(edit unpacked.mesh, splits, budget) { fail DamagedLevel { index } }
@@ -86,7 +102,15 @@ fn read_group(file: Container, index: Size) -> List<Split>? {
 
 // Applies splits for as long as there's room. Returns false if one doesn't fit the mesh.
 fn refine_within(edit mesh: Mesh, splits: [Split], budget: Size) -> Bool {
-  for split in splits {
+  claim if old mesh.triangles.size <= budget { mesh.triangles.size <= budget }
+  claim if result and has_room(mesh, budget) {
+    mesh.triangles.size == old mesh.triangles.size + triangles_per_split * splits.size
+  }
+
+  for done, split in splits {
+    invariant mesh.triangles.size == old mesh.triangles.size + triangles_per_split * done
+    invariant done == 0 or mesh.triangles.size <= budget
+
     if not has_room(mesh, budget) { break }
     if not mesh.refine(split) { return false }
   }

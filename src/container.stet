@@ -41,6 +41,8 @@ pub fn write(bodies: [Body]) -> List<u8> {
 }
 
 pub fn open(bytes: [u8]) -> Container {
+  claim never panics
+
   if not magic.bytes.starts_with(bytes.first_items(magic.size)) { fail BadHeader.not_pmesh }
   levels = read_header(bytes) catch cursor.Error(e) {
     fail if e.kind is :truncated { BadHeader.incomplete } else { BadHeader.damaged }
@@ -80,6 +82,11 @@ pub fn Container.holds(self, level: Level) -> Bool { level.end <= @bytes.size }
 // Returns a level's bytes, or none if the file is cut short before their end.
 pub fn Container.body(self, index: Size) -> [u8]? {
   require index < @levels.size
+  claim (succeeds and result is none) == (@bytes.size < @levels[index].end)
+  claim if succeeds and result is some(checked) {
+    checked == @bytes[@levels[index].start..@levels[index].end]
+      and crc32(0, checked) == @levels[index].checksum
+  }
 
   level = @levels[index]
   if not @holds(level) { return none }

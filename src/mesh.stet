@@ -67,6 +67,8 @@ pub fn Mesh.of(model: Model) -> Mesh {
 
 // Lists what's there in its original order, and renumbers the vertices to close the gaps.
 pub fn Mesh.to_model(self, take palette: Palette) -> Model {
+  claim result.triangles.size == @triangles.size
+
   var vertices = List<Point>(), new_ids = Map<VertexId, VertexId>()
   for id in @vertices.keys().sorted() {
     new_ids[id] = vertices.size
