@@ -87,7 +87,8 @@ fn export(bytes: [u8], budget: Size) -> Converted {
     messages.push("warning: the file is cut short after level {unpacked.level}")
   }
 
-  triangles = unpacked.mesh.triangles.size.with_noun("triangle", "triangles")
+  original = file.levels[file.levels.size - 1]
+  triangles = "{unpacked.mesh.triangles.size} of {original.triangles} triangles"
   messages.push("exported {triangles} from the first {file.levels[unpacked.level].end} bytes")
   Converted { bytes: obj.format(unpacked.model()), messages }
 }

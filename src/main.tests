@@ -28,10 +28,10 @@ fn packed_tent() -> List<u8> { read_file_bytes("tent.pmesh") else panic("it wasn
 test "a whole file gives back the original, or what the budget allows" with scenarios {
   with_tent(() => {
     expect run_command("export tent.pmesh out.obj")
-      == says("exported 4 triangles from the first 68 bytes")
+      == says("exported 4 of 4 triangles from the first 68 bytes")
     expect read_file("out.obj") == tent
     expect run_command("export tent.pmesh out.obj --budget 3")
-      == says("exported 2 triangles from the first 58 bytes")
+      == says("exported 2 of 4 triangles from the first 58 bytes")
     expect run_command("export tent.pmesh out.obj -b 1")
       == says("the coarse model needs a budget of 2", 1)
     expect read_file("out.obj") == flat_tent
@@ -40,7 +40,7 @@ test "a whole file gives back the original, or what the budget allows" with scen
 
 test "a file that's cut short gives what it holds" with scenarios {
   with_tent(() => {
-    exported = "pmesh: exported 2 triangles from the first 58 bytes\n"
+    exported = "pmesh: exported 2 of 4 triangles from the first 58 bytes\n"
     warning = "pmesh: warning: the file is cut short after level 0\n"
     expect run_command("export - -", input: packed_tent()[..67])
       == CommandResult { stdout: flat_tent, stderr: warning + exported }
