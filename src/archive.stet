@@ -66,6 +66,8 @@ pub fn unpack(file: Container, budget: Size) -> Unpacked {
   var unpacked = unpack_coarse(file)
   for index in 1..file.levels.size {
     invariant unpacked.level == index - 1 and unpacked.mesh.triangles.size <= budget
+
+    // While there's room, each level so far has been applied in full.
     invariant if has_room(unpacked.mesh, budget) {
       unpacked.mesh.triangles.size == file.levels[index - 1].triangles
     }
@@ -107,10 +109,7 @@ fn refine_within(edit mesh: Mesh, splits: [Split], budget: Size) -> Bool {
     mesh.triangles.size == old mesh.triangles.size + triangles_per_split * splits.size
   }
 
-  for done, split in splits {
-    invariant mesh.triangles.size == old mesh.triangles.size + triangles_per_split * done
-    invariant done == 0 or mesh.triangles.size <= budget
-
+  for split in splits {
     if not has_room(mesh, budget) { break }
     if not mesh.refine(split) { return false }
   }

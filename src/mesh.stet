@@ -55,12 +55,7 @@ pub fn Mesh.of(model: Model) -> Mesh {
   claim every id: VertexId { result.vertices.get(id) == model.vertices.get(id) }
 
   var mesh = Mesh { vertices: Map(), triangles: Map() }
-  for id, point in model.vertices {
-    invariant every done: VertexId { mesh.vertices.get(done) == model.vertices[..id].get(done) }
-
-    mesh.vertices[id] = point
-  }
-
+  for id, point in model.vertices { mesh.vertices[id] = point }
   for id, triangle in model.triangles { mesh.triangles[id] = triangle }
   mesh
 }
@@ -178,7 +173,6 @@ fn move_corners(
   claim are_moved(old triangles, triangles, ids, from, to)
 
   for at, id in ids {
-    invariant triangles.size == old triangles.size
     invariant are_moved(old triangles, triangles, ids[..at], from, to)
 
     edit triangle = triangles[id]

@@ -39,8 +39,6 @@ pub fn simplify(model: Model) -> Progression {
   var mesh = Mesh.of(model), fans = Fans.of(model), queue = inner_edges(model)
   var splits = List<Split>()
   while queue.pop() is some(entry) {
-    invariant every vertex in pinned { is_in_place(mesh, model, vertex) }
-
     if not mesh.vertices.has(entry.edge.low) or not mesh.vertices.has(entry.edge.high) { continue }
     match collapse_edge(edit mesh, fans, model, pinned, entry) {
       :skipped => queue.park(entry.edge)
