@@ -12,3 +12,17 @@
 4. An export never has more triangles than my budget, and is the most detailed one available within it.
 5. A file that's cut short still gives every level that arrived whole, and damaged bytes never become a model.
 6. The bytes reported for a level are exactly the bytes I have to send for it.
+
+## Other rules
+- A full export has the original order of vertices, triangles and corners, and keeps unused vertices. The same model always packs to the same bytes.
+- The shortest edge is collapsed first, into one of its ends. A collapse that would dent the shape waits behind longer edges, so walls keep their corners.
+- A flip is a turn of a right angle or more, either in one collapse or from the triangle's original facing.
+- Triangles are joined only where they name the same vertex. Vertices that merely share a position make an open border, so a model that's never been welded has just one level.
+- A collapse that would pinch the surface, close a handle or flatten a solid is skipped. A vertex where several sheets meet stays.
+- A triangle that comes in without area is accepted. A collapse may remove it, but never changes it.
+- A coordinate may be written as 12.000, but a fraction is refused and never rounded. So are faces that aren't triangles, lines, unknown statements and a model with no triangles.
+- Each refinement adds two triangles. Each level but the last adds about a quarter to the triangles, and at least 16.
+- An export may stop partway through a level to fill its budget, but only uses a level that arrived whole.
+- `levels` lists missing levels too. It exits with 1 for a damaged level, and with 0 for a file that's only cut short after its header.
+- A file with extra bytes after its last level is refused.
+- An existing output is replaced, unless it's the input.
