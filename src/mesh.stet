@@ -9,6 +9,18 @@ import ./model { Model, Palette, Point, Triangle, TriangleId, VertexId }
 // Vertices and triangles have the same ids at every level, so the original order can be restored.
 pub data Mesh { vertices: Map<VertexId, Point>, triangles: Map<TriangleId, Triangle> }
 
+// Whether both have the same vertices and triangles, under the same ids.
+pub spec fn Mesh.matches(self, other: Mesh) -> Bool {
+  (every id: VertexId { @vertices.get(id) == other.vertices.get(id) })
+    and (every id: TriangleId { @triangles.get(id) == other.triangles.get(id) })
+}
+
+// Whether it has all of the model's vertices and triangles as they were, and no others.
+pub spec fn Mesh.is_whole(self, model: Model) -> Bool {
+  (every id: VertexId { @vertices.get(id) == model.vertices.get(id) })
+    and (every id: TriangleId { @triangles.get(id) == model.triangles.get(id) })
+}
+
 pub type Corner = Int where 0 <= it <= 2
 
 // A triangle beside the collapsed edge. `corner` says which of its corners the split's vertex is.
@@ -52,7 +64,7 @@ fn rotated(triangle: Triangle, corner: Corner) -> Triangle {
 }
 
 pub fn Mesh.of(model: Model) -> Mesh {
-  claim every id: VertexId { result.vertices.get(id) == model.vertices.get(id) }
+  claim result.is_whole(model) and result.triangles.size == model.triangles.size
 
   var mesh = Mesh { vertices: Map(), triangles: Map() }
   for id, point in model.vertices { mesh.vertices[id] = point }
@@ -93,8 +105,56 @@ fn Mesh.wings(self, split: Split) -> (Triangle, Triangle) {
   )
 }
 
+// Whether the split's wings are the triangles on either side of its moved ones.
+pub spec fn has_wings(mesh: Mesh, split: Split) -> Bool {
+  (vertex, parent) = (split.vertex, split.parent)
+  mesh.triangles.get(split.moved[0]) is some(first)
+    and mesh.triangles.get(split.moved[split.moved.size - 1]) is some(last)
+    and first.has(vertex)
+    and last.has(vertex)
+    and mesh.triangles.get(split.first.id) == rotated(
+      Triangle { ..first, a: vertex, b: parent, c: first.next(vertex) },
+      split.first.corner,
+    )
+    and mesh.triangles.get(split.last.id) == rotated(
+      Triangle { ..last, a: vertex, b: last.previous(vertex), c: parent },
+      split.last.corner,
+    )
+}
+
+pub spec fn describes(split: Split, mesh: Mesh) -> Bool {
+  mesh.vertices.get(split.parent) is some(parent_position)
+    and mesh.vertices.get(split.vertex) == shifted(parent_position, split.offset)
+    and (every id in split.moved {
+      mesh.triangles.get(id) is some(moved)
+        and moved.has(split.vertex)
+        and not moved.has(split.parent)
+    })
+    and split.first.id != split.last.id
+    and has_wings(mesh, split)
+}
+
+// What a collapse leaves of a triangle.
+pub spec fn collapsed(fine: Mesh, split: Split, id: TriangleId) -> Triangle? {
+  if id == split.first.id or id == split.last.id { return none }
+  triangle = try fine.triangles.get(id)
+  if split.moved.has(id) { triangle.replacing(split.vertex, split.parent) } else { triangle }
+}
+
+// Whether `split` records a collapse that turns `fine` into `coarse`.
+pub spec fn is_collapse(fine: Mesh, split: Split, coarse: Mesh) -> Bool {
+  opaque
+  describes(split, fine)
+    and (every id: VertexId {
+      coarse.vertices.get(id) == if id == split.vertex { none } else { fine.vertices.get(id) }
+    })
+    and (every id: TriangleId { coarse.triangles.get(id) == collapsed(fine, split, id) })
+}
+
 // Whether the record describes an edge of this mesh and the triangles around it.
 fn Mesh.is_described_by(self, split: Split) -> Bool {
+  claim result == describes(split, self)
+
   parent_position = @vertices.get(split.parent) else return false
   @vertices.get(split.vertex) == shifted(parent_position, split.offset)
     and split.moved.all(id => {
@@ -118,6 +178,8 @@ spec fn is_unflipped(before: Face, after: Face) -> Bool {
 pub fn Mesh.collapse(edit self, split: Split) -> Bool {
   require @is_described_by(split)
   claim if not result { identical(self, old self) }
+  claim if result { is_collapse(old self, split, self) }
+  claim if result { @triangles.size == old @triangles.size - triangles_per_split }
 
   // No other vertex is moved or removed.
   claim every id: VertexId {
@@ -145,6 +207,11 @@ pub fn Mesh.refine(edit self, split: Split) -> Bool {
   claim if not result { identical(self, old self) }
   claim if result { @triangles.size == old @triangles.size + triangles_per_split }
   claim every id, point in old @vertices { @vertices.get(id) == point }
+
+  // A split exactly undoes its collapse.
+  claim every fine: Mesh {
+    if is_collapse(fine, split, old self) { result and @matches(fine) }
+  }
 
   parent_position = @vertices.get(split.parent) else return false
   fits = not @vertices.has(split.vertex)
@@ -194,26 +261,4 @@ spec fn are_moved(
       after.get(id) == before.get(id)
     }
   }
-}
-
-// This is here for its claim: a split exactly undoes its collapse.
-pub fn is_undone(mesh: Mesh, split: Split) -> ProofOnly<Bool> {
-  require mesh.is_described_by(split)
-  claim result
-
-  var changed = copy mesh
-  if not changed.collapse(split) { return proof_only(true) }
-  is_refined = changed.refine(split)
-  prove is_refined
-  prove every id: VertexId { changed.vertices.get(id) == mesh.vertices.get(id) }
-  prove every id in split.moved { changed.triangles.get(id) == mesh.triangles.get(id) }
-  prove changed.triangles.get(split.first.id) == mesh.triangles.get(split.first.id)
-  prove changed.triangles.get(split.last.id) == mesh.triangles.get(split.last.id)
-  prove every id: TriangleId { changed.triangles.get(id) == mesh.triangles.get(id) }
-  proof_only(
-    is_refined and every id: Size {
-      changed.vertices.get(id) == mesh.vertices.get(id)
-        and changed.triangles.get(id) == mesh.triangles.get(id)
-    }
-  )
 }

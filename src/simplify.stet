@@ -2,7 +2,7 @@
 import ./edge_queue { Edge, EdgeQueue, Entry }
 import ./fans { Fans, Plan }
 import ./geometry { Face, face_same_way, swept_volume }
-import ./mesh { Mesh, Split }
+import ./mesh { Mesh, Split, is_collapse }
 import ./model { Model, Point, Triangle, VertexId }
 import ./seams { border_vertices, is_open_edge, joins_materials, material_boundary_vertices }
 
@@ -10,8 +10,17 @@ import ./seams { border_vertices, is_open_edge, joins_materials, material_bounda
 // By length alone, a wall's corners get chipped while its flat faces still have triangles to spare.
 const dent_weight = 2.5
 
-// Applying the splits to `coarse`, in order, gives the original model.
-pub data Progression { coarse: Mesh, splits: List<Split> }
+// `stages` has each mesh that the collapses went through, from the coarse one to the original.
+pub data Progression { coarse: Mesh, splits: List<Split>, stages: ProofOnly<List<Mesh>> }
+
+// Whether each split records the collapse between its stage and the next.
+pub spec fn is_series(stages: [Mesh], splits: [Split]) -> Bool {
+  stages.size == splits.size + 1
+    and (every at in 0..splits.size { is_collapse(stages[at + 1], splits[at], stages[at]) })
+    and (every at in 0..stages.size {
+      stages[at].triangles.size == stages[0].triangles.size + 2 * at
+    })
+}
 
 // A way to collapse an edge: `vertex` goes, and `parent` stays.
 data Move { vertex: VertexId, parent: VertexId }
@@ -23,6 +32,11 @@ spec fn is_in_place(mesh: Mesh, model: Model, vertex: VertexId) -> Bool {
 }
 
 pub fn simplify(model: Model) -> Progression {
+  // The splits, in order, lead from the coarse mesh back to the whole model.
+  claim is_series(result.stages, result.splits)
+    and identical(result.stages[0], result.coarse)
+    and result.stages[result.splits.size].is_whole(model)
+
   claim every from: VertexId {
     every to: VertexId {
       if is_open_edge(model.triangles, from, to) {
@@ -38,7 +52,12 @@ pub fn simplify(model: Model) -> Progression {
   pinned = border_vertices(model.triangles).union(material_boundary_vertices(model.triangles))
   var mesh = Mesh.of(model), fans = Fans.of(model), queue = inner_edges(model)
   var splits = List<Split>()
+  spec var stages: List<Mesh> = [mesh]
   while queue.pop() is some(entry) {
+    invariant is_series(stages, splits.reversed())
+      and identical(stages[0], mesh)
+      and stages[splits.size].is_whole(model)
+
     if not mesh.vertices.has(entry.edge.low) or not mesh.vertices.has(entry.edge.high) { continue }
     match collapse_edge(edit mesh, fans, model, pinned, entry) {
       :skipped => queue.park(entry.edge)
@@ -46,13 +65,15 @@ pub fn simplify(model: Model) -> Progression {
       :collapsed(plan) => {
         fans.apply(plan)
         queue_changed_edges(edit queue, plan)
+        proof series_grows(stages, splits, plan.split, mesh)
         splits.push(plan.split)
+        spec stages = [mesh] + stages
       }
     }
   }
 
   splits.reverse()
-  Progression { coarse: mesh, splits }
+  Progression { coarse: mesh, splits, stages: proof_only(stages) }
 }
 
 // An edge between two triangles runs one way in each, so one direction is enough to find it.
@@ -83,6 +104,11 @@ fn collapse_edge(
   entry: Entry,
 ) -> Outcome {
   claim every vertex in pinned { mesh.vertices.get(vertex) == (old mesh).vertices.get(vertex) }
+  claim if result is :collapsed(made) {
+    is_collapse(old mesh, made.split, mesh) and mesh.triangles.size == old mesh.triangles.size - 2
+  } else {
+    identical(mesh, old mesh)
+  }
 
   Edge { low, high } = entry.edge
   var moves = List<(F64, Move)>()
@@ -123,4 +149,14 @@ fn assess(mesh: Mesh, fans: Fans, original: Model, move: Move) -> F64? {
 
 fn face(points: [Point], triangle: Triangle) -> Face {
   Face { a: points[triangle.a], b: points[triangle.b], c: points[triangle.c] }
+}
+
+// The splits are in the order of their collapses here, which is the opposite of the stages'.
+proof fn series_grows(stages: [Mesh], splits: [Split], split: Split, coarse: Mesh) {
+  require is_series(stages, splits.reversed())
+    and is_collapse(stages[0], split, coarse)
+    and coarse.triangles.size == stages[0].triangles.size - 2
+  claim is_series([coarse] + stages, (splits + [split]).reversed())
+
+  prove (splits + [split]).reversed() == [split] + splits.reversed()
 }

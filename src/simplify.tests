@@ -32,7 +32,7 @@ fn seam_edges(triangles: [Triangle]) -> Set<(Size, Size, Size)> {
 }
 
 fn expect_rules_at_every_step(model: Model) {
-  Progression { coarse, splits } = simplify(model)
+  Progression { coarse, splits, .. } = simplify(model)
   seams = seam_edges(model.triangles)
   var mesh = copy coarse
   for split in splits {
