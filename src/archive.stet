@@ -45,7 +45,12 @@ fn restores(file: [u8], model: Model) -> Bool {
 }
 
 // `level` is the last one that was used, perhaps only in part.
-pub data Unpacked { palette: Palette, mesh: Mesh, level: Size }
+pub type Unpacked {
+  pub readonly palette: Palette,
+  pub readonly mesh: Mesh,
+  pub readonly level: Size,
+}
+  claim @mesh.is_valid(@palette)
 
 pub fn Unpacked.model(self) -> Model { @mesh.to_model(@palette) }
 
@@ -55,6 +60,8 @@ pub type NoModel = over_budget | cut_short
 pub fn unpack(file: Container, budget: Size) -> Unpacked {
   claim never panics
   claim if succeeds { result.mesh.triangles.size <= budget }
+  claim if succeeds { result.level < file.levels.size }
+  claim if fails DamagedLevel { index: damaged } { damaged < file.levels.size }
 
   // It only leaves room in the budget if it has used up every level that arrived whole.
   claim if succeeds and result.mesh.triangles.size + 2 <= budget {
@@ -107,6 +114,10 @@ fn refine_within(edit mesh: Mesh, splits: [Split], budget: Size) -> Bool {
   claim if old mesh.triangles.size <= budget { mesh.triangles.size <= budget }
   claim if result and has_room(mesh, budget) {
     mesh.triangles.size == old mesh.triangles.size + triangles_per_split * splits.size
+  }
+
+  claim every palette: Palette {
+    if (old mesh).is_valid(palette) { mesh.is_valid(palette) }
   }
 
   for split in splits {

@@ -1,3 +1,4 @@
+import ./mesh { Corner, Wing }
 import ./model { Point }
 import ./obj
 import ./shapes { ground, torus }
@@ -65,16 +66,20 @@ test "damage matters only if the budget reaches it" {
 }
 
 const small_file: List<u8> = pack(ground(4, 9, moss_from: 1))
+const small_ring: List<u8> = pack(torus(6, 50))
+
+fn bodies_of(file: [u8]) -> List<Body> {
+  container.open(file).levels.map(level => {
+    Body { triangles: level.triangles, bytes: file[level.start..level.end] }
+  })
+}
 
 test "a forged level with a good checksum is refused, or gives a valid model" (
   is_coarse: Bool,
   position: u16,
   byte: u8,
 ) {
-  var bodies = container.open(small_file).levels.map(level => {
-    Body { triangles: level.triangles, bytes: small_file[level.start..level.end] }
-  })
-
+  var bodies = bodies_of(small_file)
   edit forged = bodies[if is_coarse { 0 } else { 1 }].bytes
   forged[position % forged.size] = byte
   unpacked = unpack(container.open(container.write(bodies)), no_budget) catch DamagedLevel(_) {
@@ -83,4 +88,60 @@ test "a forged level with a good checksum is refused, or gives a valid model" (
 
   exported = obj.parse(obj.format(unpacked.model())).model
   expect exported.triangles.size == 32 and exported.vertices.size == 25
+}
+
+type Forgery = overwrite(u8) | insert(u8) | delete | recount(u8) | swap_with(level: u8)
+
+test "with forgeries all over it, a file is refused, or gives a valid model within the budget" (
+  forgeries: [(u8, u16, Forgery)?; 4],
+) {
+  var bodies = bodies_of(small_ring)
+  for (level, position, forgery) in forgeries.filter_map(forgery => forgery) {
+    index = level % bodies.size
+    at = position % bodies[index].bytes.size
+    match forgery {
+      :overwrite(byte) => bodies[index].bytes[at] = byte
+      :insert(byte) => bodies[index].bytes.insert(at, byte)
+      :delete => bodies[index].bytes.remove(at)
+      :recount(triangles) => bodies[index].triangles = triangles
+      :swap_with(other) => bodies.swap(index, other % bodies.size)
+    }
+  }
+
+  file = container.write(bodies)
+  for body in bodies {
+    budget = max(body.triangles + 2, bodies[0].triangles)
+    unpacked = unpack(container.open(file), budget) catch DamagedLevel(_) { continue }
+    exported = obj.parse(obj.format(unpacked.model())).model
+    expect exported.triangles.size == unpacked.mesh.triangles.size
+    expect exported.triangles.size <= budget
+  }
+}
+
+// A split that no collapse made. Its numbers choose among whatever the mesh has by then.
+data Invention { parent: u8, moved: [u8; 3], offset: Point, corners: (Corner, Corner) }
+
+test "made-up refinements that fit the mesh give a valid model" (inventions: [Invention; 6]) {
+  var bodies = bodies_of(small_file)
+  var mesh = copy unpack(container.open(small_file), no_budget).mesh
+  for invention in inventions {
+    count = mesh.triangles.size
+    parent = mesh.triangles[invention.parent % count].a
+    fan = mesh.triangles.keys().filter(id => mesh.triangles[id].has(parent))
+    split = Split {
+      vertex: 3 * mesh.vertices.size,
+      parent,
+      offset: invention.offset,
+      moved: invention.moved.map(choice => fan[choice % fan.size]),
+      first: Wing { id: count, corner: invention.corners.0 },
+      last: Wing { id: count + 1, corner: invention.corners.1 },
+    }
+
+    expect mesh.refine(split)
+    bodies.push(Body { triangles: count + 2, bytes: records.encode_splits([split]) })
+  }
+
+  unpacked = unpack(container.open(container.write(bodies)), no_budget)
+  exported = obj.parse(obj.format(unpacked.model())).model
+  expect exported.triangles.size == 32 + 12 and exported.vertices.size == 25 + 6
 }

@@ -80,6 +80,9 @@ fn pack(text: [u8]) -> Converted {
 }
 
 fn export(bytes: [u8], budget: Size) -> Converted {
+  claim never panics
+  claim terminates
+
   file = open(bytes)
   unpacked = unpack(file, budget)
   var messages = List<Text>()
@@ -94,6 +97,8 @@ fn export(bytes: [u8], budget: Size) -> Converted {
 }
 
 fn print_levels(from: Path?) {
+  claim never panics
+
   bytes = io.reader_or_stdin(from).read_all()
   file = open(bytes)
   table = report(file)

@@ -21,6 +21,19 @@ pub spec fn Mesh.is_whole(self, model: Model) -> Bool {
     and (every id: TriangleId { @triangles.get(id) == model.triangles.get(id) })
 }
 
+// Whether every vertex and material that a triangle names is there.
+pub spec fn Mesh.is_valid(self, palette: Palette) -> Bool {
+  every id: TriangleId {
+    if @triangles.get(id) is some(triangle) {
+      @has_corners(triangle) and triangle.material < palette.materials.size
+    }
+  }
+}
+
+pub spec fn Mesh.has_corners(self, triangle: Triangle) -> Bool {
+  @vertices.has(triangle.a) and @vertices.has(triangle.b) and @vertices.has(triangle.c)
+}
+
 pub type Corner = Int where 0 <= it <= 2
 
 // A triangle beside the collapsed edge. `corner` says which of its corners the split's vertex is.
@@ -74,20 +87,45 @@ pub fn Mesh.of(model: Model) -> Mesh {
 
 // Lists what's there in its original order, and renumbers the vertices to close the gaps.
 pub fn Mesh.to_model(self, take palette: Palette) -> Model {
+  proved require @is_valid(palette)
+  claim never panics
+  claim result.is_valid()
   claim result.triangles.size == @triangles.size
 
+  vertex_ids = sorted_ids(@vertices)
   var vertices = List<Point>(), new_ids = Map<VertexId, VertexId>()
-  for id in @vertices.keys().sorted() {
-    new_ids[id] = vertices.size
+  for at, id in vertex_ids {
+    invariant vertices.size == at
+    invariant every done in 0..at {
+      new_ids.get(vertex_ids[done]) == done and @vertices.get(vertex_ids[done]) == vertices[done]
+    }
+
+    new_ids[id] = at
     vertices.push(@vertices[id])
   }
 
-  triangles = @triangles.keys().sorted().map(id => {
+  prove every id: VertexId {
+    if @vertices.has(id) { new_ids.get(id) is some(at) and vertex_ids.get(at) == id }
+  }
+
+  triangles = sorted_ids(@triangles).map(id => {
     triangle = @triangles[id]
     Triangle { ..triangle, a: new_ids[triangle.a], b: new_ids[triangle.b], c: new_ids[triangle.c] }
   })
 
   Model { palette, vertices, triangles }
+}
+
+pub fn sorted_ids<T>(items: Map<Size, T>) -> List<Size> {
+  claim never panics
+  claim terminates
+  claim result.size == items.size
+  claim every id: Size { result.has(id) == items.has(id) }
+  claim every later in 0..result.size {
+    every earlier in 0..later { result[earlier] < result[later] }
+  }
+
+  items.keys().sorted()
 }
 
 pub fn Mesh.face(self, triangle: Triangle) -> Face {
@@ -207,6 +245,9 @@ pub fn Mesh.refine(edit self, split: Split) -> Bool {
   claim if not result { identical(self, old self) }
   claim if result { @triangles.size == old @triangles.size + triangles_per_split }
   claim every id, point in old @vertices { @vertices.get(id) == point }
+  claim every palette: Palette {
+    if (old self).is_valid(palette) { @is_valid(palette) }
+  }
 
   // A split exactly undoes its collapse.
   claim every fine: Mesh {

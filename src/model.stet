@@ -18,6 +18,16 @@ pub data Palette { libraries: List<Name> = [], materials: List<Name> = [] }
 
 pub data Model { palette: Palette, vertices: List<Point>, triangles: List<Triangle> }
 
+// Whether every vertex and material that a triangle names is there.
+pub spec fn Model.is_valid(self) -> Bool {
+  every triangle in @triangles {
+    triangle.a < @vertices.size
+      and triangle.b < @vertices.size
+      and triangle.c < @vertices.size
+      and triangle.material < @palette.materials.size
+  }
+}
+
 pub fn Triangle.corners(self) -> [VertexId; 3] { [@a, @b, @c] }
 
 pub fn Triangle.has(self, vertex: VertexId) -> Bool { @a == vertex or @b == vertex or @c == vertex }

@@ -122,6 +122,9 @@ fn parse_corner(word: [u8], vertices_so_far: Size, vertex_count: Size) -> Vertex
 }
 
 pub fn format(model: Model) -> List<u8> {
+  proved require model.is_valid()
+  claim never panics
+
   var out = List<u8>()
   for library in model.palette.libraries { put_named(edit out, "mtllib", library) }
   for point in model.vertices { out.extend("v {point.x} {point.y} {point.z}\n") }

@@ -38,6 +38,8 @@ pub fn encode_coarse(palette: Palette, mesh: Mesh) -> List<u8> {
 }
 
 pub fn decode_coarse(bytes: [u8]) -> (Palette, Mesh) {
+  claim if succeeds { result.1.is_valid(result.0) }
+
   var input = cursor.new(bytes), mesh = Mesh { vertices: Map(), triangles: Map() }
   libraries = read_names(edit input)
   materials = read_names(edit input)

@@ -9,6 +9,10 @@ pub data Report { text: Text, first_damaged: Size? }
 type Status = ok | missing | damaged | unusable
 
 pub fn report(file: Container) -> Report {
+  claim never panics
+  claim terminates
+  claim if result.first_damaged is some(level) { level < file.levels.size }
+
   first_damaged = find_damage(file)
   header_size = "{file.levels[0].start}"
   var rows: List<List<Text>> = [
