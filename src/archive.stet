@@ -16,6 +16,7 @@ const min_splits_per_level = 8
 pub const no_budget: Size = 1 << 56
 
 pub fn pack(model: Model) -> List<u8> {
+  proved require model.is_valid()
   claim restores(result, model)
 
   progression = simplify(model)

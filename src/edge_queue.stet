@@ -22,11 +22,12 @@ fn comes_first(one: Entry, other: Entry) -> Bool {
 }
 
 pub type EdgeQueue {
-  vertices: [Point],
+  pub readonly vertices: [Point],
   ready: Heap<Entry> = Heap(),
   parked: Set<Edge> = Set(),
   parked_at: Map<VertexId, Set<Edge>> = Map(),  // may still have edges woken from their other end
 }
+  claim every edge in @parked { edge.low < @vertices.size and edge.high < @vertices.size }
 
 pub fn EdgeQueue.new(vertices: [Point]) -> EdgeQueue { EdgeQueue { vertices } }
 
@@ -46,12 +47,17 @@ pub fn EdgeQueue.postpone(edit self, edge: Edge, turn: F64) {
 
 // Sets aside an edge that can't be collapsed until the triangles at one of its ends change.
 pub fn EdgeQueue.park(edit self, edge: Edge) {
+  proved require edge.low < @vertices.size and edge.high < @vertices.size
+
   @parked.add(edge)
   for vertex in [edge.low, edge.high] { @parked_at.get_or_insert(vertex, Set()).add(edge) }
 }
 
 // Puts the edges that are parked at a vertex back in line.
 pub fn EdgeQueue.wake(edit self, vertex: VertexId) {
+  claim never panics
+  claim @vertices == old @vertices
+
   edges = @parked_at.swap_remove(vertex) else return
   for edge in edges {
     if @parked.swap_remove(edge) { @push(edge) }

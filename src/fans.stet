@@ -1,9 +1,28 @@
 // Keeps track of the triangles around each vertex, and plans collapses that don't tear the surface.
-import ./mesh { Mesh, Split, Wing, offset_between }
-import ./model { Model, TriangleId, VertexId }
+part proofs/fans
+
+import ./mesh { Mesh, Split, Wing, collapsed, describes, is_collapse, offset_between }
+import ./model { Model, Triangle, TriangleId, VertexId }
 
 // A triangle is listed once for each of its corners, in no particular order.
 pub type Fans { by_vertex: List<List<TriangleId>> }
+
+pub spec fn corners_at(triangle: Triangle?, vertex: VertexId) -> Int {
+  Triangle { a, b, c, .. } = triangle else return 0
+  Int(a == vertex) + Int(b == vertex) + Int(c == vertex)
+}
+
+pub spec fn Fans.agree_with(self, mesh: Mesh) -> Bool {
+  mesh.has_corners()
+    and (every vertex: VertexId {
+      if mesh.vertices.has(vertex) { vertex < @by_vertex.size }
+    })
+    and every vertex in 0..@by_vertex.size {
+      every id: TriangleId {
+        @by_vertex[vertex].count_of(id) == corners_at(mesh.triangles.get(id), vertex)
+      }
+    }
+}
 
 // A triangle as one of its corners sees it: `from` and `to` are the ends of the opposite side.
 data Blade { id: TriangleId, from: VertexId, to: VertexId }
@@ -15,21 +34,78 @@ pub data Plan { split: Split, rim: List<VertexId> } where rim.size >= 2
 // already.
 pub fn Plan.new_neighbors(self) -> [VertexId] { @rim[1..@rim.size - 1] }
 
+// Whether the plan names each triangle at its vertex once, and its rim ends at the wings' tips.
+pub spec fn Plan.fits(self, mesh: Mesh) -> Bool {
+  Split { vertex, parent, moved, first, last, .. } = @split
+  (every id: TriangleId {
+    corners_at(mesh.triangles.get(id), vertex)
+      == Int(id == first.id) + moved.count_of(id) + Int(id == last.id)
+  })
+    and (every other in @rim {
+      mesh.vertices.has(other) and other != vertex and other != parent
+    })
+    and corners_at(mesh.triangles.get(first.id), @rim[0]) > 0
+    and corners_at(mesh.triangles.get(last.id), @rim[@rim.size - 1]) > 0
+}
+
+pub spec fn has_one_material(mesh: Mesh, vertex: VertexId) -> Bool {
+  every one_id: TriangleId {
+    every other_id: TriangleId {
+      if mesh.triangles.get(one_id) is some(one) and mesh.triangles.get(other_id) is some(other) {
+        if one.has(vertex) and other.has(vertex) { one.material == other.material }
+      }
+    }
+  }
+}
+
 pub fn Fans.of(model: Model) -> Fans {
+  proved require model.is_valid()
+  claim never panics
+  claim every mesh: Mesh {
+    if mesh.is_whole(model) { result.agree_with(mesh) }
+  }
+
   var by_vertex = List.filled(model.vertices.size, List<TriangleId>())
   for id, triangle in model.triangles {
-    for vertex in triangle.corners() { by_vertex[vertex].push(id) }
+    invariant by_vertex.size == model.vertices.size
+    invariant every vertex in 0..by_vertex.size {
+      every other: TriangleId {
+        by_vertex[vertex].count_of(other)
+          == if other < id { corners_at(model.triangles.get(other), vertex) } else { 0 }
+      }
+    }
+
+    by_vertex[triangle.a].push(id)
+    by_vertex[triangle.b].push(id)
+    by_vertex[triangle.c].push(id)
   }
 
   Fans { by_vertex }
 }
 
-pub fn Fans.around(self, vertex: VertexId) -> [TriangleId] { @by_vertex[vertex] }
+pub fn Fans.around(self, vertex: VertexId) -> [TriangleId] {
+  claim every mesh: Mesh {
+    if @agree_with(mesh) {
+      every id: TriangleId {
+        result.has(id) == (mesh.triangles.get(id) is some(triangle) and triangle.has(vertex))
+      }
+    }
+  }
+
+  fan = @by_vertex[vertex][..]
+  prove every id: TriangleId { fan.has(id) == (fan.count_of(id) > 0) }
+  fan
+}
 
 // Plans to collapse `vertex` into `parent`. Returns none if that would change how the surface is
 // connected, as by pinching a handle shut or flattening a solid into two faces.
 pub fn Fans.plan(self, mesh: Mesh, vertex: VertexId, parent: VertexId) -> Plan? {
-  claim if result is some(planned) { planned.split.vertex == vertex }
+  proved require @agree_with(mesh) and mesh.vertices.has(vertex) and mesh.vertices.has(parent)
+  claim never panics
+  claim if result is some(planned) { planned.split.vertex == vertex and planned.fits(mesh) }
+  claim if result is some(planned) and has_one_material(mesh, vertex) {
+    describes(planned.split, mesh)
+  }
 
   ring = try @ring(mesh, vertex, parent)
   (first, last) = (ring[0].id, ring[ring.size - 1].id)
@@ -45,14 +121,59 @@ pub fn Fans.plan(self, mesh: Mesh, vertex: VertexId, parent: VertexId) -> Plan? 
     rim: ring[1..].map(blade => blade.from),
   }
 
+  prove ring.map(blade => blade.id) == [first] + plan.split.moved + [last]
+  prove every other in plan.rim {
+    mesh.vertices.has(other) and other != vertex and other != parent
+  }
+
+  prove plan.fits(mesh)
+  prove plan.split.moved[0] == ring[1].id
+    and plan.split.moved[ring.size - 3] == ring[ring.size - 2].id
+  prove if has_one_material(mesh, vertex) { describes(plan.split, mesh) }
   if plan.new_neighbors().any(other => @share_triangle(mesh, [parent, other])) { return none }
   if plan.rim is [left, right] and @share_triangle(mesh, [parent, left, right]) { return none }
   plan
 }
 
+spec fn is_blade(mesh: Mesh, vertex: VertexId, blade: Blade) -> Bool {
+  mesh.triangles.get(blade.id) is some(triangle)
+    and triangle.has(vertex)
+    and blade.from == triangle.next(vertex)
+    and blade.to == triangle.previous(vertex)
+}
+
+// Whether these are all of the vertex's triangles, joined side to side in one turn around it.
+spec fn is_ring(mesh: Mesh, vertex: VertexId, ring: [Blade]) -> Bool {
+  ring.size >= 3
+    and (every blade in ring {
+      is_blade(mesh, vertex, blade) and blade.from != vertex and blade.to != vertex
+    })
+    and (every at in 1..ring.size {
+      ring[at].from == ring[at - 1].to and ring[at].from != ring[0].from
+    })
+    and ring[ring.size - 1].to == ring[0].from
+    and every id: TriangleId {
+      ring.map(blade => blade.id).count_of(id) == corners_at(mesh.triangles.get(id), vertex)
+    }
+}
+
+spec fn is_walk(blades: [Blade], walk: [Blade]) -> Bool {
+  (every blade in walk { blade_from(blades, blade.from) == blade })
+    and every at in 1..walk.size { walk[at].from == walk[at - 1].to }
+}
+
 // Lists a vertex's triangles counterclockwise from its edge to `start`. Returns none unless they
 // form one closed ring, which they don't where sheets meet, or a triangle repeats a corner.
 fn Fans.ring(self, mesh: Mesh, vertex: VertexId, start: VertexId) -> List<Blade>? {
+  proved require @agree_with(mesh) and mesh.vertices.has(vertex)
+  claim never panics
+  claim if result is some(found) { is_ring(mesh, vertex, found) and found[0].from == start }
+
+  prove every id in @by_vertex[vertex] { @by_vertex[vertex].count_of(id) > 0 }
+  prove every id in @by_vertex[vertex] {
+    mesh.triangles.get(id) is some(listed) and listed.has(vertex)
+  }
+
   var blades = @around(vertex).map(id => {
     triangle = mesh.triangles[id]
     Blade { id, from: triangle.next(vertex), to: triangle.previous(vertex) }
@@ -61,40 +182,96 @@ fn Fans.ring(self, mesh: Mesh, vertex: VertexId, start: VertexId) -> List<Blade>
   if blades.size < 3 { return none }
   blades.sort_by(blade => blade.from)
 
+  prove every blade in blades { is_blade(mesh, vertex, blade) }
   var ring = List<Blade>(), at = start
   while ring.size < blades.size {
-    blade = try blades.get(blades.partition_point(other => other.from < at))
-    if blade.from != at { return none }
+    invariant is_walk(blades, ring) and every step in ring { is_blade(mesh, vertex, step) }
+    invariant every step in 1..ring.size { ring[step].from != start }
+    invariant if ring.last() is some(latest) {
+      ring[0].from == start and at == latest.to and at != start
+    } else {
+      at == start
+    }
+
+    blade = try blade_from(blades, at)
     ring.push(blade)
     at = blade.to
     if at == start { break }
   }
 
-  if at == start and ring.size == blades.size { ring } else { none }
+  if at != start or ring.size != blades.size { return none }
+  proof walk_is_ring(self, mesh, vertex, blades, ring)
+  ring
+}
+
+// The blades are sorted by where they start.
+fn blade_from(blades: [Blade], from: VertexId) -> Blade? {
+  claim never panics
+  claim terminates
+  claim if result is some(found) { blades.has(found) and found.from == from }
+
+  blade = try blades.get(blades.partition_point(other => other.from < from))
+  if blade.from == from { blade } else { none }
 }
 
 // Whether some triangle has all of these vertices. A hub's fan may be huge, so this searches the
 // smallest.
 fn Fans.share_triangle(self, mesh: Mesh, vertices: [VertexId]) -> Bool {
+  proved require @agree_with(mesh)
+  proved require vertices.size > 0 and every vertex in vertices { mesh.vertices.has(vertex) }
+  claim never panics
+
   smallest = vertices.min_by(vertex => @around(vertex).size) else panic("no vertex was given")
+  prove every id in @by_vertex[smallest] { @by_vertex[smallest].count_of(id) > 0 }
   @around(smallest).any(id => {
     triangle = mesh.triangles[id]
     vertices.all(vertex => triangle.has(vertex))
   })
 }
 
-// Catches up with a collapse that has been made.
-pub fn Fans.apply(edit self, plan: Plan) {
+// Catches up with a collapse that has been made in `fine`.
+pub fn Fans.apply(edit self, plan: Plan, fine: ProofOnly<Mesh>) {
+  proved require @agree_with(fine) and plan.fits(fine) and describes(plan.split, fine)
+  claim never panics
+  claim every coarse: Mesh {
+    if is_collapse(fine, plan.split, coarse) { @agree_with(coarse) }
+  }
+
   split = plan.split
+  spec tips = (plan.rim[0], plan.rim[plan.rim.size - 1])
+  proof wings_have_tips(plan, fine)
   @by_vertex[split.vertex] = []
-  @detach(split.first.id, [split.parent, plan.rim[0]])
-  @detach(split.last.id, [split.parent, plan.rim[plan.rim.size - 1]])
+  @detach(split.first.id, split.parent)
+  @detach(split.first.id, plan.rim[0])
+  @detach(split.last.id, split.parent)
+  @detach(split.last.id, plan.rim[plan.rim.size - 1])
   @by_vertex[split.parent].extend(split.moved)
+  prove every vertex in 0..@by_vertex.size {
+    every id: TriangleId {
+      @by_vertex[vertex].count_of(id) == corners_at(collapsed(fine, split, id), vertex)
+    }
+  } by {
+    corners_after_collapse(plan, fine, id, vertex)
+  }
+
+  prove every coarse: Mesh {
+    if is_collapse(fine, plan.split, coarse) { coarse.has_corners() }
+  } by {
+    collapse_keeps_corners(plan, fine, coarse)
+  }
 }
 
-fn Fans.detach(edit self, id: TriangleId, vertices: [VertexId]) {
-  for vertex in vertices {
-    edit fan = @by_vertex[vertex]
-    fan.swap_remove(fan.find(id) else panic("a triangle is in its corners' fans"))
+fn Fans.detach(edit self, id: TriangleId, vertex: VertexId) {
+  proved require vertex < @by_vertex.size and @by_vertex[vertex].count_of(id) > 0
+  claim never panics
+  claim @by_vertex.size == old @by_vertex.size
+  claim every at in 0..@by_vertex.size {
+    every other: TriangleId {
+      @by_vertex[at].count_of(other)
+        == (old @by_vertex)[at].count_of(other) - Int(at == vertex and other == id)
+    }
   }
+
+  edit fan = @by_vertex[vertex]
+  fan.swap_remove(fan.find(id) else panic("a triangle is in its corners' fans"))
 }

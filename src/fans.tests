@@ -22,7 +22,10 @@ test "a plan goes counterclockwise from the parent" {
 
 test "the fans follow a collapse" {
   var fans = Fans.of(with_faces(tent))
-  fans.apply(plan_first_into_second(tent) else panic("no plan"))
+  fans.apply(
+    plan_first_into_second(tent) else panic("no plan"),
+    proof_only(Mesh.of(with_faces(tent))),
+  )
   expect fans.by_vertex[..5].map(fan => fan.sorted()) == [[], [0, 3], [3], [0, 3], [0]]
 }
 

@@ -23,15 +23,17 @@ pub spec fn Mesh.is_whole(self, model: Model) -> Bool {
 
 // Whether every vertex and material that a triangle names is there.
 pub spec fn Mesh.is_valid(self, palette: Palette) -> Bool {
-  every id: TriangleId {
-    if @triangles.get(id) is some(triangle) {
-      @has_corners(triangle) and triangle.material < palette.materials.size
-    }
+  @has_corners() and every id: TriangleId {
+    if @triangles.get(id) is some(triangle) { triangle.material < palette.materials.size }
   }
 }
 
-pub spec fn Mesh.has_corners(self, triangle: Triangle) -> Bool {
-  @vertices.has(triangle.a) and @vertices.has(triangle.b) and @vertices.has(triangle.c)
+pub spec fn Mesh.has_corners(self) -> Bool {
+  every id: TriangleId {
+    if @triangles.get(id) is some(triangle) {
+      @vertices.has(triangle.a) and @vertices.has(triangle.b) and @vertices.has(triangle.c)
+    }
+  }
 }
 
 pub type Corner = Int where 0 <= it <= 2
@@ -191,6 +193,8 @@ pub spec fn is_collapse(fine: Mesh, split: Split, coarse: Mesh) -> Bool {
 
 // Whether the record describes an edge of this mesh and the triangles around it.
 fn Mesh.is_described_by(self, split: Split) -> Bool {
+  claim never panics
+  claim terminates
   claim result == describes(split, self)
 
   parent_position = @vertices.get(split.parent) else return false
@@ -215,6 +219,8 @@ spec fn is_unflipped(before: Face, after: Face) -> Bool {
 // triangle or leave one without area.
 pub fn Mesh.collapse(edit self, split: Split) -> Bool {
   require @is_described_by(split)
+  proved require @has_corners() and describes(split, self)
+  claim never panics except ["deep recursion"]
   claim if not result { identical(self, old self) }
   claim if result { is_collapse(old self, split, self) }
   claim if result { @triangles.size == old @triangles.size - triangles_per_split }

@@ -35,20 +35,27 @@ type Parser {
 const byte_order_mark: [u8; 3] = [0xef, 0xbb, 0xbf]
 
 pub fn parse(contents: [u8]) -> Parsed {
+  claim never panics
+  claim if succeeds { result.model.is_valid() }
+
   text = contents.strip_prefix(byte_order_mark) else contents
 
   // A face may come before its vertices, so those are counted first.
+  spec lines = text.parts('\n')
   var vertex_count: Size = 0
   for line in text.split('\n') {
-    if line.words().first() is some(keyword) and keyword == "v" { vertex_count += 1 }
+    invariant vertex_count + _rest.remaining().count(is_vertex) == lines.count(is_vertex)
+
+    if is_vertex(line) { vertex_count += 1 }
   }
 
   var parser = Parser {}, line_number = 0
   for line in text.split('\n') {
+    invariant parser.vertices.size + _rest.remaining().count(is_vertex) == vertex_count
+    invariant parser.is_valid(vertex_count)
+
     line_number += 1
-    parser.read_line(line.trim(), vertex_count) catch problem {
-      fail BadLine { line_number, problem }
-    }
+    parser.read_line(line, vertex_count) catch problem { fail BadLine { line_number, problem } }
   }
 
   palette = Palette { libraries: parser.libraries, materials: parser.material_ids.keys() }
@@ -58,7 +65,32 @@ pub fn parse(contents: [u8]) -> Parsed {
   }
 }
 
-fn Parser.read_line(edit self, line: [u8], vertex_count: Size) {
+fn is_vertex(line: [u8]) -> Bool {
+  claim never panics
+  claim terminates
+
+  line.trim().words().first() is some(keyword) and keyword == "v"
+}
+
+// Whether what's been read will make a valid model, once it has this many vertices.
+spec fn Parser.is_valid(self, vertex_count: Size) -> Bool {
+  every triangle in @triangles {
+    triangle.a < vertex_count
+      and triangle.b < vertex_count
+      and triangle.c < vertex_count
+      and triangle.material < @material_ids.size
+  } and every _, id in @material_ids { id < @material_ids.size }
+}
+
+fn Parser.read_line(edit self, untrimmed: [u8], vertex_count: Size) {
+  proved require @is_valid(vertex_count) and @vertices.size <= vertex_count
+  claim never panics
+  claim if succeeds { @is_valid(vertex_count) }
+  claim if succeeds {
+    @vertices.size == old @vertices.size + Int(is_vertex(untrimmed))
+  }
+
+  line = untrimmed.trim()
   if line.has('\r') { fail Problem.bad_line_end }
   keyword = line.words().first() else return
   if keyword.starts_with("#") { return }

@@ -1,9 +1,11 @@
 // Reduces a model to a coarse mesh by collapsing short edges, until none can safely be collapsed.
+part proofs/simplify
+
 import ./edge_queue { Edge, EdgeQueue, Entry }
-import ./fans { Fans, Plan }
+import ./fans { Fans, Plan, has_one_material }
 import ./geometry { Face, face_same_way, swept_volume }
 import ./mesh { Mesh, Split, is_collapse }
-import ./model { Model, Point, Triangle, VertexId }
+import ./model { Model, Point, Triangle, TriangleId, VertexId }
 import ./seams { border_vertices, is_open_edge, joins_materials, material_boundary_vertices }
 
 // A collapse that dents the shape waits as if its edge were this many times the size of the dent.
@@ -31,7 +33,23 @@ spec fn is_in_place(mesh: Mesh, model: Model, vertex: VertexId) -> Bool {
   mesh.vertices.get(vertex) == model.vertices.get(vertex)
 }
 
+spec fn is_within(mesh: Mesh, model: Model) -> Bool {
+  (every id: VertexId {
+    if mesh.vertices.has(id) { is_in_place(mesh, model, id) }
+  })
+    and every id: TriangleId {
+      if mesh.triangles.has(id) { id < model.triangles.size }
+    }
+}
+
+spec fn pins_material_boundaries(pinned: Set<VertexId>, mesh: Mesh) -> Bool {
+  every vertex: VertexId { pinned.has(vertex) or has_one_material(mesh, vertex) }
+}
+
 pub fn simplify(model: Model) -> Progression {
+  proved require model.is_valid()
+  claim never panics except ["deep recursion"]
+
   // The splits, in order, lead from the coarse mesh back to the whole model.
   claim is_series(result.stages, result.splits)
     and identical(result.stages[0], result.coarse)
@@ -57,14 +75,24 @@ pub fn simplify(model: Model) -> Progression {
     invariant is_series(stages, splits.reversed())
       and identical(stages[0], mesh)
       and stages[splits.size].is_whole(model)
+    invariant fans.agree_with(mesh)
+      and is_within(mesh, model)
+      and pins_material_boundaries(pinned, mesh)
+    invariant queue.vertices.size == model.vertices.size
 
     if not mesh.vertices.has(entry.edge.low) or not mesh.vertices.has(entry.edge.high) { continue }
     match collapse_edge(edit mesh, fans, model, pinned, entry) {
       :skipped => queue.park(entry.edge)
       :postponed(turn) => queue.postpone(entry.edge, turn)
       :collapsed(plan) => {
-        fans.apply(plan)
+        fans.apply(plan, proof_only(stages[0]))
         queue_changed_edges(edit queue, plan)
+        prove every vertex: VertexId {
+          if not pinned.has(vertex) { has_one_material(mesh, vertex) }
+        } by {
+          collapse_mixes_no_materials(stages[0], plan.split, mesh, vertex)
+        }
+
         proof series_grows(stages, splits, plan.split, mesh)
         splits.push(plan.split)
         spec stages = [mesh] + stages
@@ -78,6 +106,10 @@ pub fn simplify(model: Model) -> Progression {
 
 // An edge between two triangles runs one way in each, so one direction is enough to find it.
 fn inner_edges(model: Model) -> EdgeQueue {
+  proved require model.is_valid()
+  claim never panics
+  claim result.vertices.size == model.vertices.size
+
   var queue = EdgeQueue(model.vertices)
   for triangle in model.triangles {
     for low in triangle.corners() {
@@ -90,6 +122,11 @@ fn inner_edges(model: Model) -> EdgeQueue {
 }
 
 fn queue_changed_edges(edit queue: EdgeQueue, plan: Plan) {
+  proved require plan.split.parent < queue.vertices.size
+  proved require every neighbor in plan.rim { neighbor < queue.vertices.size }
+  claim never panics
+  claim queue.vertices.size == old queue.vertices.size
+
   for neighbor in plan.new_neighbors() { queue.push(Edge.between(plan.split.parent, neighbor)) }
   for neighbor in plan.rim { queue.wake(neighbor) }
   queue.wake(plan.split.parent)
@@ -103,6 +140,11 @@ fn collapse_edge(
   pinned: Set<VertexId>,
   entry: Entry,
 ) -> Outcome {
+  proved require original.is_valid() and is_within(mesh, original)
+  proved require fans.agree_with(mesh) and pins_material_boundaries(pinned, mesh)
+  proved require mesh.vertices.has(entry.edge.low) and mesh.vertices.has(entry.edge.high)
+  claim never panics except ["deep recursion"]
+  claim if result is :collapsed(made) { made.fits(old mesh) and not pinned.has(made.split.vertex) }
   claim every vertex in pinned { mesh.vertices.get(vertex) == (old mesh).vertices.get(vertex) }
   claim if result is :collapsed(made) {
     is_collapse(old mesh, made.split, mesh) and mesh.triangles.size == old mesh.triangles.size - 2
@@ -110,16 +152,10 @@ fn collapse_edge(
     identical(mesh, old mesh)
   }
 
-  Edge { low, high } = entry.edge
-  var moves = List<(F64, Move)>()
-  for move in [Move { vertex: high, parent: low }, Move { vertex: low, parent: high }] {
-    if pinned.has(move.vertex) { continue }
-    dent = assess(mesh, fans, original, move) else continue
-    moves.push((dent_weight * dent, move))
-  }
-
-  moves.sort_by(((turn, move)) => (turn, fans.around(move.vertex).size))
+  moves = possible_moves(mesh, fans, original, pinned, entry.edge)
   for (turn, move) in moves {
+    invariant identical(mesh, old mesh)
+
     if turn > entry.turn { return :postponed(turn) }
     plan = fans.plan(mesh, move.vertex, move.parent) else continue
 
@@ -130,10 +166,43 @@ fn collapse_edge(
   :skipped
 }
 
+// Returns the ways to collapse an edge, each with its turn, and the earlier one first.
+fn possible_moves(
+  mesh: Mesh,
+  fans: Fans,
+  original: Model,
+  pinned: Set<VertexId>,
+  edge: Edge,
+) -> List<(F64, Move)> {
+  proved require original.is_valid() and is_within(mesh, original) and fans.agree_with(mesh)
+  proved require mesh.vertices.has(edge.low) and mesh.vertices.has(edge.high)
+  claim never panics except ["deep recursion"]
+  claim every (_, move) in result {
+    mesh.vertices.has(move.vertex)
+      and mesh.vertices.has(move.parent)
+      and not pinned.has(move.vertex)
+  }
+
+  Edge { low, high } = edge
+  var moves = List<(F64, Move)>()
+  for move in [Move { vertex: high, parent: low }, Move { vertex: low, parent: high }] {
+    if pinned.has(move.vertex) { continue }
+    dent = assess(mesh, fans, original, move) else continue
+    moves.push((dent_weight * dent, move))
+  }
+
+  moves.sort_by(((turn, move)) => (turn, fans.around(move.vertex).size))
+  moves
+}
+
 // Returns the size, as a length, of the dent or bulge that a move would make. Returns none if a
 // triangle would no longer face as it did in the original, since `Mesh.collapse` judges one step at
 // a time, and several small turns could add up to a flip.
 fn assess(mesh: Mesh, fans: Fans, original: Model, move: Move) -> F64? {
+  proved require original.is_valid() and is_within(mesh, original) and fans.agree_with(mesh)
+  proved require mesh.vertices.has(move.vertex) and mesh.vertices.has(move.parent)
+  claim never panics except ["deep recursion"]
+
   points = original.vertices[..]
   var volume = 0.0
   for id in fans.around(move.vertex) {
@@ -149,14 +218,4 @@ fn assess(mesh: Mesh, fans: Fans, original: Model, move: Move) -> F64? {
 
 fn face(points: [Point], triangle: Triangle) -> Face {
   Face { a: points[triangle.a], b: points[triangle.b], c: points[triangle.c] }
-}
-
-// The splits are in the order of their collapses here, which is the opposite of the stages'.
-proof fn series_grows(stages: [Mesh], splits: [Split], split: Split, coarse: Mesh) {
-  require is_series(stages, splits.reversed())
-    and is_collapse(stages[0], split, coarse)
-    and coarse.triangles.size == stages[0].triangles.size - 2
-  claim is_series([coarse] + stages, (splits + [split]).reversed())
-
-  prove (splits + [split]).reversed() == [split] + splits.reversed()
 }

@@ -1,0 +1,108 @@
+// Why a walk that's back at its start after as many steps as there are triangles has met them all.
+part of fans
+
+// If a walk came to a vertex twice, it would go on in the same way both times, and so it would be
+// back at its start too soon.
+proof fn walk_never_repeats(blades: [Blade], ring: [Blade], earlier: Int, later: Int) {
+  require 0 <= earlier < later < ring.size and is_walk(blades, ring)
+  require ring[ring.size - 1].to == ring[0].from
+  require every at in 1..ring.size { ring[at].from != ring[0].from }
+  decreases ring.size - later
+  claim ring[earlier].from != ring[later].from
+
+  prove ring[earlier + 1].from == ring[earlier].to
+
+  if later + 1 < ring.size { walk_never_repeats(blades, ring, earlier + 1, later + 1) }
+}
+
+spec fn are_distinct(ids: [TriangleId]) -> Bool {
+  every later in 0..ids.size {
+    every earlier in 0..later { ids[earlier] != ids[later] }
+  }
+}
+
+// A list has room for nothing else if it has as many different ids as it has items.
+proof fn ids_fill_fan(ids: [TriangleId], fan: [TriangleId], id: TriangleId) {
+  require ids.size == fan.size and are_distinct(ids)
+  require every at in 0..ids.size { fan.count_of(ids[at]) > 0 }
+  decreases ids.size
+  claim fan.count_of(id) == if ids.has(id) { 1 } else { 0 }
+
+  if ids.last() is some(last) and fan.find(last) is some(place) {
+    prove every other: TriangleId {
+      fan.without(place).count_of(other) == fan.count_of(other) - if other == last { 1 } else { 0 }
+    }
+
+    ids_fill_fan(ids[..ids.size - 1], fan.without(place), id)
+  }
+}
+
+proof fn walk_is_ring(fans: Fans, mesh: Mesh, vertex: VertexId, blades: [Blade], ring: [Blade]) {
+  require fans.agree_with(mesh) and mesh.vertices.has(vertex)
+  require ring.size >= 3 and ring.size == fans.by_vertex[vertex].size and is_walk(blades, ring)
+  require every blade in ring { is_blade(mesh, vertex, blade) }
+  require ring[ring.size - 1].to == ring[0].from
+  require every at in 1..ring.size { ring[at].from != ring[0].from }
+  claim is_ring(mesh, vertex, ring)
+
+  prove every later in 0..ring.size {
+    every earlier in 0..later { ring[earlier].from != ring[later].from }
+  } by {
+    walk_never_repeats(blades, ring, earlier, later)
+  }
+
+  ids = ring.map(blade => blade.id)
+  fan = fans.by_vertex[vertex]
+  prove are_distinct(ids)
+  prove every at in 0..ids.size { fan.count_of(ids[at]) > 0 }
+  prove every id: TriangleId {
+    corners_at(mesh.triangles.get(id), vertex) == if ids.has(id) { 1 } else { 0 }
+  } by {
+    ids_fill_fan(ids, fan, id)
+  }
+
+  prove every id: TriangleId {
+    ids.count_of(id) == if ids.has(id) { 1 } else { 0 }
+  } by {
+    ids_fill_fan(ids, ids, id)
+  }
+}
+
+proof fn wings_have_tips(plan: Plan, fine: Mesh) {
+  require plan.fits(fine) and describes(plan.split, fine)
+  claim plan.split.vertex != plan.split.parent
+  claim every at: VertexId {
+    shared = Int(at == plan.split.vertex) + Int(at == plan.split.parent)
+    corners_at(fine.triangles.get(plan.split.first.id), at) == shared + Int(at == plan.rim[0])
+      and corners_at(fine.triangles.get(plan.split.last.id), at)
+        == shared + Int(at == plan.rim[plan.rim.size - 1])
+  }
+}
+
+proof fn corners_after_collapse(plan: Plan, fine: Mesh, id: TriangleId, at: VertexId) {
+  spec split = plan.split
+
+  require plan.fits(fine) and describes(split, fine)
+
+  claim if id == split.first.id or id == split.last.id { split.moved.count_of(id) == 0 }
+  claim corners_at(collapsed(fine, split, id), at)
+    == if at == split.vertex or id == split.first.id or id == split.last.id {
+      0
+    } else if at == split.parent {
+      corners_at(fine.triangles.get(id), at) + split.moved.count_of(id)
+    } else {
+      corners_at(fine.triangles.get(id), at)
+    }
+
+  prove split.moved.has(id) == (split.moved.count_of(id) > 0)
+}
+
+proof fn collapse_keeps_corners(plan: Plan, fine: Mesh, coarse: Mesh) {
+  require plan.fits(fine) and is_collapse(fine, plan.split, coarse) and fine.has_corners()
+  claim coarse.has_corners()
+
+  unfold is_collapse(fine, plan.split, coarse)
+  prove every id: TriangleId { corners_at(coarse.triangles.get(id), plan.split.vertex) == 0 } by {
+    corners_after_collapse(plan, fine, id, plan.split.vertex)
+  }
+}
