@@ -102,7 +102,10 @@ pub fn Fans.around(self, vertex: VertexId) -> [TriangleId] {
 pub fn Fans.plan(self, mesh: Mesh, vertex: VertexId, parent: VertexId) -> Plan? {
   proved require @agree_with(mesh) and mesh.vertices.has(vertex) and mesh.vertices.has(parent)
   claim never panics
-  claim if result is some(planned) { planned.split.vertex == vertex and planned.fits(mesh) }
+  claim if result is some(planned) {
+    planned.split.vertex == vertex and planned.split.parent == parent and planned.fits(mesh)
+  }
+
   claim if result is some(planned) and has_one_material(mesh, vertex) {
     describes(planned.split, mesh)
   }

@@ -18,6 +18,10 @@ pub spec fn has_area(face: Face) -> Bool { normal(face) != Exact { x: 0, y: 0, z
 
 pub spec fn dot(m: Exact, n: Exact) -> Int { m.x * n.x + m.y * n.y + m.z * n.z }
 
+pub spec fn is_unflipped(before: Face, after: Face) -> Bool {
+  has_area(after) and dot(normal(before), normal(after)) > 0
+}
+
 // Whether both faces have area, and their fronts are less than a right angle apart.
 pub fn face_same_way(before: Face, after: Face) -> Bool {
   claim result == (dot(normal(before), normal(after)) > 0)

@@ -3,7 +3,7 @@
 // A collapse merges a vertex into a neighbor, its parent, which stays where it is. The two
 // triangles beside their edge, its wings, disappear, and the vertex's other triangles move to the
 // parent. No new position is ever made up, so the split that undoes a collapse is exact.
-import ./geometry { Face, dot, face_same_way, has_area, normal }
+import ./geometry { Face, face_same_way, is_unflipped }
 import ./model { Model, Palette, Point, Triangle, TriangleId, VertexId }
 
 // Vertices and triangles have the same ids at every level, so the original order can be restored.
@@ -209,10 +209,6 @@ fn Mesh.is_described_by(self, split: Split) -> Bool {
 
 fn Mesh.keeps_facing(self, triangle: Triangle, split: Split) -> Bool {
   face_same_way(@face(triangle), @face(triangle.replacing(split.vertex, split.parent)))
-}
-
-spec fn is_unflipped(before: Face, after: Face) -> Bool {
-  has_area(after) and dot(normal(before), normal(after)) > 0
 }
 
 // Makes the collapse that `split` undoes. Returns false, and changes nothing, if that would flip a

@@ -1,7 +1,7 @@
 // Finds the vertices where a model meets its neighbors, or one material meets another.
 import ./model { MaterialId, Triangle, VertexId }
 
-spec fn has_edge(triangle: Triangle, from: VertexId, to: VertexId) -> Bool {
+pub spec fn has_edge(triangle: Triangle, from: VertexId, to: VertexId) -> Bool {
   (triangle.a == from and triangle.b == to)
     or (triangle.b == from and triangle.c == to)
     or (triangle.c == from and triangle.a == to)
@@ -21,7 +21,23 @@ pub spec fn joins_materials(triangles: [Triangle], vertex: VertexId) -> Bool {
   }
 }
 
-pub fn border_vertices(triangles: [Triangle]) -> Set<VertexId> {
+pub spec fn is_on_seam(triangles: [Triangle], vertex: VertexId) -> Bool {
+  opaque
+  joins_materials(triangles, vertex) or any other: VertexId {
+    is_open_edge(triangles, vertex, other) or is_open_edge(triangles, other, vertex)
+  }
+}
+
+pub fn seam_vertices(triangles: [Triangle]) -> Set<VertexId> {
+  claim never panics
+  claim every vertex: VertexId {
+    if is_on_seam(triangles, vertex) { result.has(vertex) }
+  }
+
+  border_vertices(triangles).union(material_boundary_vertices(triangles))
+}
+
+fn border_vertices(triangles: [Triangle]) -> Set<VertexId> {
   claim every from: VertexId {
     every to: VertexId {
       if is_open_edge(triangles, from, to) { result.has(from) and result.has(to) }
@@ -57,7 +73,7 @@ pub fn border_vertices(triangles: [Triangle]) -> Set<VertexId> {
   found
 }
 
-pub fn material_boundary_vertices(triangles: [Triangle]) -> Set<VertexId> {
+fn material_boundary_vertices(triangles: [Triangle]) -> Set<VertexId> {
   claim every vertex: VertexId {
     if joins_materials(triangles, vertex) { result.has(vertex) }
   }

@@ -5,8 +5,11 @@ import ./edge_queue { Edge, EdgeQueue, Entry }
 import ./fans { Fans, Plan, has_one_material }
 import ./geometry { Face, face_same_way, swept_volume }
 import ./mesh { Mesh, Split, is_collapse }
-import ./model { Model, Point, Triangle, TriangleId, VertexId }
-import ./seams { border_vertices, is_open_edge, joins_materials, material_boundary_vertices }
+import ./model { MaterialId, Model, Point, Triangle, TriangleId, VertexId }
+import ./rules {
+  faces_as_before, is_spanned, is_within, keeps_facing, keeps_rules, keeps_seams, spans,
+}
+import ./seams { is_on_seam, seam_vertices }
 
 // A collapse that dents the shape waits as if its edge were this many times the size of the dent.
 // By length alone, a wall's corners get chipped while its flat faces still have triangles to spare.
@@ -29,17 +32,21 @@ data Move { vertex: VertexId, parent: VertexId }
 
 type Outcome = collapsed(Plan) | postponed(turn: F64) | skipped
 
-spec fn is_in_place(mesh: Mesh, model: Model, vertex: VertexId) -> Bool {
-  mesh.vertices.get(vertex) == model.vertices.get(vertex)
+// Whether the triangles that a move changes would still face as they did in the original.
+spec fn flips_nothing(mesh: Mesh, original: Model, vertex: VertexId, parent: VertexId) -> Bool {
+  every id: TriangleId {
+    if mesh.triangles.get(id) is some(triangle)
+        and triangle.has(vertex)
+        and not triangle.has(parent) {
+      faces_as_before(original, id, triangle.replacing(vertex, parent))
+    }
+  }
 }
 
-spec fn is_within(mesh: Mesh, model: Model) -> Bool {
-  (every id: VertexId {
-    if mesh.vertices.has(id) { is_in_place(mesh, model, id) }
-  })
-    and every id: TriangleId {
-      if mesh.triangles.has(id) { id < model.triangles.size }
-    }
+spec fn pins_seams(pinned: Set<VertexId>, model: Model) -> Bool {
+  every vertex: VertexId {
+    pinned.has(vertex) or not is_on_seam(model.triangles, vertex)
+  }
 }
 
 spec fn pins_material_boundaries(pinned: Set<VertexId>, mesh: Mesh) -> Bool {
@@ -55,22 +62,14 @@ pub fn simplify(model: Model) -> Progression {
     and identical(result.stages[0], result.coarse)
     and result.stages[result.splits.size].is_whole(model)
 
-  claim every from: VertexId {
-    every to: VertexId {
-      if is_open_edge(model.triangles, from, to) {
-        is_in_place(result.coarse, model, from) and is_in_place(result.coarse, model, to)
-      }
-    }
-  }
+  claim every stage in result.stages { keeps_rules(stage, model) }
 
-  claim every vertex: VertexId {
-    if joins_materials(model.triangles, vertex) { is_in_place(result.coarse, model, vertex) }
-  }
-
-  pinned = border_vertices(model.triangles).union(material_boundary_vertices(model.triangles))
+  pinned = seam_vertices(model.triangles)
   var mesh = Mesh.of(model), fans = Fans.of(model), queue = inner_edges(model)
   var splits = List<Split>()
   spec var stages: List<Mesh> = [mesh]
+  proof whole_keeps_rules(mesh, model)
+  proof seams_hold_material_boundaries(mesh, model, pinned)
   while queue.pop() is some(entry) {
     invariant is_series(stages, splits.reversed())
       and identical(stages[0], mesh)
@@ -79,6 +78,7 @@ pub fn simplify(model: Model) -> Progression {
       and is_within(mesh, model)
       and pins_material_boundaries(pinned, mesh)
     invariant queue.vertices.size == model.vertices.size
+    invariant every stage in stages { keeps_rules(stage, model) }
 
     if not mesh.vertices.has(entry.edge.low) or not mesh.vertices.has(entry.edge.high) { continue }
     match collapse_edge(edit mesh, fans, model, pinned, entry) {
@@ -93,6 +93,7 @@ pub fn simplify(model: Model) -> Progression {
           collapse_mixes_no_materials(stages[0], plan.split, mesh, vertex)
         }
 
+        proof collapse_keeps_rules(stages[0], plan.split, mesh, model)
         proof series_grows(stages, splits, plan.split, mesh)
         splits.push(plan.split)
         spec stages = [mesh] + stages
@@ -144,10 +145,12 @@ fn collapse_edge(
   proved require fans.agree_with(mesh) and pins_material_boundaries(pinned, mesh)
   proved require mesh.vertices.has(entry.edge.low) and mesh.vertices.has(entry.edge.high)
   claim never panics except ["deep recursion"]
-  claim if result is :collapsed(made) { made.fits(old mesh) and not pinned.has(made.split.vertex) }
-  claim every vertex in pinned { mesh.vertices.get(vertex) == (old mesh).vertices.get(vertex) }
   claim if result is :collapsed(made) {
-    is_collapse(old mesh, made.split, mesh) and mesh.triangles.size == old mesh.triangles.size - 2
+    is_collapse(old mesh, made.split, mesh)
+      and mesh.triangles.size == old mesh.triangles.size - 2
+      and made.fits(old mesh)
+      and not pinned.has(made.split.vertex)
+      and flips_nothing(old mesh, original, made.split.vertex, made.split.parent)
   } else {
     identical(mesh, old mesh)
   }
@@ -181,6 +184,7 @@ fn possible_moves(
     mesh.vertices.has(move.vertex)
       and mesh.vertices.has(move.parent)
       and not pinned.has(move.vertex)
+      and flips_nothing(mesh, original, move.vertex, move.parent)
   }
 
   Edge { low, high } = edge
@@ -202,14 +206,23 @@ fn assess(mesh: Mesh, fans: Fans, original: Model, move: Move) -> F64? {
   proved require original.is_valid() and is_within(mesh, original) and fans.agree_with(mesh)
   proved require mesh.vertices.has(move.vertex) and mesh.vertices.has(move.parent)
   claim never panics except ["deep recursion"]
+  claim if result is not none { flips_nothing(mesh, original, move.vertex, move.parent) }
 
   points = original.vertices[..]
   var volume = 0.0
-  for id in fans.around(move.vertex) {
+  fan = fans.around(move.vertex)
+  for at, id in fan {
+    invariant every done in fan[..at] {
+      if mesh.triangles.get(done) is some(seen) and not seen.has(move.parent) {
+        faces_as_before(original, done, seen.replacing(move.vertex, move.parent))
+      }
+    }
+
     triangle = mesh.triangles[id]
     if triangle.has(move.parent) { continue }
     moved = face(points, triangle.replacing(move.vertex, move.parent))
     if not face_same_way(face(points, original.triangles[id]), moved) { return none }
+    prove faces_as_before(original, id, triangle.replacing(move.vertex, move.parent))
     volume += swept_volume(moved, points[move.vertex])
   }
 

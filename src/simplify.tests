@@ -79,6 +79,15 @@ test "the rules hold for any jumble of triangles" (scraps: List<Scrap>, seed: u6
   expect_rules_at_every_step(Model { ..torus(3, 100, seed), triangles })
 }
 
+test "a border stays even if triangles without area run back along it" {
+  var model = ground(3, 5, moss_from: 3)
+  border = seam_edges(model.triangles)
+  for (from, to, _) in border { model.triangles.push(Triangle { a: from, b: to, c: from }) }
+  coarse = simplify(model).coarse
+  expect coarse.triangles.size < model.triangles.size
+  expect seam_edges(coarse.triangles.values().filter(t => t.a != t.c)) == border
+}
+
 test "it stops only when no edge can be collapsed" (cells: Cells, is_closed: Bool, seed: u64) {
   model = if is_closed { torus(cells, 300, seed) } else { ground(cells, 30, 4, seed) }
   coarse = simplify(model).coarse

@@ -22,3 +22,92 @@ proof fn collapse_mixes_no_materials(fine: Mesh, split: Split, coarse: Mesh, ver
     and wing.has(split.vertex)
     and wing.has(split.parent)
 }
+
+proof fn seams_hold_material_boundaries(mesh: Mesh, model: Model, pinned: Set<VertexId>) {
+  require mesh.is_whole(model) and pins_seams(pinned, model)
+  claim pins_material_boundaries(pinned, mesh)
+
+  prove every vertex: VertexId {
+    is_on_seam(model.triangles, vertex) or has_one_material(mesh, vertex)
+  } by {
+    unfold is_on_seam(model.triangles, vertex)
+  }
+}
+
+proof fn spanned_by(mesh: Mesh, id: TriangleId, from: VertexId, to: VertexId) {
+  claim if mesh.triangles.get(id) is some(triangle) and spans(triangle, from, to) {
+    is_spanned(mesh, from, to, triangle.material)
+  }
+}
+
+proof fn whole_keeps_rules(mesh: Mesh, model: Model) {
+  require mesh.is_whole(model) and model.is_valid()
+  claim keeps_rules(mesh, model)
+
+  prove every id, triangle in model.triangles {
+    every from: VertexId {
+      every to: VertexId {
+        if spans(triangle, from, to) { is_spanned(mesh, from, to, triangle.material) }
+      }
+    }
+  } by {
+    spanned_by(mesh, id, from, to)
+  }
+
+  unfold keeps_rules(mesh, model)
+}
+
+// A wing's far side and its corners pass to the moved triangle next to it.
+proof fn collapse_keeps_span(
+  fine: Mesh,
+  split: Split,
+  coarse: Mesh,
+  from: VertexId,
+  to: VertexId,
+  material: MaterialId,
+) {
+  require is_collapse(fine, split, coarse) and is_spanned(fine, from, to, material)
+  require from != split.vertex and to != split.vertex
+  claim is_spanned(coarse, from, to, material)
+
+  unfold is_collapse(fine, split, coarse)
+  unfold is_spanned(fine, from, to, material)
+  prove every id: TriangleId {
+    if fine.triangles.get(id) is some(triangle) and spans(triangle, from, to) {
+      is_spanned(coarse, from, to, triangle.material)
+    }
+  } by {
+    if id == split.first.id {
+      spanned_by(coarse, split.moved[0], from, to)
+    } else if id == split.last.id {
+      spanned_by(coarse, split.moved[split.moved.size - 1], from, to)
+    } else {
+      spanned_by(coarse, id, from, to)
+    }
+  }
+}
+
+proof fn collapse_keeps_rules(fine: Mesh, split: Split, coarse: Mesh, model: Model) {
+  require is_collapse(fine, split, coarse) and coarse.has_corners() and keeps_rules(fine, model)
+  require not is_on_seam(model.triangles, split.vertex)
+  require flips_nothing(fine, model, split.vertex, split.parent)
+  claim keeps_rules(coarse, model)
+
+  unfold keeps_rules(fine, model)
+  prove every from: VertexId {
+    every to: VertexId {
+      every material: MaterialId {
+        if is_spanned(fine, from, to, material) and from != split.vertex and to != split.vertex {
+          is_spanned(coarse, from, to, material)
+        }
+      }
+    }
+  } by {
+    collapse_keeps_span(fine, split, coarse, from, to, material)
+  }
+
+  prove keeps_seams(coarse, model)
+  unfold is_collapse(fine, split, coarse)
+  prove keeps_facing(coarse, model)
+  unfold keeps_rules(coarse, model)
+}
