@@ -1,7 +1,7 @@
 // The file's header, and the checked levels that follow it. FORMAT.md has the layout.
 import crc { crc32 }
 import cursor { Cursor }
-import ./records { put_count }
+import ./fields { put_count }
 
 const magic = "PMSH"
 const version: u8 = 1

@@ -16,6 +16,14 @@ pub type Name = List<u8>
 // `libraries` are the files that define the materials. The default material has an empty name.
 pub data Palette { libraries: List<Name> = [], materials: List<Name> = [] }
 
+// A line break would let a name add statements of its own to an exported model.
+pub spec fn is_one_line(name: [u8]) -> Bool { not name.has('\n') and not name.has('\r') }
+
+pub spec fn Palette.is_valid(self) -> Bool {
+  (every name in @libraries { is_one_line(name) })
+    and (every name in @materials { is_one_line(name) })
+}
+
 pub data Model { palette: Palette, vertices: List<Point>, triangles: List<Triangle> }
 
 // Whether every vertex and material that a triangle names is there.

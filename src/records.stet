@@ -3,10 +3,12 @@
 // Lists grow as their items are read, so a false count can't make a reader allocate much.
 import cursor { Cursor }
 import leb128
+import ./fields {
+  Malformed, id_bytes, ids_bytes, offset_bytes, put_count, put_id, put_ids, put_names, put_offset,
+  put_triangle, read_count, read_id, read_ids, read_names, read_offset, read_triangle,
+}
 import ./mesh { Mesh, Split, Wing, offset_between, shifted }
-import ./model { Name, Palette, Point, Triangle }
-
-pub data Malformed {}
+import ./model { Palette, Point, TriangleId }
 
 const origin = Point { x: 0, y: 0, z: 0 }
 
@@ -65,101 +67,112 @@ pub fn decode_coarse(bytes: [u8]) -> (Palette, Mesh) {
   (Palette { libraries, materials }, mesh)
 }
 
+pub spec fn splits_bytes(splits: [Split]) -> List<u8> { splits.flat_map(split_bytes) }
+
 pub fn encode_splits(splits: [Split]) -> List<u8> {
+  claim never panics
+  claim result == splits_bytes(splits)
+
   var out = List<u8>()
-  for split in splits {
-    put_count(edit out, split.vertex)
-    put_id(edit out, split.parent, split.vertex)
-    put_offset(edit out, split.offset)
-    shape = (split.moved.size - 1) * corner_pairs + 3 * split.first.corner + split.last.corner
-    put_count(edit out, shape)
+  for at, split in splits {
+    invariant out == splits[..at].flat_map(split_bytes)
 
-    put_count(edit out, split.first.id)
-    var previous = split.first.id
-    for id in split.moved {
-      put_id(edit out, id, previous)
-      previous = id
-    }
-
-    put_id(edit out, split.last.id, previous)
+    put_split(edit out, split)
   }
 
   out
 }
 
 pub fn decode_splits(bytes: [u8]) -> List<Split> {
+  claim every written: List<Split> {
+    if bytes == splits_bytes(written) { succeeds and result == written }
+  }
+
   var input = cursor.new(bytes), splits = List<Split>()
-  while not input.is_at_end() { splits.push(read_split(edit input)) }
+  while not input.is_at_end() {
+    invariant every written: List<Split> {
+      if bytes == splits_bytes(written) {
+        splits.size <= written.size
+          and splits == written[..splits.size]
+          and input.rest == written[splits.size..].flat_map(split_bytes)
+      }
+    }
+
+    splits.push(read_split(edit input))
+  }
+
   splits
 }
 
-fn read_split(edit input: Cursor) -> Split {
-  vertex = input.varint_size()
-  parent = read_id(edit input, vertex)
-  offset = read_offset(edit input)
-  shape = input.varint_size()
+spec fn split_bytes(split: Split) -> List<u8> {
+  opaque
 
-  first = Wing { id: input.varint_size(), corner: shape / 3 % 3 }
-  var previous = read_id(edit input, first.id)
-  var moved: List<Size> = [previous]
-  for _ in 0..shape / corner_pairs {
-    previous = read_id(edit input, previous)
-    moved.push(previous)
+  claim result.size > 0
+
+  leb128.encoding(split.vertex)
+    + id_bytes(split.parent, split.vertex)
+    + offset_bytes(split.offset)
+    + leb128.encoding(shape_of(split))
+    + triangle_ids_bytes(split)
+}
+
+spec fn shape_of(split: Split) -> Int {
+  claim result >= 0
+  claim result / 9 + 1 == split.moved.size
+    and result / 3 % 3 == split.first.corner
+    and result % 3 == split.last.corner
+
+  9 * (split.moved.size - 1) + 3 * split.first.corner + split.last.corner
+}
+
+spec fn triangle_ids_bytes(split: Split) -> List<u8> {
+  leb128.encoding(split.first.id)
+    + ids_bytes(split.moved, split.first.id)
+    + id_bytes(split.last.id, split.moved[split.moved.size - 1])
+}
+
+fn put_split(edit out: List<u8>, split: Split) {
+  claim out == old out + split_bytes(split)
+
+  put_count(edit out, split.vertex)
+  put_id(edit out, split.parent, split.vertex)
+  put_offset(edit out, split.offset)
+  shape = (split.moved.size - 1) * corner_pairs + 3 * split.first.corner + split.last.corner
+  put_count(edit out, shape)
+
+  put_count(edit out, split.first.id)
+  put_ids(edit out, split.moved, split.first.id)
+  put_id(edit out, split.last.id, split.moved[split.moved.size - 1])
+}
+
+fn read_split(edit input: Cursor) -> Split {
+  claim if succeeds { input.rest.size < old input.rest.size }
+  claim every split: Split {
+    if (old input.rest).starts_with(split_bytes(split)) {
+      succeeds and result == split and old input.rest == split_bytes(split) + input.rest
+    }
   }
 
-  last = Wing { id: read_id(edit input, previous), corner: shape % 3 }
+  vertex = read_count(edit input)
+  parent = read_id(edit input, vertex)
+  offset = read_offset(edit input)
+  shape = read_count(edit input)
+  (first, moved, last) = read_triangle_ids(edit input, shape)
   Split { vertex, parent, offset, moved, first, last }
 }
 
-pub fn put_count(edit out: List<u8>, count: Size) { leb128.put(edit out, u64(count)) }
-
-// Neighbors tend to have close ids, so an id is written as its difference from a related one.
-fn put_id(edit out: List<u8>, id: Size, near: Size) { leb128.put_zigzag(edit out, id - near) }
-
-fn read_id(edit input: Cursor, near: Size) -> Size {
-  id = input.zigzag_varint().checked_add(near) else fail Malformed {}
-  Size.of(id) else fail Malformed {}
-}
-
-fn put_offset(edit out: List<u8>, offset: Point) {
-  for amount in [offset.x, offset.y, offset.z] { leb128.put_zigzag(edit out, amount) }
-}
-
-fn read_offset(edit input: Cursor) -> Point {
-  Point { x: input.zigzag_varint(), y: input.zigzag_varint(), z: input.zigzag_varint() }
-}
-
-fn put_triangle(edit out: List<u8>, triangle: Triangle) {
-  put_count(edit out, triangle.a)
-  put_id(edit out, triangle.b, triangle.a)
-  put_id(edit out, triangle.c, triangle.a)
-  put_count(edit out, triangle.material)
-}
-
-fn read_triangle(edit input: Cursor) -> Triangle {
-  a = input.varint_size()
-  Triangle {
-    a,
-    b: read_id(edit input, a),
-    c: read_id(edit input, a),
-    material: input.varint_size(),
-  }
-}
-
-fn put_names(edit out: List<u8>, names: [Name]) {
-  put_count(edit out, names.size)
-  for name in names { cursor.put_length_prefixed(edit out, name) }
-}
-
-fn read_names(edit input: Cursor) -> List<Name> {
-  var names = List<Name>()
-  for _ in 0..input.varint_size() {
-    name = input.length_prefixed()
-
-    // A line break would let a name add statements of its own to an exported model.
-    if name.has('\n') or name.has('\r') { fail Malformed {} }
-    names.push(name)
+fn read_triangle_ids(edit input: Cursor, shape: Size) -> (Wing, List<TriangleId>, Wing) {
+  claim if succeeds { input.rest.size < old input.rest.size and result.1.size > 0 }
+  claim every split: Split {
+    if shape == shape_of(split) and (old input.rest).starts_with(triangle_ids_bytes(split)) {
+      succeeds
+        and result == (split.first, split.moved, split.last)
+        and old input.rest == triangle_ids_bytes(split) + input.rest
+    }
   }
 
-  names
+  first = Wing { id: read_count(edit input), corner: shape / 3 % 3 }
+  moved = read_ids(edit input, shape / corner_pairs + 1, first.id)
+  last = Wing { id: read_id(edit input, moved[moved.size - 1]), corner: shape % 3 }
+  (first, moved, last)
 }

@@ -1,3 +1,4 @@
+import ./model { Triangle }
 import ./shapes { ground, stone_and_moss }
 
 test "a split, worked by hand" {
