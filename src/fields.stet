@@ -148,7 +148,16 @@ pub fn read_offset(edit input: Cursor) -> Point {
   }
 }
 
+pub spec fn triangle_bytes(triangle: Triangle) -> List<u8> {
+  leb128.encoding(triangle.a)
+    + id_bytes(triangle.b, triangle.a)
+    + id_bytes(triangle.c, triangle.a)
+    + leb128.encoding(triangle.material)
+}
+
 pub fn put_triangle(edit out: List<u8>, triangle: Triangle) {
+  claim out == old out + triangle_bytes(triangle)
+
   put_count(edit out, triangle.a)
   put_id(edit out, triangle.b, triangle.a)
   put_id(edit out, triangle.c, triangle.a)
@@ -156,6 +165,12 @@ pub fn put_triangle(edit out: List<u8>, triangle: Triangle) {
 }
 
 pub fn read_triangle(edit input: Cursor) -> Triangle {
+  claim every triangle: Triangle {
+    if (old input.rest).starts_with(triangle_bytes(triangle)) {
+      succeeds and result == triangle and old input.rest == triangle_bytes(triangle) + input.rest
+    }
+  }
+
   a = read_count(edit input)
   Triangle {
     a,
@@ -165,22 +180,58 @@ pub fn read_triangle(edit input: Cursor) -> Triangle {
   }
 }
 
+spec fn name_bytes(name: Name) -> List<u8> { leb128.encoding(name.size) + name }
+
+fn read_name(edit input: Cursor) -> Name {
+  claim if succeeds { is_one_line(result) }
+  claim every name: Name {
+    if is_one_line(name) and (old input.rest).starts_with(name_bytes(name)) {
+      succeeds and result == name and old input.rest == name_bytes(name) + input.rest
+    }
+  }
+
+  found = input.length_prefixed()
+  if found.has('\n') or found.has('\r') { fail Malformed {} }
+  found
+}
+
+pub spec fn names_bytes(names: [Name]) -> List<u8> {
+  leb128.encoding(names.size) + names.flat_map(name_bytes)
+}
+
 pub fn put_names(edit out: List<u8>, names: [Name]) {
+  claim out == old out + names_bytes(names)
+
   put_count(edit out, names.size)
-  for name in names { cursor.put_length_prefixed(edit out, name) }
+  for at, name in names {
+    invariant out == old out + leb128.encoding(names.size) + names[..at].flat_map(name_bytes)
+
+    cursor.put_length_prefixed(edit out, name)
+  }
 }
 
 pub fn read_names(edit input: Cursor) -> List<Name> {
-  claim if succeeds {
-    every name in result { is_one_line(name) }
+  claim if succeeds { result.all(is_one_line) }
+  claim every names: List<Name> {
+    if names.all(is_one_line) and (old input.rest).starts_with(names_bytes(names)) {
+      succeeds and result == names and old input.rest == names_bytes(names) + input.rest
+    }
   }
 
-  var names = List<Name>()
-  for _ in 0..input.varint_size() {
-    name = input.length_prefixed()
-    if name.has('\n') or name.has('\r') { fail Malformed {} }
-    names.push(name)
+  count = read_count(edit input)
+  var found = List<Name>()
+  for at in 0..count {
+    invariant every names: List<Name> {
+      if names.all(is_one_line) and (old input.rest).starts_with(names_bytes(names)) {
+        count == names.size
+          and found == names[..at]
+          and old input.rest
+            == leb128.encoding(count) + names[..at].flat_map(name_bytes) + input.rest
+      }
+    }
+
+    found.push(read_name(edit input))
   }
 
-  names
+  found
 }

@@ -1,71 +1,20 @@
 // The bytes of one level: the coarse model, or a group of splits. FORMAT.md has the layout.
 //
 // Lists grow as their items are read, so a false count can't make a reader allocate much.
+part coarse_record
+
 import cursor { Cursor }
 import leb128
 import ./fields {
-  Malformed, id_bytes, ids_bytes, offset_bytes, put_count, put_id, put_ids, put_names, put_offset,
-  put_triangle, read_count, read_id, read_ids, read_names, read_offset, read_triangle,
+  Malformed, id_bytes, ids_bytes, names_bytes, offset_bytes, put_count, put_id, put_ids, put_names,
+  put_offset, put_triangle, read_count, read_id, read_ids, read_names, read_offset, read_triangle,
+  triangle_bytes,
 }
 import ./mesh { Mesh, Split, Wing, offset_between, shifted }
-import ./model { Palette, Point, TriangleId }
-
-const origin = Point { x: 0, y: 0, z: 0 }
+import ./model { Palette, Point, Triangle, TriangleId, VertexId }
 
 // Each of a split's two wings has one of three corners.
 const corner_pairs = 9
-
-pub fn encode_coarse(palette: Palette, mesh: Mesh) -> List<u8> {
-  var out = List<u8>()
-  put_names(edit out, palette.libraries)
-  put_names(edit out, palette.materials)
-
-  put_count(edit out, mesh.vertices.size)
-  var last_vertex: Size = 0, last_point = origin
-  for entry in mesh.vertices.entry_list().sorted_by(vertex => vertex.key) {
-    put_id(edit out, entry.key, last_vertex)
-    put_offset(edit out, offset_between(last_point, entry.value))
-    (last_vertex, last_point) = (entry.key, entry.value)
-  }
-
-  put_count(edit out, mesh.triangles.size)
-  var last_triangle: Size = 0
-  for entry in mesh.triangles.entry_list().sorted_by(triangle => triangle.key) {
-    put_id(edit out, entry.key, last_triangle)
-    put_triangle(edit out, entry.value)
-    last_triangle = entry.key
-  }
-
-  out
-}
-
-pub fn decode_coarse(bytes: [u8]) -> (Palette, Mesh) {
-  claim if succeeds { result.1.is_valid(result.0) }
-
-  var input = cursor.new(bytes), mesh = Mesh { vertices: Map(), triangles: Map() }
-  libraries = read_names(edit input)
-  materials = read_names(edit input)
-
-  var vertex: Size = 0, point = origin
-  for _ in 0..input.varint_size() {
-    vertex = read_id(edit input, vertex)
-    point = shifted(point, read_offset(edit input))
-    if mesh.vertices.has(vertex) { fail Malformed {} }
-    mesh.vertices[vertex] = point
-  }
-
-  var id: Size = 0
-  for _ in 0..input.varint_size() {
-    id = read_id(edit input, id)
-    triangle = read_triangle(edit input)
-    if mesh.triangles.has(id) or triangle.material >= materials.size { fail Malformed {} }
-    if not triangle.corners().all(corner => mesh.vertices.has(corner)) { fail Malformed {} }
-    mesh.triangles[id] = triangle
-  }
-
-  if not input.is_at_end() { fail Malformed {} }
-  (Palette { libraries, materials }, mesh)
-}
 
 pub spec fn splits_bytes(splits: [Split]) -> List<u8> { splits.flat_map(split_bytes) }
 
