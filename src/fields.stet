@@ -15,7 +15,10 @@ pub fn put_count(edit out: List<u8>, count: Size) {
 }
 
 pub fn read_count(edit input: Cursor) -> Size {
-  claim if succeeds { input.rest.size < old input.rest.size }
+  claim if succeeds {
+    input.rest.size < old input.rest.size and (old input.rest).ends_with(input.rest)
+  }
+
   claim every count: Size {
     if (old input.rest).starts_with(leb128.encoding(count)) {
       succeeds and result == count and old input.rest == leb128.encoding(count) + input.rest

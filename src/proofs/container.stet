@@ -1,0 +1,67 @@
+// What a written file still holds after a cut, and which damage is sure to be noticed.
+part of container
+
+proof fn contents_around(bodies: [Body], index: Int) {
+  require 0 <= index < bodies.size
+  claim contents(bodies[..index + 1]) == contents(bodies[..index]) + bodies[index].bytes
+  claim contents(bodies)
+    == contents(bodies[..index]) + bodies[index].bytes + contents(bodies[index + 1..])
+
+  prove bodies == bodies[..index] + [bodies[index]] + bodies[index + 1..]
+}
+
+pub proof fn cut_file_stores_bodies(file: Container, bodies: [Body]) {
+  require are_levels_of(file.levels, bodies) and file.bytes.is_prefix_of(file_bytes(bodies))
+  claim file.stores(bodies)
+
+  prove every index, level in file.levels {
+    if level.end <= file.bytes.size { file.bytes[level.start..level.end] == bodies[index].bytes }
+  } by {
+    contents_around(bodies, index)
+  }
+}
+
+// A level with one changed byte is always refused.
+pub proof fn changed_level_is_refused(
+  sound: Container,
+  changed: Container,
+  index: Size,
+  at: Size,
+  byte: u8,
+) {
+  require index < sound.levels.size and changed.levels == sound.levels
+  require sound.levels[index].start <= at < sound.levels[index].end <= sound.bytes.size
+  require byte != sound.bytes[at] and changed.bytes == sound.bytes.with_item_at(at, byte)
+  claim if sound.body(index) succeeds { changed.body(index) fails DamagedLevel }
+
+  Level { start, end, .. } = sound.levels[index]
+  prove changed.bytes[start..end] == sound.bytes[start..end].with_item_at(at - start, byte)
+  crc32_shows_change(0, sound.bytes[start..end], at - start, byte)
+}
+
+// So is a header, unless the change makes it seem to end somewhere else. Then it's only refused
+// because the bytes there are most unlikely to be the right checksum.
+pub proof fn changed_header_is_refused(sound: Container, at: Size, byte: u8) {
+  require at < sound.levels[0].start and byte != sound.bytes[at]
+  claim if open(sound.bytes.with_item_at(at, byte)) returns changed {
+    changed.levels[0].start != sound.levels[0].start
+  }
+
+  size = sound.levels[0].start
+  prove sound.bytes.with_item_at(at, byte)[..size] == sound.bytes[..size].with_item_at(at, byte)
+  change_breaks_checksum(sound.bytes[..size], at, byte)
+}
+
+proof fn change_breaks_checksum(header: [u8], at: Size, byte: u8) {
+  require ends_with_its_checksum(header) and at < header.size and byte != header[at]
+  claim not ends_with_its_checksum(header.with_item_at(at, byte))
+
+  end = header.size - 4
+  changed = header.with_item_at(at, byte)
+  if at < end {
+    prove changed[..end] == header[..end].with_item_at(at, byte) and changed[end..] == header[end..]
+    crc32_shows_change(0, header[..end], at, byte)
+  } else {
+    prove changed[..end] == header[..end] and changed[end..][at - end] != header[end..][at - end]
+  }
+}
