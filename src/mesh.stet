@@ -3,6 +3,8 @@
 // A collapse merges a vertex into a neighbor, its parent, which stays where it is. The two
 // triangles beside their edge, its wings, disappear, and the vertex's other triangles move to the
 // parent. No new position is ever made up, so the split that undoes a collapse is exact.
+part proofs/mesh
+
 import ./geometry { Face, face_same_way, is_unflipped }
 import ./model { Model, Palette, Point, Triangle, TriangleId, VertexId }
 
@@ -87,11 +89,49 @@ pub fn Mesh.of(model: Model) -> Mesh {
   mesh
 }
 
+// Whether the model has just this mesh's vertices and triangles, in the order of their ids.
+pub spec fn Mesh.is_listed_in(self, model: Model) -> Bool {
+  opaque
+  any vertex_ids: List<VertexId> {
+    any triangle_ids: List<TriangleId> { @is_listed_by(model, vertex_ids, triangle_ids) }
+  }
+}
+
+pub spec fn Mesh.is_listed_by(
+  self,
+  model: Model,
+  vertex_ids: [VertexId],
+  triangle_ids: [TriangleId],
+) -> Bool {
+  are_sorted_ids(vertex_ids, @vertices)
+    and are_sorted_ids(triangle_ids, @triangles)
+    and model.vertices.size == vertex_ids.size
+    and model.triangles.size == triangle_ids.size
+    and (every at, point in model.vertices { @vertices.get(vertex_ids[at]) == point })
+    and every at, triangle in model.triangles {
+      vertex_ids.get(triangle.a) is some(a)
+        and vertex_ids.get(triangle.b) is some(b)
+        and vertex_ids.get(triangle.c) is some(c)
+        and @triangles.get(triangle_ids[at]) == Triangle { ..triangle, a, b, c }
+    }
+}
+
+pub spec fn are_rising(ids: [Size]) -> Bool {
+  every later in 0..ids.size {
+    every earlier in 0..later { ids[earlier] < ids[later] }
+  }
+}
+
+spec fn are_sorted_ids<T>(ids: [Size], items: Map<Size, T>) -> Bool {
+  are_rising(ids) and every id: Size { ids.has(id) == items.has(id) }
+}
+
 // Lists what's there in its original order, and renumbers the vertices to close the gaps.
 pub fn Mesh.to_model(self, take palette: Palette) -> Model {
   proved require @is_valid(palette)
   claim never panics
-  claim result.is_valid()
+  claim terminates
+  claim result.is_valid() and result.palette == palette and @is_listed_in(result)
   claim result.triangles.size == @triangles.size
 
   vertex_ids = sorted_ids(@vertices)
@@ -110,22 +150,21 @@ pub fn Mesh.to_model(self, take palette: Palette) -> Model {
     if @vertices.has(id) { new_ids.get(id) is some(at) and vertex_ids.get(at) == id }
   }
 
-  triangles = sorted_ids(@triangles).map(id => {
+  triangle_ids = sorted_ids(@triangles)
+  triangles = triangle_ids.map(id => {
     triangle = @triangles[id]
     Triangle { ..triangle, a: new_ids[triangle.a], b: new_ids[triangle.b], c: new_ids[triangle.c] }
   })
 
-  Model { palette, vertices, triangles }
+  model = Model { palette, vertices, triangles }
+  prove @is_listed_by(model, vertex_ids, triangle_ids)
+  model
 }
 
-pub fn sorted_ids<T>(items: Map<Size, T>) -> List<Size> {
+fn sorted_ids<T>(items: Map<Size, T>) -> List<Size> {
   claim never panics
   claim terminates
-  claim result.size == items.size
-  claim every id: Size { result.has(id) == items.has(id) }
-  claim every later in 0..result.size {
-    every earlier in 0..later { result[earlier] < result[later] }
-  }
+  claim result.size == items.size and are_sorted_ids(result, items)
 
   items.keys().sorted()
 }

@@ -1,7 +1,9 @@
 // What a mesh has to keep of its original model, at every level of detail.
+part proofs/rules
+
 import ./geometry { Face, is_unflipped }
-import ./mesh { Mesh }
-import ./model { MaterialId, Model, Triangle, TriangleId, VertexId }
+import ./mesh { Mesh, are_rising }
+import ./model { MaterialId, Model, Point, Triangle, TriangleId, VertexId }
 import ./seams { has_edge, is_on_seam }
 
 pub spec fn keeps_rules(mesh: Mesh, model: Model) -> Bool {
@@ -73,4 +75,57 @@ pub spec fn is_spanned(mesh: Mesh, from: VertexId, to: VertexId, material: Mater
   any id: TriangleId {
     mesh.triangles.get(id) is some(kept) and spans(kept, from, to) and kept.material == material
   }
+}
+
+// The same rules for an exported model, whose vertices and triangles have been renumbered.
+pub spec fn is_faithful(exported: Model, original: Model) -> Bool {
+  (every point in exported.vertices { original.vertices.has(point) })
+    and has_seams_of(exported, original)
+    and any ids: List<TriangleId> { has_triangles_of(exported, original, ids) }
+}
+
+spec fn has_seams_of(exported: Model, original: Model) -> Bool {
+  every triangle in original.triangles {
+    every from: VertexId {
+      every to: VertexId {
+        if spans(triangle, from, to)
+            and is_on_seam(original.triangles, from)
+            and is_on_seam(original.triangles, to) {
+          has_span_at(
+            exported,
+            original.vertices.get(from),
+            original.vertices.get(to),
+            triangle.material,
+          )
+        }
+      }
+    }
+  }
+}
+
+spec fn has_span_at(model: Model, start: Point?, end: Point?, material: MaterialId) -> Bool {
+  opaque
+  any triangle in model.triangles {
+    any from in 0..model.vertices.size {
+      any to in 0..model.vertices.size {
+        spans(triangle, from, to)
+          and triangle.material == material
+          and start == model.vertices[from]
+          and end == model.vertices[to]
+      }
+    }
+  }
+}
+
+// Each exported triangle stands for a different one of the original's, which `ids` gives.
+spec fn has_triangles_of(exported: Model, original: Model, ids: [TriangleId]) -> Bool {
+  ids.size == exported.triangles.size
+    and are_rising(ids)
+    and every at, triangle in exported.triangles {
+      original.triangles.get(ids[at]) is some(source)
+        and triangle.material == source.material
+        and face_in(original, source) is some(before)
+        and face_in(exported, triangle) is some(after)
+        and (after == before or is_unflipped(before, after))
+    }
 }

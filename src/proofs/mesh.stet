@@ -1,0 +1,92 @@
+// Why the order in which a mesh was built makes no difference to the model that lists it.
+part of mesh
+
+proof fn same_rising_ids(one: [Size], other: [Size]) {
+  require are_rising(one) and are_rising(other)
+  require every id: Size { one.has(id) == other.has(id) }
+  claim one == other
+
+  same_members_sorted(one, other, (a, b) => a < b)
+}
+
+pub proof fn match_is_listed_too(mesh: Mesh, other: Mesh, model: Model) {
+  require mesh.matches(other) and mesh.is_listed_in(model)
+  claim other.is_listed_in(model)
+
+  prove every vertex_ids: List<VertexId> {
+    every triangle_ids: List<TriangleId> {
+      if mesh.is_listed_by(model, vertex_ids, triangle_ids) {
+        other.is_listed_by(model, vertex_ids, triangle_ids)
+      }
+    }
+  }
+}
+
+pub proof fn has_one_listing(mesh: Mesh, one: Model, other: Model) {
+  require mesh.is_listed_in(one) and mesh.is_listed_in(other) and one.palette == other.palette
+  claim one == other
+
+  prove every vertex_ids: List<VertexId> {
+    every triangle_ids: List<TriangleId> {
+      if mesh.is_listed_by(one, vertex_ids, triangle_ids) { one == other }
+    }
+  } by {
+    listing_has_these_ids(mesh, other, vertex_ids, triangle_ids)
+    prove every at, point in one.vertices { other.vertices[at] == point }
+    prove every at, triangle in one.triangles { other.triangles[at] == triangle }
+  }
+}
+
+proof fn listing_has_these_ids(
+  mesh: Mesh,
+  model: Model,
+  vertex_ids: [VertexId],
+  triangle_ids: [TriangleId],
+) {
+  require mesh.is_listed_in(model)
+  require are_sorted_ids(vertex_ids, mesh.vertices) and are_sorted_ids(triangle_ids, mesh.triangles)
+  claim mesh.is_listed_by(model, vertex_ids, triangle_ids)
+
+  prove every vertices: List<VertexId> {
+    every triangles: List<TriangleId> {
+      if mesh.is_listed_by(model, vertices, triangles) {
+        vertices == vertex_ids and triangles == triangle_ids
+      }
+    }
+  } by {
+    same_rising_ids(vertices, vertex_ids)
+    same_rising_ids(triangles, triangle_ids)
+  }
+}
+
+pub proof fn whole_mesh_lists_its_model(mesh: Mesh, original: Model, listed: Model) {
+  require mesh.is_whole(original)
+    and mesh.is_listed_in(listed)
+    and listed.palette == original.palette
+  claim listed == original
+
+  prove every vertex_ids: List<VertexId> {
+    every triangle_ids: List<TriangleId> {
+      if mesh.is_listed_by(listed, vertex_ids, triangle_ids) { listed == original }
+    }
+  } by {
+    ids_count_up(vertex_ids, original.vertices.size)
+    ids_count_up(triangle_ids, original.triangles.size)
+    prove every at, point in listed.vertices { original.vertices[at] == point }
+    prove every at, triangle in listed.triangles { original.triangles[at] == triangle }
+  }
+}
+
+proof fn ids_count_up(ids: [Size], count: Size) {
+  require are_rising(ids) and every id: Size { ids.has(id) == (id < count) }
+  decreases count
+  claim ids.size == count and every at, id in ids { id == at }
+
+  if count == 0 {
+    prove if ids.size > 0 { ids.has(ids[0]) }
+  } else {
+    prove ids.has(count - 1) and ids.has(ids[ids.size - 1])
+    prove ids[ids.size - 1] == count - 1
+    ids_count_up(ids[..ids.size - 1], count - 1)
+  }
+}

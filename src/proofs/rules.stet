@@ -1,0 +1,75 @@
+// Why renumbering a mesh for export keeps the rules.
+part of rules
+
+pub proof fn listing_is_faithful(mesh: Mesh, original: Model, exported: Model) {
+  require keeps_rules(mesh, original) and mesh.is_listed_in(exported)
+  claim is_faithful(exported, original)
+
+  prove every vertex_ids: List<VertexId> {
+    every triangle_ids: List<TriangleId> {
+      if mesh.is_listed_by(exported, vertex_ids, triangle_ids) { is_faithful(exported, original) }
+    }
+  } by {
+    unfold keeps_rules(mesh, original)
+    prove every from: VertexId {
+      every to: VertexId {
+        every material: MaterialId {
+          if is_spanned(mesh, from, to, material) {
+            has_span_at(exported, original.vertices.get(from), original.vertices.get(to), material)
+          }
+        }
+      }
+    } by {
+      span_is_listed(mesh, original, exported, vertex_ids, triangle_ids, from, to, material)
+    }
+
+    prove has_seams_of(exported, original)
+    triangles_are_listed(mesh, original, exported, vertex_ids, triangle_ids)
+  }
+}
+
+proof fn triangles_are_listed(
+  mesh: Mesh,
+  original: Model,
+  exported: Model,
+  vertex_ids: [VertexId],
+  triangle_ids: [TriangleId],
+) {
+  require is_within(mesh, original) and keeps_facing(mesh, original)
+  require mesh.is_listed_by(exported, vertex_ids, triangle_ids)
+  claim has_triangles_of(exported, original, triangle_ids)
+
+  prove every at, triangle in exported.triangles {
+    mesh.triangles.get(triangle_ids[at]) is some(kept)
+      and face_in(exported, triangle) is not none
+      and face_in(exported, triangle) == face_in(original, kept)
+  }
+}
+
+proof fn span_is_listed(
+  mesh: Mesh,
+  original: Model,
+  exported: Model,
+  vertex_ids: [VertexId],
+  triangle_ids: [TriangleId],
+  from: VertexId,
+  to: VertexId,
+  material: MaterialId,
+) {
+  require is_within(mesh, original) and mesh.is_listed_by(exported, vertex_ids, triangle_ids)
+  require is_spanned(mesh, from, to, material)
+  claim has_span_at(exported, original.vertices.get(from), original.vertices.get(to), material)
+
+  unfold is_spanned(mesh, from, to, material)
+  prove every at, id in triangle_ids {
+    if mesh.triangles.get(id) is some(kept) and spans(kept, from, to) {
+      has_span_at(exported, original.vertices.get(from), original.vertices.get(to), kept.material)
+    }
+  } by {
+    if vertex_ids.find(from) is some(start) and vertex_ids.find(to) is some(end) {
+      prove spans(exported.triangles[at], start, end)
+      prove original.vertices.get(from) == exported.vertices[start]
+        and original.vertices.get(to) == exported.vertices[end]
+    }
+  }
+}
