@@ -1,9 +1,10 @@
 // Packs a model into a progressive file, and unpacks as much of one as a budget allows.
 import ./container { Body, Container, DamagedLevel }
-import ./mesh { Mesh, Split, triangles_per_split }
+import ./mesh { Mesh, Split, is_collapse, triangles_per_split }
 import ./model { Model, Palette }
+import ./packing { Packing, are_bodies_of, is_group_of, is_packing_of }
 import ./records
-import ./simplify { simplify }
+import ./simplify { Progression, simplify }
 
 // Each level adds a quarter to the triangles. So a large model has few levels, and yet a cut wastes
 // at most about a fifth of the triangles that were sent.
@@ -18,22 +19,51 @@ pub const no_budget: Size = 1 << 56
 pub fn pack(model: Model) -> List<u8> {
   proved require model.is_valid()
   claim restores(result, model)
+  claim is_packing_of(result, model)
 
-  progression = simplify(model)
-  var triangles = progression.coarse.triangles.size, rest = progression.splits[..]
-  var bodies: List<Body> = [
-    Body { triangles, bytes: records.encode_coarse(model.palette, progression.coarse) },
-  ]
-  while not rest.is_empty() {
-    group = rest.first_items(splits_in_level_after(triangles))
-    rest = rest[group.size..]
-    triangles += triangles_per_split * group.size
-    bodies.push(Body { triangles, bytes: records.encode_splits(group) })
-  }
-
-  file = container.write(bodies)
+  file = encode(model)
   if not restores(file, model) { panic("the packed file doesn't restore the model") }
   file
+}
+
+fn encode(model: Model) -> List<u8> {
+  proved require model.is_valid()
+  claim never panics except ["deep recursion"]
+  claim is_packing_of(result, model)
+
+  progression = simplify(model)
+  bodies = make_levels(model.palette, progression)
+  prove Packing { model, progression, bodies }.is_sound()
+  container.write(bodies)
+}
+
+fn make_levels(palette: Palette, progression: Progression) -> List<Body> {
+  claim never panics
+  claim are_bodies_of(result, palette, progression)
+    and result[result.size - 1].triangles == progression.triangles_at(progression.splits.size)
+
+  var triangles = progression.coarse.triangles.size, done: Size = 0
+  var bodies: List<Body> = [
+    Body { triangles, bytes: records.encode_coarse(palette, progression.coarse) },
+  ]
+  while done < progression.splits.size {
+    invariant done <= progression.splits.size and triangles == progression.triangles_at(done)
+    invariant are_bodies_of(bodies, palette, progression)
+      and bodies[bodies.size - 1].triangles == triangles
+
+    group = progression.splits[done..].first_items(splits_in_level_after(triangles))
+    body = Body {
+      triangles: triangles + triangles_per_split * group.size,
+      bytes: records.encode_splits(group),
+    }
+
+    prove group == progression.splits[done..done + group.size]
+    prove is_group_of(body, triangles, progression)
+    (done, triangles) = (done + group.size, body.triangles)
+    bodies.push(body)
+  }
+
+  bodies
 }
 
 fn splits_in_level_after(triangles: Size) -> Size {
@@ -51,17 +81,30 @@ pub type Unpacked {
   pub readonly mesh: Mesh,
   pub readonly level: Size,
 }
-  claim @mesh.is_valid(@palette)
+  claim @palette.is_valid() and @mesh.is_valid(@palette)
 
 pub fn Unpacked.model(self) -> Model { @mesh.to_model(@palette) }
+
+pub spec fn Unpacked.is_from(self, packing: Packing) -> Bool {
+  @palette == packing.model.palette and packing.progression.has_stage(@mesh)
+}
 
 pub type NoModel = over_budget | cut_short
 
 // Returns the most detailed model within the budget. Levels that it doesn't need aren't looked at.
 pub fn unpack(file: Container, budget: Size) -> Unpacked {
   claim never panics
+  claim terminates
   claim if succeeds { result.mesh.triangles.size <= budget }
-  claim if succeeds { result.level < file.levels.size }
+  claim if succeeds {
+    file.levels.get(result.level) is some(used)
+      and used.end <= file.bytes.size
+      and result.mesh.triangles.size <= used.triangles
+  }
+
+  claim (fails NoModel.over_budget) == (budget < file.levels[0].triangles)
+  claim (fails NoModel.cut_short)
+    == (file.levels[0].triangles <= budget and file.bytes.size < file.levels[0].end)
   claim if fails DamagedLevel { index: damaged } { damaged < file.levels.size }
 
   // It only leaves room in the budget if it has used up every level that arrived whole.
@@ -70,10 +113,22 @@ pub fn unpack(file: Container, budget: Size) -> Unpacked {
       and if file.levels.get(result.level + 1) is some(next) { file.bytes.size < next.end }
   }
 
+  // What `pack` wrote is never called damaged, wherever it's cut, and gives one of its stages.
+  claim every packing: Packing {
+    if packing.is_in(file) {
+      not fails DamagedLevel and if succeeds { result.is_from(packing) }
+    }
+  }
+
   if file.levels[0].triangles > budget { fail NoModel.over_budget }
   var unpacked = unpack_coarse(file)
   for index in 1..file.levels.size {
     invariant unpacked.level == index - 1 and unpacked.mesh.triangles.size <= budget
+    invariant file.levels[index - 1].end <= file.bytes.size
+      and unpacked.mesh.triangles.size <= file.levels[index - 1].triangles
+    invariant every packing: Packing {
+      if packing.is_in(file) { unpacked.is_from(packing) }
+    }
 
     // While there's room, each level so far has been applied in full.
     invariant if has_room(unpacked.mesh, budget) {
@@ -94,6 +149,12 @@ pub fn has_room(mesh: Mesh, budget: Size) -> Bool {
 }
 
 fn unpack_coarse(file: Container) -> Unpacked {
+  claim every packing: Packing {
+    if packing.is_in(file) {
+      not fails DamagedLevel and if succeeds { result.is_from(packing) }
+    }
+  }
+
   body = file.body(0) else fail NoModel.cut_short
   (palette, mesh) = records.decode_coarse(body) catch _ { fail DamagedLevel { index: 0 } }
   if mesh.triangles.size != file.levels[0].triangles { fail DamagedLevel { index: 0 } }
@@ -102,8 +163,27 @@ fn unpack_coarse(file: Container) -> Unpacked {
 
 fn read_group(file: Container, index: Size) -> List<Split>? {
   require 0 < index < file.levels.size
+  claim every packing: Packing {
+    if packing.is_in(file) {
+      succeeds
+        and if result is some(group) {
+          packing.progression.continues_with(file.levels[index - 1].triangles, group)
+        }
+    }
+  }
 
   body = try file.body(index)
+  prove every packing: Packing {
+    if packing.is_in(file) {
+      body == packing.bodies[index].bytes
+        and is_group_of(
+          packing.bodies[index],
+          file.levels[index - 1].triangles,
+          packing.progression,
+        )
+    }
+  }
+
   splits = records.decode_splits(body) catch _ { fail DamagedLevel { index } }
   added = file.levels[index].triangles - file.levels[index - 1].triangles
   if triangles_per_split * splits.size != added { fail DamagedLevel { index } }
@@ -113,6 +193,7 @@ fn read_group(file: Container, index: Size) -> List<Split>? {
 // Applies splits for as long as there's room. Returns false if one doesn't fit the mesh.
 fn refine_within(edit mesh: Mesh, splits: [Split], budget: Size) -> Bool {
   claim if old mesh.triangles.size <= budget { mesh.triangles.size <= budget }
+  claim mesh.triangles.size <= old mesh.triangles.size + triangles_per_split * splits.size
   claim if result and has_room(mesh, budget) {
     mesh.triangles.size == old mesh.triangles.size + triangles_per_split * splits.size
   }
@@ -121,10 +202,33 @@ fn refine_within(edit mesh: Mesh, splits: [Split], budget: Size) -> Bool {
     if (old mesh).is_valid(palette) { mesh.is_valid(palette) }
   }
 
-  for split in splits {
+  claim every progression: Progression {
+    if progression.leads_on(old mesh, splits) { result and progression.has_stage(mesh) }
+  }
+
+  for at, split in splits {
+    invariant every progression: Progression {
+      if progression.leads_on(old mesh, splits) { progression.leads_on(mesh, splits[at..]) }
+    }
+
     if not has_room(mesh, budget) { break }
-    if not mesh.refine(split) { return false }
+    if not refine_stage(edit mesh, split) { return false }
   }
 
   true
+}
+
+// This is `Mesh.refine`, with its claim put in terms of stages.
+fn refine_stage(edit mesh: Mesh, split: Split) -> Bool {
+  claim every progression: Progression {
+    if progression.leads_on(old mesh, [split]) { result and progression.has_stage(mesh) }
+  }
+
+  prove every progression: Progression {
+    if progression.leads_on(mesh, [split]) {
+      is_collapse(progression.stages[progression.stage_with(mesh.triangles.size) + 1], split, mesh)
+    }
+  }
+
+  mesh.refine(split)
 }

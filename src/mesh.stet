@@ -128,7 +128,7 @@ spec fn are_sorted_ids<T>(ids: [Size], items: Map<Size, T>) -> Bool {
 
 // Lists what's there in its original order, and renumbers the vertices to close the gaps.
 pub fn Mesh.to_model(self, take palette: Palette) -> Model {
-  proved require @is_valid(palette)
+  proved require palette.is_valid() and @is_valid(palette)
   claim never panics
   claim terminates
   claim result.is_valid() and result.palette == palette and @is_listed_in(result)

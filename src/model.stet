@@ -26,9 +26,9 @@ pub spec fn Palette.is_valid(self) -> Bool {
 
 pub data Model { palette: Palette, vertices: List<Point>, triangles: List<Triangle> }
 
-// Whether every vertex and material that a triangle names is there.
+// Whether its names can be written, and every vertex and material that a triangle names is there.
 pub spec fn Model.is_valid(self) -> Bool {
-  every triangle in @triangles {
+  @palette.is_valid() and every triangle in @triangles {
     triangle.a < @vertices.size
       and triangle.b < @vertices.size
       and triangle.c < @vertices.size

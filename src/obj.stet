@@ -1,5 +1,5 @@
 // Reads and writes the part of Wavefront OBJ that describes triangles and their materials.
-import ./model { MaterialId, Model, Name, Palette, Point, Triangle, VertexId }
+import ./model { MaterialId, Model, Name, Palette, Point, Triangle, VertexId, is_one_line }
 
 pub table Problem   | message: Str {
   bad_line_end      | "lines have to end with LF or CR LF"
@@ -79,11 +79,15 @@ spec fn Parser.is_valid(self, vertex_count: Size) -> Bool {
       and triangle.b < vertex_count
       and triangle.c < vertex_count
       and triangle.material < @material_ids.size
-  } and every _, id in @material_ids { id < @material_ids.size }
+  }
+    and (every name, id in @material_ids { is_one_line(name) and id < @material_ids.size })
+    and (every name in @libraries { is_one_line(name) })
+    and is_one_line(@current_material)
 }
 
 fn Parser.read_line(edit self, untrimmed: [u8], vertex_count: Size) {
   proved require @is_valid(vertex_count) and @vertices.size <= vertex_count
+  proved require not untrimmed.has('\n')
   claim never panics
   claim if succeeds { @is_valid(vertex_count) }
   claim if succeeds {
@@ -97,6 +101,7 @@ fn Parser.read_line(edit self, untrimmed: [u8], vertex_count: Size) {
 
   // A name runs to the end of its line, since some tools write names such as "Material #25".
   rest = line[keyword.size..].trim()
+  prove is_one_line(rest)
   match keyword {
     "v" => @read_vertex(fields(rest))
     "f" => @read_face(fields(rest), vertex_count)

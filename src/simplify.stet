@@ -27,6 +27,33 @@ pub spec fn is_series(stages: [Mesh], splits: [Split]) -> Bool {
     })
 }
 
+pub spec fn Progression.triangles_at(self, stage: Int) -> Int { @coarse.triangles.size + 2 * stage }
+
+pub spec fn Progression.stage_with(self, triangles: Int) -> Int {
+  (triangles - @coarse.triangles.size) / 2
+}
+
+pub spec fn Progression.is_sound(self) -> Bool {
+  is_series(@stages, @splits) and identical(@stages[0], @coarse)
+}
+
+pub spec fn Progression.has_stage(self, mesh: Mesh) -> Bool {
+  at = @stage_with(mesh.triangles.size)
+  mesh.triangles.size == @triangles_at(at)
+    and @stages.get(at) is some(stage)
+    and mesh.matches(stage)
+}
+
+// Whether these splits come next after the stage that has this many triangles.
+pub spec fn Progression.continues_with(self, triangles: Int, next: [Split]) -> Bool {
+  at = @stage_with(triangles)
+  0 <= at <= @splits.size and next.is_prefix_of(@splits[at..])
+}
+
+pub spec fn Progression.leads_on(self, mesh: Mesh, next: [Split]) -> Bool {
+  @is_sound() and @has_stage(mesh) and @continues_with(mesh.triangles.size, next)
+}
+
 // A way to collapse an edge: `vertex` goes, and `parent` stays.
 data Move { vertex: VertexId, parent: VertexId }
 
@@ -58,9 +85,7 @@ pub fn simplify(model: Model) -> Progression {
   claim never panics except ["deep recursion"]
 
   // The splits, in order, lead from the coarse mesh back to the whole model.
-  claim is_series(result.stages, result.splits)
-    and identical(result.stages[0], result.coarse)
-    and result.stages[result.splits.size].is_whole(model)
+  claim result.is_sound() and result.stages[result.splits.size].is_whole(model)
 
   claim every stage in result.stages { keeps_rules(stage, model) }
 
