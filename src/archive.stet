@@ -1,9 +1,17 @@
 // Packs a model into a progressive file, and unpacks as much of one as a budget allows.
-import ./container { Body, Container, DamagedLevel }
-import ./mesh { Mesh, Split, is_collapse, triangles_per_split }
+part guarantees, proofs/archive
+
+import ./container {
+  Body, Container, DamagedLevel, Level, cut_file_opens, open, written_file_opens,
+}
+import ./mesh {
+  Mesh, Split, has_one_listing, is_collapse, match_is_listed_too, triangles_per_split,
+  whole_mesh_lists_its_model,
+}
 import ./model { Model, Palette }
 import ./packing { Packing, are_bodies_of, is_group_of, is_packing_of }
 import ./records
+import ./rules { is_faithful, listing_is_faithful }
 import ./simplify { Progression, simplify }
 
 // Each level adds a quarter to the triangles. So a large model has few levels, and yet a cut wastes
@@ -18,10 +26,13 @@ pub const no_budget: Size = 1 << 56
 
 pub fn pack(model: Model) -> List<u8> {
   proved require model.is_valid()
+  claim never panics except ["deep recursion"]
   claim restores(result, model)
   claim is_packing_of(result, model)
 
   file = encode(model)
+
+  // This is proved to pass. It stays because it's cheap, and a studio may discard its original.
   if not restores(file, model) { panic("the packed file doesn't restore the model") }
   file
 }
@@ -71,8 +82,26 @@ fn splits_in_level_after(triangles: Size) -> Size {
 }
 
 fn restores(file: [u8], model: Model) -> Bool {
-  whole = unpack(container.open(file), no_budget) catch _ { return false }
-  whole.model() == model
+  claim never panics
+  claim terminates
+  claim if is_packing_of(file, model) { result }
+
+  whole = unpack(open(file), no_budget) catch _ {
+    prove every packing: Packing { not packing.makes(file) } by {
+      whole_file_gives_original(packing, file)
+    }
+
+    return false
+  }
+
+  restored = whole.model()
+  prove every packing: Packing {
+    if packing.makes(file) { restored == packing.model }
+  } by {
+    whole_file_gives_original(packing, file)
+  }
+
+  restored == model
 }
 
 // `level` is the last one that was used, perhaps only in part.

@@ -10,12 +10,10 @@ pub data Packing { model: Model, progression: Progression, bodies: List<Body> }
 
 pub spec fn is_packing_of(file: [u8], model: Model) -> Bool {
   opaque
-  any packing: Packing { packing.makes(file, model) }
+  any packing: Packing { packing.model == model and packing.makes(file) }
 }
 
-pub spec fn Packing.makes(self, file: [u8], model: Model) -> Bool {
-  @is_sound() and @model == model and file == file_bytes(@bodies)
-}
+pub spec fn Packing.makes(self, file: [u8]) -> Bool { @is_sound() and file == file_bytes(@bodies) }
 
 // The file may be cut short.
 pub spec fn Packing.is_in(self, file: Container) -> Bool { @is_sound() and file.stores(@bodies) }

@@ -16,7 +16,11 @@ import ./model { Palette, Point, Triangle, TriangleId, VertexId }
 // Each of a split's two wings has one of three corners.
 const corner_pairs = 9
 
-pub spec fn splits_bytes(splits: [Split]) -> List<u8> { splits.flat_map(split_bytes) }
+pub spec fn splits_bytes(splits: [Split]) -> List<u8> {
+  claim result.is_empty() == splits.is_empty()
+
+  splits.flat_map(split_bytes)
+}
 
 pub fn encode_splits(splits: [Split]) -> List<u8> {
   claim never panics

@@ -10,7 +10,7 @@ proof fn contents_around(bodies: [Body], index: Int) {
   prove bodies == bodies[..index] + [bodies[index]] + bodies[index + 1..]
 }
 
-pub proof fn cut_file_stores_bodies(file: Container, bodies: [Body]) {
+proof fn cut_file_stores_bodies(file: Container, bodies: [Body]) {
   require are_levels_of(file.levels, bodies) and file.bytes.is_prefix_of(file_bytes(bodies))
   claim file.stores(bodies)
 
@@ -19,6 +19,39 @@ pub proof fn cut_file_stores_bodies(file: Container, bodies: [Body]) {
   } by {
     contents_around(bodies, index)
   }
+}
+
+proof fn header_opens(bodies: [Body], bytes: [u8]) {
+  require bodies.size <= 1 << 48
+    and has_header(bytes, bodies)
+    and bytes.is_prefix_of(file_bytes(bodies))
+  claim are_levels_of(open(bytes).levels, bodies) and open(bytes).stores(bodies)
+
+  cut_file_stores_bodies(open(bytes), bodies)
+}
+
+pub proof fn written_file_opens(bodies: [Body], file: [u8]) {
+  require 0 < bodies.size <= 1 << 48 and file == file_bytes(bodies)
+
+  spec levels = open(file).levels
+  claim open(file).stores(bodies) and are_levels_of(levels, bodies)
+  claim levels[levels.size - 1].end == file.size
+
+  header_opens(bodies, file)
+  contents_around(bodies, bodies.size - 1)
+}
+
+// A written file can be opened wherever it's cut after its header, and lists the same levels.
+pub proof fn cut_file_opens(bodies: [Body], levels: [Level], cut: [u8]) {
+  require 0 < bodies.size <= 1 << 48 and file_bytes(bodies).size <= Size.largest()
+  require are_levels_of(levels, bodies) and levels[0].start <= cut.size
+  require cut.is_prefix_of(file_bytes(bodies))
+  claim open(cut).stores(bodies) and open(cut).levels == levels
+
+  prove levels[0].start == header_bytes(bodies).size
+
+  header_opens(bodies, cut)
+  prove every index, level in levels { open(cut).levels[index] == level }
 }
 
 // A level with one changed byte is always refused.
