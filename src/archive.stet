@@ -120,21 +120,28 @@ pub spec fn Unpacked.is_from(self, packing: Packing) -> Bool {
 
 pub type NoModel = over_budget | cut_short
 
+pub spec fn are_intact(file: Container, levels: Int) -> Bool {
+  levels <= file.levels.size and every index in 0..levels { file.is_intact(file.levels[index]) }
+}
+
 // Returns the most detailed model within the budget. Levels that it doesn't need aren't looked at.
 pub fn unpack(file: Container, budget: Size) -> Unpacked {
   claim never panics
   claim terminates
   claim if succeeds { result.mesh.triangles.size <= budget }
+
+  // Each level that went into the model arrived whole, and matches its checksum.
   claim if succeeds {
-    file.levels.get(result.level) is some(used)
-      and used.end <= file.bytes.size
-      and result.mesh.triangles.size <= used.triangles
+    are_intact(file, result.level + 1)
+      and result.mesh.triangles.size <= file.levels[result.level].triangles
   }
 
   claim (fails NoModel.over_budget) == (budget < file.levels[0].triangles)
   claim (fails NoModel.cut_short)
     == (file.levels[0].triangles <= budget and file.bytes.size < file.levels[0].end)
-  claim if fails DamagedLevel { index: damaged } { damaged < file.levels.size }
+  claim if fails DamagedLevel { index: damaged } {
+    damaged < file.levels.size and are_intact(file, damaged)
+  }
 
   // It only leaves room in the budget if it has used up every level that arrived whole.
   claim if succeeds and result.mesh.triangles.size + 2 <= budget {
@@ -153,7 +160,7 @@ pub fn unpack(file: Container, budget: Size) -> Unpacked {
   var unpacked = unpack_coarse(file)
   for index in 1..file.levels.size {
     invariant unpacked.level == index - 1 and unpacked.mesh.triangles.size <= budget
-    invariant file.levels[index - 1].end <= file.bytes.size
+    invariant are_intact(file, index)
       and unpacked.mesh.triangles.size <= file.levels[index - 1].triangles
     invariant every packing: Packing {
       if packing.is_in(file) { unpacked.is_from(packing) }

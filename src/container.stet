@@ -286,6 +286,10 @@ fn read_checksum(edit input: Cursor) -> u32 {
 
 pub fn Container.holds(self, level: Level) -> Bool { level.end <= @bytes.size }
 
+pub spec fn Container.is_intact(self, level: Level) -> Bool {
+  level.end <= @bytes.size and crc32_of(0, @bytes[level.start..level.end]) == level.checksum
+}
+
 // Returns a level's bytes, or none if the file is cut short before their end.
 pub fn Container.body(self, index: Size) -> [u8]? {
   require index < @levels.size

@@ -5,6 +5,7 @@ import system
 import ./archive { NoModel, Unpacked, has_room, no_budget }
 import ./container { Container, DamagedLevel }
 import ./obj
+import ./packing { is_packing_of }
 import ./report { report }
 
 // Stores a scenery model as a coarse shape and refinements, so one file serves any triangle budget.
@@ -61,6 +62,11 @@ fn convert(from: Path?, to: Path?, conversion: fn([u8]) -> Converted fails Refus
 }
 
 fn pack(text: [u8]) -> Converted {
+  claim never panics except ["deep recursion"]
+  claim if obj.parse(text) returns given and given.model.triangles.size > 0 {
+    succeeds and is_packing_of(result.bytes, given.model)
+  }
+
   parsed = obj.parse(text) catch e {
     fail Refusal { message: "line {e.line_number}: {e.problem.message}" }
   }
@@ -82,6 +88,13 @@ fn pack(text: [u8]) -> Converted {
 fn export(bytes: [u8], budget: Size) -> Converted {
   claim never panics
   claim terminates
+  claim if succeeds {
+    result.bytes == obj.format(archive.unpack(container.open(bytes), budget).model())
+  }
+
+  claim if container.open(bytes) returns opened and archive.unpack(opened, budget) returns _ {
+    succeeds
+  }
 
   file = open(bytes)
   unpacked = unpack(file, budget)

@@ -15,25 +15,61 @@ pub fn report(file: Container) -> Report {
 
   first_damaged = find_damage(file)
   header_size = "{file.levels[0].start}"
-  var rows: List<List<Text>> = [
+  heading: List<List<Text>> = [
     ["level", "triangles", "bytes", "total", "status"],
     ["header", "", header_size, header_size, Status.ok.name],
   ]
-  for index, level in file.levels {
-    numbers = [index, level.triangles, level.end - level.start, level.end]
-    var row: List<Text> = numbers.map(number => "{number}")
-    row.push(status(file, index, first_damaged).name)
-    rows.push(row)
-  }
 
+  rows = heading + level_rows(file, first_damaged)
   Report {
     text: unicode.format_table(rows, [:right, :right, :right, :right, :left]),
     first_damaged,
   }
 }
 
+// A level's bytes are what it adds to the total of the row above.
+spec fn is_row_of(row: [Text], file: Container, index: Size) -> Bool {
+  level = file.levels.get(index) else return false
+  sent_before = if index == 0 { level.start } else { file.levels[index - 1].end }
+  row.size == 5
+    and row[0] == signed_decimal(index)
+    and row[1] == signed_decimal(level.triangles)
+    and row[2] == signed_decimal(level.end - sent_before)
+    and row[3] == signed_decimal(level.end)
+    and (row[4] == "missing") == (file.bytes.size < level.end)
+    and if row[4] == "ok" { file.is_intact(level) }
+}
+
+fn level_rows(file: Container, first_damaged: Size?) -> List<List<Text>> {
+  proved require is_sound_before(file, first_damaged)
+  claim result.size == file.levels.size
+    and every index, row in result { is_row_of(row, file, index) }
+
+  var rows = List<List<Text>>()
+  for index, level in file.levels {
+    (cost, state) = (level.end - level.start, status(file, index, first_damaged))
+    rows.push(["{index}", "{level.triangles}", "{cost}", "{level.end}", state.name])
+  }
+
+  rows
+}
+
+spec fn is_sound_before(file: Container, first_damaged: Size?) -> Bool {
+  every index, level in file.levels {
+    if index < (first_damaged else file.levels.size) and level.end <= file.bytes.size {
+      file.is_intact(level)
+    }
+  }
+}
+
 // This applies every refinement, so that a level is only called ok if it can be exported.
 fn find_damage(file: Container) -> Size? {
+  claim is_sound_before(file, result)
+
+  prove every later in 0..file.levels.size {
+    every earlier in 0..later { file.levels[earlier].end <= file.levels[later].end }
+  }
+
   _ = unpack(file, no_budget) catch failure {
     return match failure {
       DamagedLevel(damaged) => damaged.index

@@ -2,7 +2,7 @@ import ./shapes { torus }
 
 const ring: List<u8> = archive.pack(torus(6, 0))
 
-fn level_rows(bytes: [u8]) -> List<List<Text>> {
+fn printed_rows(bytes: [u8]) -> List<List<Text>> {
   text = report(container.open(bytes)).text
   text.lines()[2..].map(line => line.words().map(word => "{word}"))
 }
@@ -14,7 +14,7 @@ fn triangles_in(bytes: [u8]) -> Int {
 
 test "a level's total is exactly the bytes that it takes to export it" {
   var sent = container.open(ring).levels[0].start
-  for row in level_rows(ring) {
+  for row in printed_rows(ring) {
     sent += row[2].to_int() else panic("not a number")
     expect row[3] == "{sent}"
     expect row[1] == "{triangles_in(ring[..sent])}"
@@ -27,7 +27,7 @@ test "a level's total is exactly the bytes that it takes to export it" {
 test "each level has its own status" {
   levels = container.open(ring).levels
   var bytes = copy ring[..levels[3].end - 1]
-  expect level_rows(bytes)[..4].map(row => row[4]) == ["ok", "ok", "ok", "missing"]
+  expect printed_rows(bytes)[..4].map(row => row[4]) == ["ok", "ok", "ok", "missing"]
   bytes[levels[1].start] ^= 1
-  expect level_rows(bytes)[..4].map(row => row[4]) == ["ok", "damaged", "unusable", "missing"]
+  expect printed_rows(bytes)[..4].map(row => row[4]) == ["ok", "damaged", "unusable", "missing"]
 }
