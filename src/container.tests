@@ -36,9 +36,32 @@ test "any flipped bit is noticed" {
   }
 }
 
+test "any other value for a byte of the header is refused" {
+  sound = sample()
+  for at in 0..header_size {
+    for change in 1..=255 {
+      var file = copy sound
+      file[at] ^= u8(change)
+      expect open(file) fails _
+    }
+  }
+}
+
+test "sizes that add up to more than any file has are refused" {
+  var header = concat(["PMSH", [1, 2]])
+  for _ in 0..2 {
+    put_count(edit header, 4)
+    put_count(edit header, 1 << 55)
+    header.put_le32(0)
+  }
+
+  expect open(concat([header, crc32(0, header).le_bytes()])) fails :damaged
+}
+
 test "other files are refused" {
   expect open("v 0 0 0") fails :not_pmesh
   expect open(concat(["PMSH", [2]])) fails :other_version
   expect open(write([])) fails :damaged
+  expect open(concat(["PMSH", [1], [0xff; 8], [0x7f]])) fails :damaged
   expect open(sample() + [0]) fails :extra_bytes
 }

@@ -3,7 +3,8 @@ import server/scenarios {
   CommandResult, check_all_or_nothing, check_concurrent, read_file, read_file_bytes, run_command,
   write_file,
 }
-import ./shapes { torus }
+import ./model { Point }
+import ./shapes { ground, torus }
 
 const tent = "v 0 0 1\nv 4 0 0\nv 0 5 0\nv -6 0 0\nv 0 -7 0\n"
   + "usemtl cloth\nf 1 2 3\nf 4 1 3\nf 4 5 1\nf 1 5 2\n"
@@ -121,4 +122,48 @@ test "an export during a pack sees the old file or the new one" with scenarios {
     write_file("ring.obj", obj.format(torus(4, 0)))
     check_concurrent("pack ring.obj tent.pmesh", "export tent.pmesh -")
   })
+}
+
+// The sides in an OBJ file that have no triangle of the same material across them.
+fn seams_in(text: [u8]) -> Set<(Point, Point, List<u8>)> {
+  model = obj.parse(text).model
+  var sides = Set<(Point, Point, List<u8>)>()
+  for triangle in model.triangles {
+    points = triangle.corners().map(vertex => model.vertices[vertex])
+    material = model.palette.materials[triangle.material]
+    for at, point in points { sides.add((point, points[(at + 1) % 3], material)) }
+  }
+
+  sides.filter(((from, to, material)) => not sides.has((to, from, material)))
+}
+
+test "every exported OBJ has the original's seams, and no new ones" (
+  hole: u8,
+  roughness: u8,
+  seed: u64,
+) {
+  var model = ground(6, roughness % 20, moss_from: 2, seed: seed)
+  model.triangles.remove(hole % model.triangles.size)
+  text = obj.format(model)
+  (file, seams) = (pack(text).bytes, seams_in(text))
+  coarse = open(file).levels[0].triangles
+  expect coarse < model.triangles.size
+  for budget in coarse..=model.triangles.size by 2 {
+    expect seams_in(export(file, budget).bytes) == seams
+  }
+
+  expect export(file, no_budget).bytes == text
+}
+
+test "a file that's cut at any byte exports what the whole one does at its last whole level" {
+  file = pack(obj.format(torus(5, 50))).bytes
+  levels = open(file).levels
+  models = levels.map(level => export(file, level.triangles).bytes)
+  expect levels.size >= 3
+  for size in 0..=file.size {
+    match levels.find_last_where(level => level.end <= size) {
+      some(index) => expect export(file[..size], no_budget).bytes == models[index]
+      none => expect export(file[..size], no_budget) fails Refusal { .. }
+    }
+  }
 }

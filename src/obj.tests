@@ -27,6 +27,17 @@ test "any coordinates are read back" (vertices: List<Point>) {
   expect parse(format(model)).model == model
 }
 
+type OneOfThree = Int where 0 <= it <= 2
+
+test "any triangles are read back, each with its material's name" (choices: List<[OneOfThree; 4]>) {
+  names: List<Name> = [copy "moss".bytes, [], copy "old stone #2".bytes]
+  triangles = choices.map(n => Triangle { a: n[0], b: n[1], c: n[2], material: n[3] })
+  model = Model { ..parse(three_vertices).model, palette: Palette { materials: names }, triangles }
+  again = parse(format(model)).model
+  expect again.triangles.map(t => (t.corners(), again.palette.materials[t.material]))
+    == triangles.map(t => (t.corners(), names[t.material]))
+}
+
 fn expect_refused(line: Str, expected: Problem) {
   _ = parse("{three_vertices}{line}") catch e {
     expect e == BadLine { line_number: 4, problem: expected }

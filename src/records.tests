@@ -43,6 +43,14 @@ test "a coarse model can't name a vertex or a material that it lacks" {
   expect decode_coarse(encode_coarse(stone_and_moss(), mesh)) fails Malformed {}
 }
 
+test "a coarse model can't repeat an id, or have bytes left over" {
+  (names, vertex, triangle) = ([u8(0), 1, 0], [u8(0); 4], [u8(0); 5])
+  expect decode_coarse(concat([names, [1], vertex, [1], triangle])).1.triangles.size == 1
+  expect decode_coarse(concat([names, [2], vertex, vertex, [1], triangle])) fails Malformed {}
+  expect decode_coarse(concat([names, [1], vertex, [2], triangle, triangle])) fails Malformed {}
+  expect decode_coarse(concat([names, [1], vertex, [1], triangle, [0]])) fails Malformed {}
+}
+
 test "a name can't smuggle in a line" {
   palette = Palette { ..stone_and_moss(), libraries: [copy "a.mtl\nf 1 2 3".bytes] }
   mesh = Mesh.of(ground(1, 0, moss_from: 1))
@@ -50,3 +58,7 @@ test "a name can't smuggle in a line" {
 }
 
 test "an id can't be negative" { expect decode_splits([0, 1]) fails Malformed {} }
+
+test "an id can't overflow" {
+  expect decode_splits(concat([[1, 0xfe], [0xff; 8], [1]])) fails Malformed {}
+}

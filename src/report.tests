@@ -31,3 +31,9 @@ test "each level has its own status" {
   bytes[levels[1].start] ^= 1
   expect printed_rows(bytes)[..4].map(row => row[4]) == ["ok", "damaged", "unusable", "missing"]
 }
+
+test "a header alone lists every level's cost, and isn't called damaged" {
+  header = ring[..container.open(ring).levels[0].start]
+  expect printed_rows(header) == printed_rows(ring).map(row => row[..4] + ["missing"])
+  expect report(container.open(header)).first_damaged is none
+}
