@@ -112,6 +112,18 @@ test "it stops only when no edge can be collapsed" (cells: Cells, is_closed: Boo
   }
 }
 
+test "a collapse wakes the edges that wait at its parent or its rim, and no others" {
+  model = ground(4, 0, moss_from: 4)
+  plan = Fans.of(model).plan(Mesh.of(model), 6, 7) else panic("no plan")
+  (vertex, is_woken) = each((7, true), (11, true), (23, false))
+  waiting = Edge.between(vertex, 24)
+  var queue = EdgeQueue(model.vertices), queued = List<Edge>()
+  queue.park(waiting)
+  queue_changed_edges(edit queue, plan)
+  while queue.pop() is some(entry) { queued.push(entry.edge) }
+  expect queued.has(waiting) == is_woken
+}
+
 test "flat ground keeps an inner vertex only if each of its collapses would spoil a triangle" {
   model = ground(8, 0, moss_from: each(4, 8), seed: u64(each(0..8)))
   coarse = simplify(model).coarse
