@@ -68,8 +68,6 @@ fn make_levels(palette: Palette, progression: Progression) -> List<Body> {
       bytes: records.encode_splits(group),
     }
 
-    prove group == progression.splits[done..done + group.size]
-    prove is_group_of(body, triangles, progression)
     (done, triangles) = (done + group.size, body.triangles)
     bodies.push(body)
   }
@@ -95,6 +93,8 @@ fn restores(file: [u8], model: Model) -> Bool {
   }
 
   restored = whole.model()
+
+  // This is rule 1, for whichever packing made the file.
   prove every packing: Packing {
     if packing.makes(file) { restored == packing.model }
   } by {
@@ -209,16 +209,6 @@ fn read_group(file: Container, index: Size) -> List<Split>? {
   }
 
   body = try file.body(index)
-  prove every packing: Packing {
-    if packing.is_in(file) {
-      body == packing.bodies[index].bytes
-        and is_group_of(
-          packing.bodies[index],
-          file.levels[index - 1].triangles,
-          packing.progression,
-        )
-    }
-  }
 
   splits = records.decode_splits(body) catch _ { fail DamagedLevel { index } }
   added = file.levels[index].triangles - file.levels[index - 1].triangles

@@ -39,7 +39,6 @@ pub fn encode_coarse(palette: Palette, mesh: Mesh) -> List<u8> {
   put_names(edit out, palette.materials)
   put_vertices(edit out, vertices)
   put_triangles(edit out, triangles)
-  prove out == coarse_bytes(palette, vertices, triangles)
   out
 }
 

@@ -144,11 +144,6 @@ pub fn open(bytes: [u8]) -> Container {
   }
 
   last = levels.last() else fail BadHeader.damaged
-  prove every bodies: List<Body> {
-    if are_levels_of(levels, bodies) { last.end == file_bytes(bodies).size }
-  } by {
-    contents_around(bodies, bodies.size - 1)
-  }
 
   if bytes.size > last.end { fail BadHeader.extra_bytes }
   Container { bytes, levels }
@@ -213,16 +208,6 @@ fn place_levels(listings: [Listing], header_size: Size) -> List<Level> {
       }
     }
 
-    prove every bodies: List<Body> {
-      if at < bodies.size {
-        contents(bodies[..at]).size + bodies[at].bytes.size
-          == contents(bodies[..at + 1]).size
-          <= contents(bodies).size
-      }
-    } by {
-      contents_around(bodies, at)
-    }
-
     end = Size.of(start + listing.size) else fail BadHeader.damaged
     levels.push(Level { triangles: listing.triangles, start, end, checksum: listing.checksum })
     start = end
@@ -244,7 +229,6 @@ fn read_listings(edit input: Cursor) -> List<Listing> {
   count = read_count(edit input)
   var listings = List<Listing>()
   for at in 0..count {
-    invariant (old input.rest).ends_with(input.rest)
     invariant every bodies: List<Body> {
       if (old input.rest).starts_with(listings_bytes(bodies)) {
         count == bodies.size

@@ -67,7 +67,6 @@ pub fn Fans.of(model: Model) -> Fans {
 
   var by_vertex = List.filled(model.vertices.size, List<TriangleId>())
   for id, triangle in model.triangles {
-    invariant by_vertex.size == model.vertices.size
     invariant every vertex in 0..by_vertex.size {
       every other: TriangleId {
         by_vertex[vertex].count_of(other)
@@ -172,11 +171,6 @@ fn Fans.ring(self, mesh: Mesh, vertex: VertexId, start: VertexId) -> List<Blade>
   claim never panics
   claim if result is some(found) { is_ring(mesh, vertex, found) and found[0].from == start }
 
-  prove every id in @by_vertex[vertex] { @by_vertex[vertex].count_of(id) > 0 }
-  prove every id in @by_vertex[vertex] {
-    mesh.triangles.get(id) is some(listed) and listed.has(vertex)
-  }
-
   var blades = @around(vertex).map(id => {
     triangle = mesh.triangles[id]
     Blade { id, from: triangle.next(vertex), to: triangle.previous(vertex) }
@@ -185,11 +179,8 @@ fn Fans.ring(self, mesh: Mesh, vertex: VertexId, start: VertexId) -> List<Blade>
   if blades.size < 3 { return none }
   blades.sort_by(blade => blade.from)
 
-  prove every blade in blades { is_blade(mesh, vertex, blade) }
   var ring = List<Blade>(), at = start
   while ring.size < blades.size {
-    invariant is_walk(blades, ring) and every step in ring { is_blade(mesh, vertex, step) }
-    invariant every step in 1..ring.size { ring[step].from != start }
     invariant if ring.last() is some(latest) {
       ring[0].from == start and at == latest.to and at != start
     } else {
@@ -241,7 +232,6 @@ pub fn Fans.apply(edit self, plan: Plan, fine: ProofOnly<Mesh>) {
   }
 
   split = plan.split
-  spec tips = (plan.rim[0], plan.rim[plan.rim.size - 1])
   proof wings_have_tips(plan, fine)
   @by_vertex[split.vertex] = []
   @detach(split.first.id, split.parent)

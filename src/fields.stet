@@ -46,12 +46,6 @@ fn read_difference(edit input: Cursor) -> Int {
     }
   }
 
-  prove every amount: Int {
-    difference_bytes(amount) == leb128.encoding(Int(leb128.zigzag(amount)))
-  } by {
-    zigzag_alternates(amount)
-  }
-
   input.zigzag_varint()
 }
 
@@ -89,9 +83,7 @@ pub fn put_ids(edit out: List<u8>, ids: [Size], near: Size) {
   claim out == old out + ids_bytes(ids, near)
 
   var previous = near
-  for at, id in ids {
-    invariant out + ids_bytes(ids[at..], previous) == old out + ids_bytes(ids, near)
-
+  for id in ids {
     put_id(edit out, id, previous)
     previous = id
   }

@@ -29,7 +29,6 @@ pub proof fn export_is_faithful(packing: Packing, file: [u8], size: Size, budget
     is_faithful(unpack(open(file[..size]), budget).model(), packing.model)
   }
 
-  whole_opens(packing, file)
   if size < coarse.end or budget < coarse.triangles { return }
   cut_opens(packing, file, size)
   unpacks_faithfully(packing, open(file[..size]), budget)
@@ -92,7 +91,6 @@ pub proof fn listed_bytes_are_enough(packing: Packing, file: [u8], index: Size) 
   whole_opens(packing, file)
   levels = open(file).levels
   if index >= levels.size { return }
-  levels_rise(packing, open(file), 0, index)
   levels_rise(packing, open(file), index, levels.size - 1)
   if index + 1 < levels.size { group_has_bytes(packing, open(file), index + 1) }
   cut_opens(packing, file, levels[index].end)
@@ -111,7 +109,6 @@ pub proof fn listed_bytes_are_needed(packing: Packing, file: [u8], size: Size, i
     }
   }
 
-  whole_opens(packing, file)
   if index >= levels.size or size < levels[0].start or size >= levels[index].end { return }
   cut_opens(packing, file, size)
   unpacks_less(packing, open(file[..size]), index)

@@ -63,6 +63,8 @@ fn convert(from: Path?, to: Path?, conversion: fn([u8]) -> Converted fails Refus
 
 fn pack(text: [u8]) -> Converted {
   claim never panics except ["deep recursion"]
+
+  // Any model that has a triangle is packed, into a file that guarantees.stet applies to.
   claim if obj.parse(text) returns given and given.model.triangles.size > 0 {
     succeeds and is_packing_of(result.bytes, given.model)
   }
@@ -88,6 +90,8 @@ fn pack(text: [u8]) -> Converted {
 fn export(bytes: [u8], budget: Size) -> Converted {
   claim never panics
   claim terminates
+
+  // It writes the model that guarantees.stet is about, and refuses nothing else.
   claim if succeeds {
     result.bytes == obj.format(archive.unpack(container.open(bytes), budget).model())
   }

@@ -201,6 +201,7 @@ pub spec fn has_wings(mesh: Mesh, split: Split) -> Bool {
     )
 }
 
+// Whether the record describes an edge of the mesh and the triangles around it.
 pub spec fn describes(split: Split, mesh: Mesh) -> Bool {
   mesh.vertices.get(split.parent) is some(parent_position)
     and mesh.vertices.get(split.vertex) == shifted(parent_position, split.offset)
@@ -230,7 +231,7 @@ pub spec fn is_collapse(fine: Mesh, split: Split, coarse: Mesh) -> Bool {
     and (every id: TriangleId { coarse.triangles.get(id) == collapsed(fine, split, id) })
 }
 
-// Whether the record describes an edge of this mesh and the triangles around it.
+// This is `describes`, for code.
 fn Mesh.is_described_by(self, split: Split) -> Bool {
   claim never panics
   claim terminates

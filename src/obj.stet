@@ -52,7 +52,6 @@ pub fn parse(contents: [u8]) -> Parsed {
   var parser = Parser {}, line_number = 0
   for line in text.split('\n') {
     invariant parser.vertices.size + _rest.remaining().count(is_vertex) == vertex_count
-    invariant parser.is_valid(vertex_count)
 
     line_number += 1
     parser.read_line(line, vertex_count) catch problem { fail BadLine { line_number, problem } }

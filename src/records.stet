@@ -27,11 +27,7 @@ pub fn encode_splits(splits: [Split]) -> List<u8> {
   claim result == splits_bytes(splits)
 
   var out = List<u8>()
-  for at, split in splits {
-    invariant out == splits[..at].flat_map(split_bytes)
-
-    put_split(edit out, split)
-  }
+  for split in splits { put_split(edit out, split) }
 
   out
 }

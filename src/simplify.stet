@@ -87,6 +87,7 @@ pub fn simplify(model: Model) -> Progression {
   // The splits, in order, lead from the coarse mesh back to the whole model.
   claim result.is_sound() and result.stages[result.splits.size].is_whole(model)
 
+  // Every mesh on the way has the seams, and no flipped triangle.
   claim every stage in result.stages { keeps_rules(stage, model) }
 
   pinned = seam_vertices(model.triangles)
@@ -102,7 +103,8 @@ pub fn simplify(model: Model) -> Progression {
     invariant fans.agree_with(mesh)
       and is_within(mesh, model)
       and pins_material_boundaries(pinned, mesh)
-    invariant queue.vertices.size == model.vertices.size
+
+    // An export can stop at any stage, so it isn't enough for the last one to keep the rules.
     invariant every stage in stages { keeps_rules(stage, model) }
 
     if not mesh.vertices.has(entry.edge.low) or not mesh.vertices.has(entry.edge.high) { continue }

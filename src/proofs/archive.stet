@@ -42,9 +42,6 @@ proof fn group_has_bytes(packing: Packing, file: Container, index: Size) {
   require packing.is_in(file) and 0 < index < file.levels.size
   require file.levels[index - 1].end <= file.bytes.size
   claim file.levels[index - 1].end < file.levels[index].end
-
-  prove is_group_of(packing.bodies[index], packing.bodies[index - 1].triangles, packing.progression)
-  prove packing.bodies[index].bytes.size > 0
 }
 
 proof fn unpacks_stage(packing: Packing, file: Container, index: Size, budget: Size) {
@@ -58,7 +55,6 @@ proof fn unpacks_stage(packing: Packing, file: Container, index: Size, budget: S
   levels_rise(packing, file, 0, index)
   used = unpack(file, budget).level
   if used < index { levels_rise(packing, file, used + 1, index) }
-  if used > index { levels_rise(packing, file, index + 1, used) }
   levels_rise(packing, file, used, index)
 }
 
@@ -89,8 +85,6 @@ proof fn unpacks_whole(packing: Packing, file: Container) {
 
   unpacks_level(packing, file, file.levels.size - 1)
   unpacked = unpack(file, no_budget)
-  prove packing.progression.stage_with(unpacked.mesh.triangles.size)
-    == packing.progression.splits.size
   whole_mesh_lists_its_model(unpacked.mesh, packing.model, unpacked.model())
 }
 
@@ -121,8 +115,6 @@ proof fn unpacks_same_model(
   spec limit = min(budget, whole.levels[index].triangles)
   claim unpack(cut, budget).model() == unpack(whole, limit).model()
 
-  levels_rise(packing, whole, 0, index)
-  levels_rise(packing, whole, index, whole.levels.size - 1)
   unpacks_stage(packing, cut, index, budget)
   unpacks_stage(packing, whole, whole.levels.size - 1, limit)
   stage_has_one_model(packing, unpack(cut, budget), unpack(whole, limit))
@@ -132,8 +124,6 @@ proof fn stage_has_one_model(packing: Packing, one: Unpacked, other: Unpacked) {
   require one.is_from(packing) and other.is_from(packing)
   require (one.mesh.triangles.size - other.mesh.triangles.size).abs() < 2
   claim one.model() == other.model()
-
-  prove one.mesh.triangles.size == other.mesh.triangles.size
 
   match_is_listed_too(one.mesh, other.mesh, one.model())
   has_one_listing(other.mesh, one.model(), other.model())

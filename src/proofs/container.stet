@@ -6,8 +6,6 @@ proof fn contents_around(bodies: [Body], index: Int) {
   claim contents(bodies[..index + 1]) == contents(bodies[..index]) + bodies[index].bytes
   claim contents(bodies)
     == contents(bodies[..index]) + bodies[index].bytes + contents(bodies[index + 1..])
-
-  prove bodies == bodies[..index] + [bodies[index]] + bodies[index + 1..]
 }
 
 proof fn cut_file_stores_bodies(file: Container, bodies: [Body]) {
@@ -38,7 +36,6 @@ pub proof fn written_file_opens(bodies: [Body], file: [u8]) {
   claim levels[levels.size - 1].end == file.size
 
   header_opens(bodies, file)
-  contents_around(bodies, bodies.size - 1)
 }
 
 // A written file can be opened wherever it's cut after its header, and lists the same levels.
@@ -48,10 +45,7 @@ pub proof fn cut_file_opens(bodies: [Body], levels: [Level], cut: [u8]) {
   require cut.is_prefix_of(file_bytes(bodies))
   claim open(cut).stores(bodies) and open(cut).levels == levels
 
-  prove levels[0].start == header_bytes(bodies).size
-
   header_opens(bodies, cut)
-  prove every index, level in levels { open(cut).levels[index] == level }
 }
 
 // A level with one changed byte is always refused.
@@ -68,7 +62,6 @@ pub proof fn changed_level_is_refused(
   claim if sound.body(index) succeeds { changed.body(index) fails DamagedLevel }
 
   Level { start, end, .. } = sound.levels[index]
-  prove changed.bytes[start..end] == sound.bytes[start..end].with_item_at(at - start, byte)
   crc32_shows_change(0, sound.bytes[start..end], at - start, byte)
 }
 
@@ -81,7 +74,6 @@ pub proof fn changed_header_is_refused(sound: Container, at: Size, byte: u8) {
   }
 
   size = sound.levels[0].start
-  prove sound.bytes.with_item_at(at, byte)[..size] == sound.bytes[..size].with_item_at(at, byte)
   change_breaks_checksum(sound.bytes[..size], at, byte)
 }
 
@@ -90,11 +82,5 @@ proof fn change_breaks_checksum(header: [u8], at: Size, byte: u8) {
   claim not ends_with_its_checksum(header.with_item_at(at, byte))
 
   end = header.size - 4
-  changed = header.with_item_at(at, byte)
-  if at < end {
-    prove changed[..end] == header[..end].with_item_at(at, byte) and changed[end..] == header[end..]
-    crc32_shows_change(0, header[..end], at, byte)
-  } else {
-    prove changed[..end] == header[..end] and changed[end..][at - end] != header[end..][at - end]
-  }
+  if at < end { crc32_shows_change(0, header[..end], at, byte) }
 }

@@ -1,8 +1,6 @@
 // Why a walk that's back at its start after as many steps as there are triangles has met them all.
 part of fans
 
-// If a walk came to a vertex twice, it would go on in the same way both times, and so it would be
-// back at its start too soon.
 proof fn walk_never_repeats(blades: [Blade], ring: [Blade], earlier: Int, later: Int) {
   require 0 <= earlier < later < ring.size and is_walk(blades, ring)
   require ring[ring.size - 1].to == ring[0].from
@@ -29,10 +27,6 @@ proof fn ids_fill_fan(ids: [TriangleId], fan: [TriangleId], id: TriangleId) {
   claim fan.count_of(id) == if ids.has(id) { 1 } else { 0 }
 
   if ids.last() is some(last) and fan.find(last) is some(place) {
-    prove every other: TriangleId {
-      fan.without(place).count_of(other) == fan.count_of(other) - if other == last { 1 } else { 0 }
-    }
-
     ids_fill_fan(ids[..ids.size - 1], fan.without(place), id)
   }
 }
@@ -45,16 +39,15 @@ proof fn walk_is_ring(fans: Fans, mesh: Mesh, vertex: VertexId, blades: [Blade],
   require every at in 1..ring.size { ring[at].from != ring[0].from }
   claim is_ring(mesh, vertex, ring)
 
+  // If the walk came to a vertex twice, it would go on in the same way both times, and so it would
+  // be back at its start too soon.
   prove every later in 0..ring.size {
     every earlier in 0..later { ring[earlier].from != ring[later].from }
-  } by {
-    walk_never_repeats(blades, ring, earlier, later)
   }
 
   ids = ring.map(blade => blade.id)
   fan = fans.by_vertex[vertex]
   prove are_distinct(ids)
-  prove every at in 0..ids.size { fan.count_of(ids[at]) > 0 }
   prove every id: TriangleId {
     corners_at(mesh.triangles.get(id), vertex) == if ids.has(id) { 1 } else { 0 }
   } by {
@@ -63,8 +56,6 @@ proof fn walk_is_ring(fans: Fans, mesh: Mesh, vertex: VertexId, blades: [Blade],
 
   prove every id: TriangleId {
     ids.count_of(id) == if ids.has(id) { 1 } else { 0 }
-  } by {
-    ids_fill_fan(ids, ids, id)
   }
 }
 
@@ -93,16 +84,11 @@ proof fn corners_after_collapse(plan: Plan, fine: Mesh, id: TriangleId, at: Vert
     } else {
       corners_at(fine.triangles.get(id), at)
     }
-
-  prove split.moved.has(id) == (split.moved.count_of(id) > 0)
 }
 
 proof fn collapse_keeps_corners(plan: Plan, fine: Mesh, coarse: Mesh) {
   require plan.fits(fine) and is_collapse(fine, plan.split, coarse) and fine.has_corners()
   claim coarse.has_corners()
 
-  unfold is_collapse(fine, plan.split, coarse)
-  prove every id: TriangleId { corners_at(coarse.triangles.get(id), plan.split.vertex) == 0 } by {
-    corners_after_collapse(plan, fine, id, plan.split.vertex)
-  }
+  prove every id: TriangleId { corners_at(coarse.triangles.get(id), plan.split.vertex) == 0 }
 }

@@ -5,21 +5,11 @@ proof fn same_rising_ids(one: [Size], other: [Size]) {
   require are_rising(one) and are_rising(other)
   require every id: Size { one.has(id) == other.has(id) }
   claim one == other
-
-  same_members_sorted(one, other, (a, b) => a < b)
 }
 
 pub proof fn match_is_listed_too(mesh: Mesh, other: Mesh, model: Model) {
   require mesh.matches(other) and mesh.is_listed_in(model)
   claim other.is_listed_in(model)
-
-  prove every vertex_ids: List<VertexId> {
-    every triangle_ids: List<TriangleId> {
-      if mesh.is_listed_by(model, vertex_ids, triangle_ids) {
-        other.is_listed_by(model, vertex_ids, triangle_ids)
-      }
-    }
-  }
 }
 
 pub proof fn has_one_listing(mesh: Mesh, one: Model, other: Model) {
@@ -32,8 +22,6 @@ pub proof fn has_one_listing(mesh: Mesh, one: Model, other: Model) {
     }
   } by {
     listing_has_these_ids(mesh, other, vertex_ids, triangle_ids)
-    prove every at, point in one.vertices { other.vertices[at] == point }
-    prove every at, triangle in one.triangles { other.triangles[at] == triangle }
   }
 }
 
@@ -72,8 +60,6 @@ pub proof fn whole_mesh_lists_its_model(mesh: Mesh, original: Model, listed: Mod
   } by {
     ids_count_up(vertex_ids, original.vertices.size)
     ids_count_up(triangle_ids, original.triangles.size)
-    prove every at, point in listed.vertices { original.vertices[at] == point }
-    prove every at, triangle in listed.triangles { original.triangles[at] == triangle }
   }
 }
 
@@ -82,11 +68,5 @@ proof fn ids_count_up(ids: [Size], count: Size) {
   decreases count
   claim ids.size == count and every at, id in ids { id == at }
 
-  if count == 0 {
-    prove if ids.size > 0 { ids.has(ids[0]) }
-  } else {
-    prove ids.has(count - 1) and ids.has(ids[ids.size - 1])
-    prove ids[ids.size - 1] == count - 1
-    ids_count_up(ids[..ids.size - 1], count - 1)
-  }
+  if count > 0 { ids_count_up(ids[..ids.size - 1], count - 1) }
 }

@@ -38,12 +38,6 @@ proof fn triangles_are_listed(
   require is_within(mesh, original) and keeps_facing(mesh, original)
   require mesh.is_listed_by(exported, vertex_ids, triangle_ids)
   claim has_triangles_of(exported, original, triangle_ids)
-
-  prove every at, triangle in exported.triangles {
-    mesh.triangles.get(triangle_ids[at]) is some(kept)
-      and face_in(exported, triangle) is not none
-      and face_in(exported, triangle) == face_in(original, kept)
-  }
 }
 
 proof fn span_is_listed(
@@ -61,15 +55,4 @@ proof fn span_is_listed(
   claim has_span_at(exported, original.vertices.get(from), original.vertices.get(to), material)
 
   unfold is_spanned(mesh, from, to, material)
-  prove every at, id in triangle_ids {
-    if mesh.triangles.get(id) is some(kept) and spans(kept, from, to) {
-      has_span_at(exported, original.vertices.get(from), original.vertices.get(to), kept.material)
-    }
-  } by {
-    if vertex_ids.find(from) is some(start) and vertex_ids.find(to) is some(end) {
-      prove spans(exported.triangles[at], start, end)
-      prove original.vertices.get(from) == exported.vertices[start]
-        and original.vertices.get(to) == exported.vertices[end]
-    }
-  }
 }

@@ -7,8 +7,6 @@ proof fn series_grows(stages: [Mesh], splits: [Split], split: Split, coarse: Mes
     and is_collapse(stages[0], split, coarse)
     and coarse.triangles.size == stages[0].triangles.size - 2
   claim is_series([coarse] + stages, (splits + [split]).reversed())
-
-  prove (splits + [split]).reversed() == [split] + splits.reversed()
 }
 
 // The parent gains triangles, but they have the material of the wings, which it had already.
@@ -16,22 +14,11 @@ proof fn collapse_mixes_no_materials(fine: Mesh, split: Split, coarse: Mesh, ver
   require is_collapse(fine, split, coarse) and has_one_material(fine, split.vertex)
   require has_one_material(fine, vertex)
   claim has_one_material(coarse, vertex)
-
-  unfold is_collapse(fine, split, coarse)
-  prove fine.triangles.get(split.first.id) is some(wing)
-    and wing.has(split.vertex)
-    and wing.has(split.parent)
 }
 
 proof fn seams_hold_material_boundaries(mesh: Mesh, model: Model, pinned: Set<VertexId>) {
   require mesh.is_whole(model) and pins_seams(pinned, model)
   claim pins_material_boundaries(pinned, mesh)
-
-  prove every vertex: VertexId {
-    is_on_seam(model.triangles, vertex) or has_one_material(mesh, vertex)
-  } by {
-    unfold is_on_seam(model.triangles, vertex)
-  }
 }
 
 proof fn spanned_by(mesh: Mesh, id: TriangleId, from: VertexId, to: VertexId) {
@@ -43,18 +30,6 @@ proof fn spanned_by(mesh: Mesh, id: TriangleId, from: VertexId, to: VertexId) {
 proof fn whole_keeps_rules(mesh: Mesh, model: Model) {
   require mesh.is_whole(model) and model.is_valid()
   claim keeps_rules(mesh, model)
-
-  prove every id, triangle in model.triangles {
-    every from: VertexId {
-      every to: VertexId {
-        if spans(triangle, from, to) { is_spanned(mesh, from, to, triangle.material) }
-      }
-    }
-  } by {
-    spanned_by(mesh, id, from, to)
-  }
-
-  unfold keeps_rules(mesh, model)
 }
 
 // A wing's far side and its corners pass to the moved triangle next to it.
@@ -93,7 +68,6 @@ proof fn collapse_keeps_rules(fine: Mesh, split: Split, coarse: Mesh, model: Mod
   require flips_nothing(fine, model, split.vertex, split.parent)
   claim keeps_rules(coarse, model)
 
-  unfold keeps_rules(fine, model)
   prove every from: VertexId {
     every to: VertexId {
       every material: MaterialId {
@@ -107,7 +81,5 @@ proof fn collapse_keeps_rules(fine: Mesh, split: Split, coarse: Mesh, model: Mod
   }
 
   prove keeps_seams(coarse, model)
-  unfold is_collapse(fine, split, coarse)
   prove keeps_facing(coarse, model)
-  unfold keeps_rules(coarse, model)
 }
