@@ -34,22 +34,33 @@ A million triangles take about 25 seconds and 330 MB to pack, into 10 MB, and a 
 
 ## What's proved
 
-- A collapse leaves each remaining triangle as it was, or else with area and turned by less than a right angle. The arithmetic is exact for all coordinates.
-- Each refinement exactly undoes its collapse.
-- The coarse model has every vertex of an open border or a material boundary in its original place, and no refinement moves or removes a vertex. Carrying them through the file and into OBJ is only tested.
-- The model that's read from a file is within the budget. It leaves room for another refinement only if it has all the triangles of a level, and the next level, if there is one, is cut short.
-- A level's bytes are given to the reader only if they match the checksum in the header.
-- No file, however damaged, can crash the reading of its header and levels.
+The proofs start at the model that `pack` has read from OBJ, go through the file's bytes, and stop at the model that `export` writes as OBJ. [src/guarantees.stet](src/guarantees.stet) states these, by the numbers of the rules in NOTES.md. They hold for every model, every cut of its file that leaves level 0 whole, and every budget that level 0 fits. No such export is refused.
+
+1. The whole file, with no budget, gives exactly the original model.
+2. If a triangle has a corner on an open border or a material boundary, or a side between two such corners, every export has a triangle of the same material with that corner or side, in the same place. An open border is a side that no triangle runs back along. An export has no vertex where the original had none.
+3. Each exported triangle stands for a different one of the original's, and has its material. It's in the same place, or else has area and has turned by less than a right angle. No single collapse turns one that far either. The arithmetic is exact for all coordinates.
+4. An export is within the budget, and has as many of the refinements in whole levels as fit.
+5. A cut file gives the same model as the whole file does, when that's limited to the triangles of the cut file's last whole level.
+6. A level's `total` bytes give exactly its `triangles`. A cut between the header and there gives fewer, or no model. Its `bytes` are what it adds to the total before it, and the last total is the file's size. This proof stops at the cells of the levels' rows.
+
+These hold for any input, however damaged:
+
+- An export never has more triangles than the budget, and its triangles name only vertices and materials that it has.
+- A model is made only from a header and levels that match their checksums, and `levels` calls no other level ok.
+- One changed byte in a level always fails its checksum. So does one in the header, unless it moves the header's end. Other damage is only very likely to be caught, and a checksum doesn't stop a deliberate forgery.
+- No file can crash `export` or `levels`, or keep them working forever, and no OBJ text can crash `pack`. That leaves out running out of memory, the stack that exact arithmetic takes, the command line, and `pack`'s and `export`'s loading and saving of files.
 
 ## What's checked on every run
 
-`pack` unpacks the file that it has made, and saves it only if that gives exactly the model that it read.
+`pack` unpacks the file that it has made, and saves it only if that gives exactly the model that it read. This check is proved to pass, and stays as a last defense.
 
 ## What's only tested
 
-- Reading and writing OBJ, the file's layout, the header's checksum and the reported costs.
-- That several collapses don't add up to a flip, that a collapse reaches all of its vertex's triangles, and that the edges along seams stay.
-- That short edges go first, and collapsing goes on for as long as it safely can.
+- That OBJ text is read and written correctly, and that the command line's budget and files are the ones used.
+- That the bytes are laid out as FORMAT.md says, and that a file cut inside its header is refused.
+- The printing of the table of levels, and its row for the header.
+- That a collapse opens no new border, closes none, and doesn't pinch the surface.
+- That short edges go first, and that collapsing goes on for as long as it safely can, and then ends.
 - That a failure or a power cut leaves the old output file or the new one.
 
 Nothing stops separate parts of a surface from passing through each other, which can happen to thin walls at the very coarsest levels.
