@@ -43,6 +43,8 @@ proof fn walk_is_ring(fans: Fans, mesh: Mesh, vertex: VertexId, blades: [Blade],
   // be back at its start too soon.
   prove every later in 0..ring.size {
     every earlier in 0..later { ring[earlier].from != ring[later].from }
+  } by {
+    walk_never_repeats(blades, ring, earlier, later)
   }
 
   ids = ring.map(blade => blade.id)
