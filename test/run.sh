@@ -32,6 +32,7 @@ test ! -e none.obj
 ln -s tent.obj link.obj
 expect_exit 2 "$PROGRAM" pack tent.obj link.obj
 expect_text err 'would overwrite the input'
+expect_exit 2 "$PROGRAM" export - tent.pmesh --budget 1 < tent.pmesh
 
 expect_exit 0 "$PROGRAM" --help
 expect_text out usage
