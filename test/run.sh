@@ -29,10 +29,27 @@ test "$(grep -c '^f' coarse.obj)" = 1
 expect_exit 1 "$PROGRAM" export tent.pmesh none.obj --budget 0
 test ! -e none.obj
 
-ln -s tent.obj link.obj
-expect_exit 2 "$PROGRAM" pack tent.obj link.obj
-expect_text err 'would overwrite the input'
-expect_exit 2 "$PROGRAM" export - tent.pmesh --budget 1 < tent.pmesh
+# However a command reaches its input and its output, it refuses just when they're one file.
+expect_input_kept() {
+  command=$1 original=$2 converted=$3
+  cp "$original" input
+  ln -sf input soft
+  ln -f input hard
+  for from in input soft hard /dev/stdin -; do
+    for to in input ./input soft hard; do
+      expect_exit 2 "$PROGRAM" "$command" "$from" "$to" < input
+      expect_text err 'would overwrite the input'
+      cmp input "$original"
+    done
+
+    cp input twin
+    expect_exit 0 "$PROGRAM" "$command" "$from" twin < input
+    cmp twin "$converted"
+  done
+}
+
+expect_input_kept pack tent.obj tent.pmesh
+expect_input_kept export tent.pmesh tent.obj
 
 expect_exit 0 "$PROGRAM" --help
 expect_text out usage
