@@ -25,4 +25,4 @@
 - An export may stop partway through a level to fill its budget, but only uses a level that arrived whole.
 - `levels` lists missing levels too. It exits with 1 for a damaged level, and with 0 for a file that's only cut short after its header.
 - A file with extra bytes after its last level is refused.
-- An existing output is replaced, unless it's the input.
+- An existing output is replaced, unless it's the input, given by any name or by `< FILE`. A file that the shell has opened for writing, as by `>>` or `<>`, or has partly read, isn't recognized.

@@ -52,13 +52,23 @@ data Converted { bytes: List<u8>, messages: List<Text> }
 
 // A path of none means standard input or output.
 fn convert(from: Path?, to: Path?, conversion: fn([u8]) -> Converted fails Refusal) {
-  if from is some(input) and to is some(output) and io.is_same_file(input, output) {
-    fail OutputIsInput {}
-  }
-
-  converted = conversion(io.reader_or_stdin(from).read_all())
+  converted = conversion(read_input(from, to))
   io.save_or_print(to, add => add(converted.bytes))
   for message in converted.messages { Log.line("pmesh: {system.unquoted_line(message)}") }
+}
+
+// Fails if the input is the file that the output would replace, even if it comes by `< FILE`.
+fn read_input(from: Path?, to: Path?) -> List<u8> {
+  if to is some(output) {
+    if from is some(input) {
+      if io.is_same_file(input, output) { fail OutputIsInput {} }
+    } else if io.open_stdin() is some(input) {
+      if io.stat(output) is some(stat) and stat.is_same_file(input.stat()) { fail OutputIsInput {} }
+      return input.read_all()
+    }
+  }
+
+  io.reader_or_stdin(from).read_all()
 }
 
 fn pack(text: [u8]) -> Converted {
