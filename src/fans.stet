@@ -96,10 +96,17 @@ pub fn Fans.around(self, vertex: VertexId) -> [TriangleId] {
   fan
 }
 
+// Judging a collapse takes a walk around its vertex. That's done for each of the vertex's edges,
+// and again whenever a neighbor goes, so the work can grow with the cube of the fan's size.
+const max_walked_fan = 64
+
+pub fn Fans.is_hub(self, vertex: VertexId) -> Bool { @by_vertex[vertex].size > max_walked_fan }
+
 // Plans to collapse `vertex` into `parent`. Returns none if that would change how the surface is
 // connected, as by pinching a handle shut or flattening a solid into two faces.
 pub fn Fans.plan(self, mesh: Mesh, vertex: VertexId, parent: VertexId) -> Plan? {
   proved require @agree_with(mesh) and mesh.vertices.has(vertex) and mesh.vertices.has(parent)
+  proved require not @is_hub(vertex)
   claim never panics
   claim if result is some(planned) {
     planned.split.vertex == vertex and planned.split.parent == parent and planned.fits(mesh)

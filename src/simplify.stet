@@ -232,6 +232,7 @@ fn possible_moves(
 fn assess(mesh: Mesh, fans: Fans, original: Model, move: Move) -> F64? {
   proved require original.is_valid() and is_within(mesh, original) and fans.agree_with(mesh)
   proved require mesh.vertices.has(move.vertex) and mesh.vertices.has(move.parent)
+  proved require not fans.is_hub(move.vertex)
   claim never panics except ["deep recursion"]
   claim if result is not none { flips_nothing(mesh, original, move.vertex, move.parent) }
 
