@@ -19,6 +19,7 @@
 - A flip is a turn of a right angle or more, either in one collapse or from the triangle's original facing.
 - Triangles are joined only where they name the same vertex. Vertices that merely share a position make an open border, so a model that's never been welded has just one level.
 - A collapse that would pinch the surface, close a handle or flatten a solid is skipped. A vertex where several sheets meet stays.
+- A vertex stays for as long as it has more than 256 triangles, so that a large fan doesn't stall `pack`.
 - A triangle that comes in without area is accepted. A collapse may remove it, but never changes it.
 - A coordinate may be written as 12.000, but a fraction is refused and never rounded. So are faces that aren't triangles, lines, unknown statements and a model with no triangles.
 - Each refinement adds two triangles. Each level but the last adds about a quarter to the triangles, and at least 16.

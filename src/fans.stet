@@ -1,11 +1,15 @@
 // Keeps track of the triangles around each vertex, and plans collapses that don't tear the surface.
 part proofs/fans
 
+import ./edge_queue { Edge }
 import ./mesh { Mesh, Split, Wing, collapsed, describes, is_collapse, offset_between }
 import ./model { Model, Triangle, TriangleId, VertexId }
 
 // A triangle is listed once for each of its corners, in no particular order.
-pub type Fans { by_vertex: List<List<TriangleId>> }
+pub type Fans {
+  by_vertex: List<List<TriangleId>>,
+  edges: Set<Edge>,  // says whether two hubs are joined, without a walk around either
+}
 
 pub spec fn corners_at(triangle: Triangle?, vertex: VertexId) -> Int {
   Triangle { a, b, c, .. } = triangle else return 0
@@ -79,7 +83,17 @@ pub fn Fans.of(model: Model) -> Fans {
     by_vertex[triangle.c].push(id)
   }
 
-  Fans { by_vertex }
+  Fans { by_vertex, edges: edges_of(model.triangles) }
+}
+
+fn edges_of(triangles: [Triangle]) -> Set<Edge> {
+  var edges = Set<Edge>()
+  for triangle in triangles {
+    Triangle { a, b, c, .. } = triangle
+    edges.extend([Edge.between(a, b), Edge.between(b, c), Edge.between(c, a)])
+  }
+
+  edges
 }
 
 pub fn Fans.around(self, vertex: VertexId) -> [TriangleId] {
@@ -98,7 +112,7 @@ pub fn Fans.around(self, vertex: VertexId) -> [TriangleId] {
 
 // Judging a collapse takes a walk around its vertex. That's done for each of the vertex's edges,
 // and again whenever a neighbor goes, so the work can grow with the cube of the fan's size.
-const max_walked_fan = 64
+const max_walked_fan = 256
 
 pub fn Fans.is_hub(self, vertex: VertexId) -> Bool { @by_vertex[vertex].size > max_walked_fan }
 
@@ -139,7 +153,7 @@ pub fn Fans.plan(self, mesh: Mesh, vertex: VertexId, parent: VertexId) -> Plan? 
   prove plan.split.moved[0] == ring[1].id
     and plan.split.moved[ring.size - 3] == ring[ring.size - 2].id
   prove if has_one_material(mesh, vertex) { describes(plan.split, mesh) }
-  if plan.new_neighbors().any(other => @share_triangle(mesh, [parent, other])) { return none }
+  if plan.new_neighbors().any(other => @edges.has(Edge.between(parent, other))) { return none }
   if plan.rim is [left, right] and @share_triangle(mesh, [parent, left, right]) { return none }
   plan
 }
@@ -240,6 +254,7 @@ pub fn Fans.apply(edit self, plan: Plan, fine: ProofOnly<Mesh>) {
 
   split = plan.split
   proof wings_have_tips(plan, fine)
+  move_edges(edit @edges, plan)
   @by_vertex[split.vertex] = []
   @detach(split.first.id, split.parent)
   @detach(split.first.id, plan.rim[0])
@@ -259,6 +274,12 @@ pub fn Fans.apply(edit self, plan: Plan, fine: ProofOnly<Mesh>) {
   } by {
     collapse_keeps_corners(plan, fine, coarse)
   }
+}
+
+fn move_edges(edit edges: Set<Edge>, plan: Plan) {
+  Split { vertex, parent, .. } = plan.split
+  for neighbor in plan.rim + [parent] { edges.swap_remove(Edge.between(vertex, neighbor)) }
+  for neighbor in plan.new_neighbors() { edges.add(Edge.between(parent, neighbor)) }
 }
 
 fn Fans.detach(edit self, id: TriangleId, vertex: VertexId) {

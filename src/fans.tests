@@ -27,6 +27,7 @@ test "the fans follow a collapse" {
     proof_only(Mesh.of(with_faces(tent))),
   )
   expect fans.by_vertex[..5].map(fan => fan.sorted()) == [[], [0, 3], [3], [0, 3], [0]]
+  expect fans.edges == Fans.of(with_faces("4 5 2, 2 3 4")).edges
 }
 
 table Unsafe     | faces: Str {

@@ -61,6 +61,32 @@ pub fn torus(cells: Size, roughness: Size, seed: u64 = 1) -> Model {
   Model { palette: stone_and_moss(), vertices, triangles }
 }
 
+// An open stone cone with a rough rim, which is level at height 0. Its tip is the last vertex.
+pub fn roof(sides: Size, height: Int, roughness: Size, seed: u64 = 1) -> Model {
+  var rng = random.new(seed), vertices = List<Point>(), triangles = List<Triangle>()
+  for at in 0..sides {
+    angle = (360.0 * F64(at) / F64(sides)).to_radians()
+    radius = F64(100_000 + rng.below(roughness + 1))
+    (x, y) = (rounded(radius * angle.cos()), rounded(radius * angle.sin()))
+    vertices.push(Point { x, y, z: 0 })
+    triangles.push(Triangle { a: sides, b: at, c: (at + 1) % sides })
+  }
+
+  vertices.push(Point { x: 0, y: 0, z: height })
+  Model { palette: stone_and_moss(), vertices, triangles }
+}
+
+// A roof that's closed from below by a second cone. With both tips on one side, it's a shell.
+pub fn lens(sides: Size, top: Int, bottom: Int, roughness: Size, seed: u64 = 1) -> Model {
+  var model = roof(sides, top, roughness, seed)
+  model.vertices.push(Point { x: 0, y: 0, z: bottom })
+  for at in 0..sides {
+    model.triangles.push(Triangle { a: sides + 1, b: (at + 1) % sides, c: at })
+  }
+
+  model
+}
+
 fn rounded(number: F64) -> Int { number.round().to_int() else panic("the shapes are small") }
 
 pub type FewVertices = Int where 0 <= it < 8

@@ -113,7 +113,7 @@ pub fn simplify(model: Model) -> Progression {
       :postponed(turn) => queue.postpone(entry.edge, turn)
       :collapsed(plan) => {
         fans.apply(plan, proof_only(stages[0]))
-        queue_changed_edges(edit queue, plan)
+        queue_changed_edges(edit queue, fans, plan, proof_only(mesh))
         prove every vertex: VertexId {
           if not pinned.has(vertex) { has_one_material(mesh, vertex) }
         } by {
@@ -149,15 +149,21 @@ fn inner_edges(model: Model) -> EdgeQueue {
   queue
 }
 
-fn queue_changed_edges(edit queue: EdgeQueue, plan: Plan) {
-  proved require plan.split.parent < queue.vertices.size
-  proved require every neighbor in plan.rim { neighbor < queue.vertices.size }
+fn queue_changed_edges(edit queue: EdgeQueue, fans: Fans, plan: Plan, mesh: ProofOnly<Mesh>) {
+  proved require fans.agree_with(mesh)
+  proved require every vertex in plan.rim + [plan.split.parent] {
+    vertex < queue.vertices.size and mesh.vertices.has(vertex)
+  }
+
   claim never panics
   claim queue.vertices.size == old queue.vertices.size
 
   for neighbor in plan.new_neighbors() { queue.push(Edge.between(plan.split.parent, neighbor)) }
-  for neighbor in plan.rim { queue.wake(neighbor) }
-  queue.wake(plan.split.parent)
+
+  // A hub can't go, so only a change at a spoke's other end can free that spoke.
+  for vertex in plan.rim + [plan.split.parent] {
+    if not fans.is_hub(vertex) { queue.wake(vertex) }
+  }
 }
 
 // Tries both directions, starting with the one that makes the smaller dent.
@@ -211,13 +217,14 @@ fn possible_moves(
     mesh.vertices.has(move.vertex)
       and mesh.vertices.has(move.parent)
       and not pinned.has(move.vertex)
+      and not fans.is_hub(move.vertex)
       and flips_nothing(mesh, original, move.vertex, move.parent)
   }
 
   Edge { low, high } = edge
   var moves = List<(F64, Move)>()
   for move in [Move { vertex: high, parent: low }, Move { vertex: low, parent: high }] {
-    if pinned.has(move.vertex) { continue }
+    if pinned.has(move.vertex) or fans.is_hub(move.vertex) { continue }
     dent = assess(mesh, fans, original, move) else continue
     moves.push((dent_weight * dent, move))
   }

@@ -1,5 +1,5 @@
 import ./obj
-import ./shapes { Scrap, ground, torus }
+import ./shapes { Scrap, ground, lens, roof, torus }
 
 // These helpers follow the spec's words, and share nothing with the code that they check.
 fn front(model: Model, triangle: Triangle) -> [Int; 3] {
@@ -18,7 +18,7 @@ fn front(model: Model, triangle: Triangle) -> [Int; 3] {
 fn is_unflipped(model: Model, before: Triangle, after: Triangle) -> Bool {
   if before == after { return true }
   (m, n) = (front(model, before), front(model, after))
-  m[0] * n[0] + m[1] * n[1] + m[2] * n[2] > 0
+  i128(m[0]) * n[0] + i128(m[1]) * n[1] + i128(m[2]) * n[2] > 0
 }
 
 // The sides of triangles that have no triangle of the same material across them.
@@ -31,12 +31,20 @@ fn seam_edges(triangles: [Triangle]) -> Set<(Size, Size, Size)> {
   sides.filter(((from, to, material)) => not sides.has((to, from, material)))
 }
 
+// Where a surface is pinched, two triangles run the same way along one side.
+fn pinches(triangles: [Triangle]) -> Int {
+  var sides = Set<(Size, Size)>()
+  for t in triangles { sides.extend([(t.a, t.b), (t.b, t.c), (t.c, t.a)]) }
+  3 * triangles.size - sides.size
+}
+
 fn expect_rules_at_every_step(model: Model) {
   Progression { coarse, splits, .. } = simplify(model)
   seams = seam_edges(model.triangles)
   var mesh = copy coarse
   for split in splits {
     expect seam_edges(mesh.triangles.values()) == seams
+    expect pinches(mesh.triangles.values()) == pinches(model.triangles)
     expect mesh.vertices.all((id, point) => point == model.vertices[id])
     expect mesh.triangles.all((_, t) => t.corners().all(vertex => mesh.vertices.has(vertex)))
     expect mesh.triangles.all((id, t) => is_unflipped(model, model.triangles[id], t))
@@ -88,8 +96,7 @@ test "a border stays even if triangles without area run back along it" {
   expect seam_edges(coarse.triangles.values().filter(t => t.a != t.c)) == border
 }
 
-test "it stops only when no edge can be collapsed" (cells: Cells, is_closed: Bool, seed: u64) {
-  model = if is_closed { torus(cells, 300, seed) } else { ground(cells, 30, 4, seed) }
+fn expect_nothing_left_to_collapse(model: Model) {
   coarse = simplify(model).coarse
   pinned = Set.of(seam_edges(model.triangles).map(edge => edge.0))
 
@@ -112,6 +119,23 @@ test "it stops only when no edge can be collapsed" (cells: Cells, is_closed: Boo
   }
 }
 
+test "it stops only when no edge can be collapsed" (cells: Cells, is_closed: Bool, seed: u64) {
+  model = if is_closed { torus(cells, 300, seed) } else { ground(cells, 30, 4, seed) }
+  expect_nothing_left_to_collapse(model)
+}
+
+test "a hub stays while it has more than 256 triangles" {
+  expect simplify(roof(256, 100, 0)).splits.size == 1
+  expect simplify(roof(257, 100, 0)).splits.size == 0
+  expect simplify(lens(400, 100, -100, 0)).coarse.triangles.size == 4
+}
+
+test "the rules hold around hubs, and their spokes aren't forgotten" {
+  model = lens(each(257, 300), each(500, 90_000), -500, each(0, 300_000))
+  expect_rules_at_every_step(model)
+  expect_nothing_left_to_collapse(model)
+}
+
 test "a collapse wakes the edges that wait at its parent or its rim, and no others" {
   model = ground(4, 0, moss_from: 4)
   plan = Fans.of(model).plan(Mesh.of(model), 6, 7) else panic("no plan")
@@ -119,7 +143,7 @@ test "a collapse wakes the edges that wait at its parent or its rim, and no othe
   waiting = Edge.between(vertex, 24)
   var queue = EdgeQueue(model.vertices), queued = List<Edge>()
   queue.park(waiting)
-  queue_changed_edges(edit queue, plan)
+  queue_changed_edges(edit queue, Fans.of(model), plan, proof_only(Mesh.of(model)))
   while queue.pop() is some(entry) { queued.push(entry.edge) }
   expect queued.has(waiting) == is_woken
 }
