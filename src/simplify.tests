@@ -177,3 +177,15 @@ test "a solid keeps its corners while a flat face has a vertex to spare" {
   expect progression.splits.last()?.vertex == 5
   expect progression.coarse.triangles.size == 4
 }
+
+// Six times what the triangles enclose, which is negative if they face inward.
+fn volume(model: Model, triangles: [Triangle]) -> Int {
+  triangles.sum(t => front(model, t)[2] * t.corners().sum(vertex => model.vertices[vertex].z))
+}
+
+test "a low pyramid isn't flattened" {
+  vertices = "v 0 0 0\nv 100 0 0\nv 100 100 0\nv 0 100 0\nv 50 50 1\n"
+  model = obj.parse(vertices + "f 1 2 5\nf 2 3 5\nf 3 4 5\nf 4 1 5\nf 1 3 2\nf 1 4 3\n").model
+  expect volume(model, model.triangles) == 20_000
+  expect volume(model, simplify(model).coarse.triangles.values()) == 10_000
+}
