@@ -39,6 +39,25 @@ pub fn ground(cells: Size, roughness: Size, moss_from: Size, seed: u64 = 1) -> M
   Model { palette: stone_and_moss(), vertices, triangles }
 }
 
+// A closed stone: a square of ground, and an underside that shares its border.
+pub fn slate(cells: Size, roughness: Size, thickness: Size, seed: u64 = 1) -> Model {
+  top = ground(cells, roughness, cells, seed)
+  var model = copy top, below = List<VertexId>()
+  for at, point in top.vertices {
+    is_inner = 0 < at / (cells + 1) < cells and 0 < at % (cells + 1) < cells
+    below.push(if is_inner { model.vertices.size } else { at })
+    if is_inner {
+      model.vertices.push(Point { ..point, z: point.z - thickness })
+    }
+  }
+
+  for t in top.triangles {
+    model.triangles.push(Triangle { a: below[t.a], b: below[t.c], c: below[t.b] })
+  }
+
+  model
+}
+
 // A closed stone ring, with `cells` cells each way around.
 pub fn torus(cells: Size, roughness: Size, seed: u64 = 1) -> Model {
   var rng = random.new(seed), vertices = List<Point>(), triangles = List<Triangle>()

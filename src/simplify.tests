@@ -1,5 +1,5 @@
 import ./obj
-import ./shapes { Scrap, ground, lens, roof, torus }
+import ./shapes { Scrap, ground, lens, roof, slate, stone_and_moss, torus }
 
 // These helpers follow the spec's words, and share nothing with the code that they check.
 fn front(model: Model, triangle: Triangle) -> [Int; 3] {
@@ -188,4 +188,47 @@ test "a low pyramid isn't flattened" {
   model = obj.parse(vertices + "f 1 2 5\nf 2 3 5\nf 3 4 5\nf 4 1 5\nf 1 3 2\nf 1 4 3\n").model
   expect volume(model, model.triangles) == 20_000
   expect volume(model, simplify(model).coarse.triangles.values()) == 10_000
+}
+
+// Puts the pieces in one model, and checks each of them at every step.
+fn expect_solids_kept(pieces: [Model]) {
+  var model = Model { palette: stone_and_moss(), vertices: [], triangles: [] }
+  var piece_of = List<Size>()
+  for index, piece in pieces {
+    first = model.vertices.size
+    for t in piece.triangles {
+      model.triangles.push(Triangle { ..t, a: first + t.a, b: first + t.b, c: first + t.c })
+    }
+
+    model.vertices.extend(piece.vertices)
+    piece_of.grow_by(piece.vertices.size, index)
+  }
+
+  Progression { coarse, splits, .. } = simplify(model)
+  var mesh = copy coarse
+  for split in splits {
+    for index, piece in pieces {
+      before = volume(piece, piece.triangles)
+      left = mesh.triangles.values().filter(t => piece_of[t.a] == index)
+      if before != 0 { expect volume(model, left).sign() == before.sign() }
+    }
+
+    expect mesh.refine(split)
+  }
+
+  expect_nothing_left_to_collapse(model)
+}
+
+type Sides = Int where 3 <= it <= 9
+data Lens { sides: Sides, top: i8, bottom: i8, seed: u64 }
+
+test "no solid is flattened or turned inside out, even beside others" (
+  lenses: [Lens; 2],
+  cells: Cells,
+  thickness: u8,
+  seed: u64,
+) {
+  var pieces = lenses.map(one => lens(one.sides, one.top, one.bottom, 30_000, one.seed))
+  pieces.push(slate(cells, 9, thickness % 3, seed))
+  expect_solids_kept(pieces)
 }
