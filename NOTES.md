@@ -18,7 +18,8 @@
 - The shortest edge is collapsed first, into one of its ends. A collapse that would dent the shape waits behind longer edges, so walls keep their corners.
 - A flip is a turn of a right angle or more, either in one collapse or from the triangle's original facing.
 - Triangles are joined only where they name the same vertex. Vertices that merely share a position make an open border, so a model that's never been welded has just one level.
-- A collapse that would pinch the surface, close a handle or flatten a solid is skipped. A vertex where several sheets meet stays.
+- A collapse that would pinch the surface or close a handle is skipped. A vertex where several sheets meet stays.
+- A collapse that would leave a solid with no volume, or turn it inside out, is skipped. A solid is a connected piece with no open border, and only its total volume counts, so pieces that share a vertex are judged as one.
 - A vertex stays for as long as it has more than 256 triangles, so that a large fan doesn't stall `pack`.
 - A triangle that comes in without area is accepted. A collapse may remove it, but never changes it.
 - A coordinate may be written as 12.000, but a fraction is refused and never rounded. So are faces that aren't triangles, lines, unknown statements and a model with no triangles.

@@ -30,7 +30,7 @@ Build it with `stet build -o tmp/pmesh`. Then:
 - Without `--budget`, an export has all that the file holds. `-` is standard input or output.
 - The exit code is 1 if the input can't be used or the budget is below the coarse model's triangles, and 2 for a wrong command line or a file that can't be read or written.
 
-A million triangles take about 25 seconds and 330 MB to pack, into 10 MB, and a second to export. [FORMAT.md](FORMAT.md) describes the file, and [NOTES.md](NOTES.md) has the finer rules.
+A million triangles take about 25 seconds and 400 MB to pack, into 10 MB, and a second to export. [FORMAT.md](FORMAT.md) describes the file, and [NOTES.md](NOTES.md) has the finer rules.
 
 ## What's proved
 
@@ -59,7 +59,7 @@ These hold for any input, however damaged:
 - That OBJ text is read and written correctly, and that the command line's budget and files are the ones used.
 - That the bytes are laid out as FORMAT.md says, and that a file cut inside its header is refused.
 - The printing of the table of levels, and its row for the header.
-- That a collapse opens no new border, closes none, and doesn't pinch the surface.
+- That a collapse opens no new border, closes none, doesn't pinch the surface, and doesn't flatten a solid or turn it inside out.
 - That short edges go first, and that collapsing goes on for as long as it safely can, and then ends.
 - That a failure or a power cut leaves the old output file or the new one.
 

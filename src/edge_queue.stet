@@ -26,6 +26,7 @@ pub type EdgeQueue {
   ready: Heap<Entry> = Heap(),
   parked: Set<Edge> = Set(),
   parked_at: Map<VertexId, Set<Edge>> = Map(),  // may still have edges woken from their other end
+  collapses_at_last_retry: Size = 0,
 }
   claim every edge in @parked { edge.low < @vertices.size and edge.high < @vertices.size }
 
@@ -40,12 +41,27 @@ pub fn EdgeQueue.push(edit self, edge: Edge) {
 
 pub fn EdgeQueue.pop(edit self) -> Entry? { @ready.pop(comes_first) }
 
+// A collapse that adds to a solid's volume can free an edge that's parked far away. So when the
+// line runs out, every parked edge gets another turn, if the count of `collapses` has changed since
+// the last time.
+pub fn EdgeQueue.pop_or_retry(edit self, collapses: Size) -> Entry? {
+  claim never panics
+  claim @vertices == old @vertices
+
+  if @ready.is_empty() and collapses != @collapses_at_last_retry {
+    @collapses_at_last_retry = collapses
+    for vertex in @parked_at.keys() { @wake(vertex) }
+  }
+
+  @pop()
+}
+
 // Puts an edge back, behind all that are shorter than `turn`.
 pub fn EdgeQueue.postpone(edit self, edge: Edge, turn: F64) {
   @ready.push(Entry { edge, turn }, comes_first)
 }
 
-// Sets aside an edge that can't be collapsed until the triangles at one of its ends change.
+// Sets aside an edge that can't be collapsed as the mesh is now.
 pub fn EdgeQueue.park(edit self, edge: Edge) {
   proved require edge.low < @vertices.size and edge.high < @vertices.size
 
@@ -82,4 +98,16 @@ test "short edges come first, a parked edge comes back once, and a postponed one
   expect queue.pop() == Entry { edge: Edge { low: 0, high: 1 }, turn: 10.0 }
   expect queue.pop() == Entry { edge: Edge { low: 1, high: 2 }, turn: 12.0 }
   expect queue.pop() is none
+}
+
+test "when the line runs out, a parked edge is retried only if there's been a collapse" {
+  vertices = [0, 10].map(x => Point { x, y: 0, z: 0 })
+  edge = Edge { low: 0, high: 1 }
+  var queue = EdgeQueue(vertices)
+  queue.park(edge)
+  for collapses in 0..3 {
+    expect queue.pop_or_retry(collapses) is none
+    expect queue.pop_or_retry(collapses + 1)?.edge == edge
+    queue.park(edge)
+  }
 }

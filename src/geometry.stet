@@ -1,9 +1,13 @@
-// Decides exactly whether a triangle has flipped, and estimates lengths and volumes.
+// Works out exactly how a triangle faces and what it encloses, and estimates lengths and dents.
 import big { Integer }
-import ./model { Point }
+import ./model { Point, Triangle }
 
 // Where a triangle's corners are.
 pub data Face { a: Point, b: Point, c: Point }
+
+pub fn Face.of(points: [Point], triangle: Triangle) -> Face {
+  Face { a: points[triangle.a], b: points[triangle.b], c: points[triangle.c] }
+}
 
 pub spec data Exact { x: Int, y: Int, z: Int }
 
@@ -33,6 +37,18 @@ pub fn face_same_way(before: Face, after: Face) -> Bool {
   }
 
   big_normal(before).dot(big_normal(after)).sign() > 0
+}
+
+// Six times the volume between a face and a tip, which is negative if the tip is in front of it.
+pub fn pyramid_volume(base: Face, tip: Point) -> Integer {
+  claim result.value()
+    == dot(normal(base), Exact { x: base.a.x - tip.x, y: base.a.y - tip.y, z: base.a.z - tip.z })
+
+  if small_normal(base) is some(n) and short_side(tip, base.a) is some(u) {
+    return Integer.from_i128(i128(n.x) * u.x + i128(n.y) * u.y + i128(n.z) * u.z)
+  }
+
+  big_normal(base).dot(big_side(tip, base.a))
 }
 
 // Sides up to this long have normals whose dot product fits in an i128.

@@ -37,7 +37,7 @@ pub fn seam_vertices(triangles: [Triangle]) -> Set<VertexId> {
   border_vertices(triangles).union(material_boundary_vertices(triangles))
 }
 
-fn border_vertices(triangles: [Triangle]) -> Set<VertexId> {
+pub fn border_vertices(triangles: [Triangle]) -> Set<VertexId> {
   claim every from: VertexId {
     every to: VertexId {
       if is_open_edge(triangles, from, to) { result.has(from) and result.has(to) }

@@ -10,6 +10,7 @@ import ./rules {
   faces_as_before, is_spanned, is_within, keeps_facing, keeps_rules, keeps_seams, spans,
 }
 import ./seams { is_on_seam, seam_vertices }
+import ./solids { Solids, volume_gained }
 
 // A collapse that dents the shape waits as if its edge were this many times the size of the dent.
 // By length alone, a wall's corners get chipped while its flat faces still have triangles to spare.
@@ -92,23 +93,24 @@ pub fn simplify(model: Model) -> Progression {
 
   pinned = seam_vertices(model.triangles)
   var mesh = Mesh.of(model), fans = Fans.of(model), queue = inner_edges(model)
-  var splits = List<Split>()
+  var solids = Solids.of(model, mesh, fans), splits = List<Split>()
   spec var stages: List<Mesh> = [mesh]
   proof whole_keeps_rules(mesh, model)
   proof seams_hold_material_boundaries(mesh, model, pinned)
-  while queue.pop() is some(entry) {
+  while queue.pop_or_retry(splits.size) is some(entry) {
     invariant is_series(stages, splits.reversed())
       and identical(stages[0], mesh)
       and stages[splits.size].is_whole(model)
     invariant fans.agree_with(mesh)
       and is_within(mesh, model)
       and pins_material_boundaries(pinned, mesh)
+      and solids.piece_of.size == model.vertices.size
 
     // An export can stop at any stage, so it isn't enough for the last one to keep the rules.
     invariant every stage in stages { keeps_rules(stage, model) }
 
     if not mesh.vertices.has(entry.edge.low) or not mesh.vertices.has(entry.edge.high) { continue }
-    match collapse_edge(edit mesh, fans, model, pinned, entry) {
+    match collapse_edge(edit mesh, edit solids, fans, model, pinned, entry) {
       :skipped => queue.park(entry.edge)
       :postponed(turn) => queue.postpone(entry.edge, turn)
       :collapsed(plan) => {
@@ -169,6 +171,7 @@ fn queue_changed_edges(edit queue: EdgeQueue, fans: Fans, plan: Plan, mesh: Proo
 // Tries both directions, starting with the one that makes the smaller dent.
 fn collapse_edge(
   edit mesh: Mesh,
+  edit solids: Solids,
   fans: Fans,
   original: Model,
   pinned: Set<VertexId>,
@@ -177,7 +180,9 @@ fn collapse_edge(
   proved require original.is_valid() and is_within(mesh, original)
   proved require fans.agree_with(mesh) and pins_material_boundaries(pinned, mesh)
   proved require mesh.vertices.has(entry.edge.low) and mesh.vertices.has(entry.edge.high)
+  proved require solids.piece_of.size == original.vertices.size
   claim never panics except ["deep recursion"]
+  claim solids.piece_of == old solids.piece_of
   claim if result is :collapsed(made) {
     is_collapse(old mesh, made.split, mesh)
       and mesh.triangles.size == old mesh.triangles.size - 2
@@ -194,9 +199,14 @@ fn collapse_edge(
 
     if turn > entry.turn { return :postponed(turn) }
     plan = fans.plan(mesh, move.vertex, move.parent) else continue
+    gain = volume_gained(mesh, plan.split)
+    if solids.is_spoiled_by(move.vertex, gain) { continue }
 
     // allow(slow-guard): it only visits the triangles that the collapse moves.
-    if mesh.collapse(plan.split) { return :collapsed(plan) }
+    if mesh.collapse(plan.split) {
+      solids.add(move.vertex, gain)
+      return :collapsed(plan)
+    }
   }
 
   :skipped
@@ -255,15 +265,11 @@ fn assess(mesh: Mesh, fans: Fans, original: Model, move: Move) -> F64? {
 
     triangle = mesh.triangles[id]
     if triangle.has(move.parent) { continue }
-    moved = face(points, triangle.replacing(move.vertex, move.parent))
-    if not face_same_way(face(points, original.triangles[id]), moved) { return none }
+    moved = Face.of(points, triangle.replacing(move.vertex, move.parent))
+    if not face_same_way(Face.of(points, original.triangles[id]), moved) { return none }
     prove faces_as_before(original, id, triangle.replacing(move.vertex, move.parent))
     volume += swept_volume(moved, points[move.vertex])
   }
 
   volume.cbrt()
-}
-
-fn face(points: [Point], triangle: Triangle) -> Face {
-  Face { a: points[triangle.a], b: points[triangle.b], c: points[triangle.c] }
 }

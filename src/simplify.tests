@@ -102,19 +102,20 @@ fn expect_nothing_left_to_collapse(model: Model) {
 
   // A removed triangle is stood in for by one on a spare vertex, so that the others keep their ids.
   spare = model.vertices.size
-  fans = Fans.of(Model {
+  left = Model {
     palette: model.palette,
     vertices: model.vertices + [Point { x: 0, y: 0, z: 0 }],
     triangles: List.filled_by(model.triangles.size, id => {
       coarse.triangles.get(id) else Triangle { a: spare, b: spare, c: spare }
     }),
-  })
+  }
 
-  var mesh = copy coarse
+  fans = Fans.of(left)
+  var mesh = copy coarse, solids = Solids.of(left, Mesh.of(left), fans)
   for _, triangle in coarse.triangles {
     for vertex in triangle.corners() {
       entry = Entry { edge: Edge.between(vertex, triangle.next(vertex)), turn: F64.infinity() }
-      expect collapse_edge(edit mesh, fans, model, pinned, entry) is :skipped
+      expect collapse_edge(edit mesh, edit solids, fans, model, pinned, entry) is :skipped
     }
   }
 }
