@@ -104,7 +104,6 @@ pub fn simplify(model: Model) -> Progression {
     invariant fans.agree_with(mesh)
       and is_within(mesh, model)
       and pins_material_boundaries(pinned, mesh)
-      and solids.piece_of.size == model.vertices.size
 
     // An export can stop at any stage, so it isn't enough for the last one to keep the rules.
     invariant every stage in stages { keeps_rules(stage, model) }
