@@ -233,3 +233,7 @@ test "no solid is flattened or turned inside out, even beside others" (
   pieces.push(slate(cells, 9, thickness % 3, seed))
   expect_solids_kept(pieces)
 }
+
+test "an edge that would have spoiled a solid goes once the solid has grown elsewhere" {
+  expect_solids_kept([slate(5, 60, 1, u64(each(0..60)))])
+}

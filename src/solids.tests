@@ -1,4 +1,5 @@
 import ./model { Point }
+import ./obj
 import ./shapes { lens, roof }
 
 fn volumes_in(model: Model) -> List<Integer> {
@@ -21,4 +22,9 @@ test "a volume is exact at any scale" {
   }
 
   expect volumes_in(model) == [Integer.from_int(200_000_000_000).shl(3 * bits)]
+}
+
+test "vertices are in one piece just if triangles connect them" {
+  model = obj.parse("v 0 0 0\n".repeat(11) + "f 1 10 11\nf 2 4 6\nf 3 5 9\nf 9 8 10\n").model
+  expect find_pieces(model, Mesh.of(model), Fans.of(model)) == [0, 1, 0, 1, 0, 1, 6, 0, 0, 0, 0]
 }
