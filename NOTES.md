@@ -4,6 +4,8 @@
 - **Which model format?** The spec names none. The program reads and writes Wavefront OBJ.
 - **Should texture coordinates and normals be kept?** The spec speaks only of triangles, coordinates and materials, so the rest is left out, with a warning.
 - **Should a damaged file still export?** It's refused if the budget needs the damaged level, so that nobody takes a poorer model for the one they asked for. A file that's only cut short is fine.
+- **Should simplifying stop sooner?** It goes as far as the rules allow, often to 4 triangles, so that any budget is served. At the smallest budgets a bowl or a thin wall can be a sliver, or pass through itself. Stopping sooner would refuse those budgets.
+- **Should a coordinate such as 1e+06 be accepted?** It's refused, because a tool that writes numbers that way has usually rounded them, as 1234567 to 1.23457e+06.
 
 ## Rules that must always hold
 1. With every refinement applied, I get back exactly my triangles and coordinates.
@@ -22,7 +24,7 @@
 - A collapse that would leave a solid with no volume, or turn it inside out, is skipped. A solid is a connected piece with no open border, and only its total volume counts, so pieces that share a vertex are judged as one.
 - A vertex stays for as long as it has more than 256 triangles, so that a large fan doesn't stall `pack`.
 - A triangle that comes in without area is accepted. A collapse may remove it, but never changes it.
-- A coordinate may be written as 12.000, but a fraction is refused and never rounded. So are faces that aren't triangles, lines, unknown statements and a model with no triangles.
+- A coordinate may be written as 12.000, but a fraction is refused and never rounded. So are exponents, a vertex with a weight, faces that aren't triangles, lines, unknown statements and a model with no triangles. A backslash doesn't continue a line.
 - Each refinement adds two triangles. Each level but the last adds about a quarter to the triangles, and at least 16.
 - An export may stop partway through a level to fill its budget, but only uses a level that arrived whole.
 - `levels` lists missing levels too. It exits with 1 for a damaged level, and with 0 for a file that's only cut short after its header.

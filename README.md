@@ -28,7 +28,7 @@ Build it with `stet build -o tmp/pmesh`. Then:
 - Models are Wavefront OBJ, with triangles and whole-number coordinates of up to 64 bits. Materials are kept. Texture coordinates, normals, colors and groups are left out, with a warning.
 - A level's `total` is how many of the file's first bytes it takes to export that level.
 - Without `--budget`, an export has all that the file holds. `-` is standard input or output.
-- The exit code is 1 if the input can't be used or the budget is below the coarse model's triangles, and 2 for a wrong command line or a file that can't be read or written.
+- The exit code is 1 if the input can't be used or the budget is below the coarse model's triangles, and 2 for a wrong command line or a file that can't be read or written. A pipe that closes early gives 141.
 
 A million triangles take about 25 seconds and 400 MB to pack, into 10 MB, and a second to export. [FORMAT.md](FORMAT.md) describes the file, and [NOTES.md](NOTES.md) has the finer rules.
 
@@ -61,6 +61,7 @@ These hold for any input, however damaged:
 - The printing of the table of levels, and its row for the header.
 - That a collapse opens no new border, closes none, doesn't pinch the surface, and doesn't flatten a solid or turn it inside out.
 - That short edges go first, and that collapsing goes on for as long as it safely can, and then ends.
-- That a failure or a power cut leaves the old output file or the new one.
+- That packing stays quick when tens of thousands of triangles meet at one vertex.
+- That an output which is the input is refused, and that a failure or a power cut leaves the old output file or the new one.
 
-Nothing stops separate parts of a surface from passing through each other, which can happen to thin walls at the very coarsest levels.
+Only a solid's total volume is checked, so nothing stops separate parts of a surface from passing through each other, which can happen to thin walls at the very coarsest levels.
