@@ -1,11 +1,7 @@
 # Notes
 
 ## Open questions
-- **Which model format?** The spec names none. The program reads and writes Wavefront OBJ.
-- **Should texture coordinates and normals be kept?** The spec speaks only of triangles, coordinates and materials, so the rest is left out, with a warning.
-- **Should a damaged file still export?** It's refused if the budget needs the damaged level, so that nobody takes a poorer model for the one they asked for. A file that's only cut short is fine.
-- **Should simplifying stop sooner?** It goes as far as the rules allow, often to 4 triangles, so that any budget is served. At the smallest budgets a bowl or a thin wall can be a sliver, or pass through itself. Stopping sooner would refuse those budgets.
-- **Should a coordinate such as 1e+06 be accepted?** It's refused, because a tool that writes numbers that way has usually rounded them, as 1234567 to 1.23457e+06.
+None.
 
 ## Rules that must always hold
 1. With every refinement applied, I get back exactly my triangles and coordinates.
@@ -14,17 +10,31 @@
 4. An export never has more triangles than my budget, and is the most detailed one available within it.
 5. A file that's cut short still gives every level that arrived whole, and damaged bytes never become a model.
 6. The bytes reported for a level are exactly the bytes I have to send for it.
+7. With every refinement applied, every corner has exactly the texture coordinate and normal that I gave it.
+8. In every export, texture seams are where I put them, with their coordinates on both sides, and no triangle takes a coordinate from across a seam, or is mirrored or flattened in the texture.
 
 ## Other rules
 - A full export has the original order of vertices, triangles and corners, and keeps unused vertices. The same model always packs to the same bytes.
 - The shortest edge is collapsed first, into one of its ends. A collapse that would dent the shape waits behind longer edges, so walls keep their corners.
+- Simplifying goes as far as the rules allow, often to 4 triangles, even if that leaves a sliver.
 - A flip is a turn of a right angle or more, either in one collapse or from the triangle's original facing.
 - Triangles are joined only where they name the same vertex. Vertices that merely share a position make an open border, so a model that's never been welded has just one level.
 - A collapse that would pinch the surface or close a handle is skipped. A vertex where several sheets meet stays.
 - A collapse that would leave a solid with no volume, or turn it inside out, is skipped. A solid is a connected piece with no open border, and only its total volume counts, so pieces that share a vertex are judged as one.
 - A vertex stays for as long as it has more than 256 triangles, so that a large fan doesn't stall `pack`.
 - A triangle that comes in without area is accepted. A collapse may remove it, but never changes it.
-- A coordinate may be written as 12.000, but a fraction is refused and never rounded. So are exponents, a vertex with a weight, faces that aren't triangles, lines, unknown statements and a model with no triangles. A backslash doesn't continue a line.
+- A position's coordinate may be written as 12.000, but a fraction is refused and never rounded. So are exponents, a vertex with a weight, faces that aren't triangles, lines, unknown statements and a model with no triangles. A backslash doesn't continue a line.
+- Texture coordinates and normals are *values*. Two are the same just when their numbers are written identically, so 0.5 beside 0.50 makes a seam.
+- A texture seam is an edge whose triangles have different texture coordinates at either end, where having none differs from having one. Both of its ends stay, and so does any other vertex whose corners differ that way.
+- A corner that a collapse moves takes the texture coordinate that its new vertex has on that side of any seam.
+- A collapse that would mirror a triangle in the texture, or leave it without area there, is skipped. That's judged exactly, by the first two numbers, with a missing second as 0. A triangle that came with no area there is exempt, even once a collapse has given it some.
+- Normals never hold a vertex or stop a collapse. At a vertex whose original corners all had the same normal, every exported corner has that one. At any other, which includes one where some corner had none, each corner keeps its original normal. A face without normals never gains any.
+- A `vt` line has one to three numbers, and a `vn` line three. Each is a decimal of up to 32 characters, counting its optional sign and its optional exponent from -99 to 99. A bad one is refused even if no face uses it.
+- A corner is V, V/T, V//N or V/T/N, and one face's corners all have the same form. T and N count as vertices do, so they may be negative, or name a later line.
+- An export lists the values that its faces use, each once, in order of first use. Unused ones are dropped without a warning.
+- `pack --shape-only` doesn't look at what follows `vt`, `vn` or a corner's first slash.
+- A level carries no values that only later levels need. A model whose faces name no values is packed as version 1.
+- An export that needs a damaged level is refused.
 - Each refinement adds two triangles. Each level but the last adds about a quarter to the triangles, and at least 16.
 - An export may stop partway through a level to fill its budget, but only uses a level that arrived whole.
 - `levels` lists missing levels too. It exits with 1 for a damaged level, and with 0 for a file that's only cut short after its header.
