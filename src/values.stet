@@ -1,0 +1,72 @@
+// Texture coordinates and normals. They are kept as text, to come back exactly as written.
+
+// At least `fewest` numbers and at most three, one space apart. Its copies share the text.
+pub data Value<fewest> { text: Frozen<List<u8>> } where is_value(text.value, fewest)
+
+pub type Texture = Value<1>
+pub type Normal = Value<3>
+
+pub fn Value.from_text<fewest>(take text: List<u8>) -> Value<fewest>? {
+  claim never panics
+  claim terminates
+  claim every value: Value<fewest> {
+    if value.text.value == text { result == value }
+  }
+
+  if not is_value(text, fewest) { return none }
+  Value { text: Frozen.of(text) }
+}
+
+fn is_value(text: [u8], fewest: Int) -> Bool {
+  claim never panics
+  claim terminates
+  claim if result { text.size > 0 and text.is_ascii() }
+
+  if text.is_empty() or not text.is_ascii() { return false }
+  var count = 0
+  for word in text.split(' ') {
+    if count >= 3 or parse_number(word) is none { return false }
+    count += 1
+  }
+
+  count >= fewest
+}
+
+const max_characters = 32
+const max_exponent = 99
+
+// The number `digits` × 10^`exponent`.
+pub data Number { digits: i128, exponent: Exponent }
+
+type Exponent = Int where -max_exponent - max_characters <= it <= max_exponent
+
+pub fn parse_number(word: [u8]) -> Number? {
+  claim never panics
+  claim terminates
+
+  if word.size > max_characters { return none }
+  (mantissa, power) = word.cut(if word.has('E') { 'E' } else { 'e' })
+  exponent = if power is some(written) { try written.to_int() } else { 0 }
+  if exponent < -max_exponent or exponent > max_exponent { return none }
+
+  unsigned = mantissa.strip_prefix("-") else mantissa.strip_prefix("+") else mantissa
+  (whole, after_point) = unsigned.cut('.')
+  fraction = after_point else "".bytes
+  if whole.is_empty() and fraction.is_empty() { return none }
+  digits = try append_digits(try append_digits(0, whole), fraction)
+  Number {
+    digits: if mantissa.starts_with("-") { -digits } else { digits },
+    exponent: exponent - fraction.size,
+  }
+}
+
+type Digits = i128 where 0 <= it < 100_000_000_000_000_000_000_000_000_000_000
+
+fn append_digits(start: Digits, characters: [u8]) -> Digits? {
+  var digits = start
+  for character in characters {
+    digits = try Digits.of(10 * digits + i128(try character.to_digit(10)))
+  }
+
+  digits
+}
