@@ -1,5 +1,5 @@
-import ./mesh { Corner, Wing }
-import ./model { Point }
+import ./mesh { Wing }
+import ./model { Corner, Point }
 import ./obj
 import ./shapes { ground, torus }
 

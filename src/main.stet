@@ -75,11 +75,11 @@ fn pack(text: [u8]) -> Converted {
   claim never panics except ["deep recursion"]
 
   // Any model that has a triangle is packed, into a file that guarantees.stet applies to.
-  claim if obj.parse(text) returns given and given.model.triangles.size > 0 {
+  claim if obj.parse(text, is_shape_only: true) returns given and given.model.triangles.size > 0 {
     succeeds and is_packing_of(result.bytes, given.model)
   }
 
-  parsed = obj.parse(text) catch e {
+  parsed = obj.parse(text, is_shape_only: true) catch e {
     fail Refusal { message: "line {e.line_number}: {e.problem.message}" }
   }
 

@@ -6,7 +6,7 @@
 part proofs/mesh
 
 import ./geometry { Face, face_same_way, is_unflipped }
-import ./model { Model, Palette, Point, Triangle, TriangleId, VertexId }
+import ./model { Corner, Model, Palette, Point, Triangle, TriangleId, VertexId }
 
 // Vertices and triangles have the same ids at every level, so the original order can be restored.
 pub data Mesh { vertices: Map<VertexId, Point>, triangles: Map<TriangleId, Triangle> }
@@ -37,8 +37,6 @@ pub spec fn Mesh.has_corners(self) -> Bool {
     }
   }
 }
-
-pub type Corner = Int where 0 <= it <= 2
 
 // A triangle beside the collapsed edge. `corner` says which of its corners the split's vertex is.
 // Its other corners and its material follow from the moved triangle next to it.

@@ -1,4 +1,5 @@
 // A triangle model as it comes in and goes out.
+import ./skin { Skin }
 
 // Each of these is a position in one of the original model's lists.
 pub type VertexId = Size
@@ -9,6 +10,8 @@ pub data Point { x: Int, y: Int, z: Int }
 
 // Seen from the front, the corners run counterclockwise.
 pub data Triangle { a: VertexId, b: VertexId, c: VertexId, material: MaterialId = 0 }
+
+pub type Corner = Int where 0 <= it <= 2
 
 // Names are kept as bytes, because modeling tools write them in various encodings.
 pub type Name = List<u8>
@@ -24,11 +27,16 @@ pub spec fn Palette.is_valid(self) -> Bool {
     and (every name in @materials { is_one_line(name) })
 }
 
-pub data Model { palette: Palette, vertices: List<Point>, triangles: List<Triangle> }
+pub data Model {
+  palette: Palette,
+  vertices: List<Point>,
+  triangles: List<Triangle>,
+  skin: Skin = Skin {},
+}
 
-// Whether its names can be written, and every vertex and material that a triangle names is there.
+// Whether its names can be written, and every vertex, material and triangle that it names is there.
 pub spec fn Model.is_valid(self) -> Bool {
-  @palette.is_valid() and every triangle in @triangles {
+  @palette.is_valid() and @skin.is_within(@triangles.size) and every triangle in @triangles {
     triangle.a < @vertices.size
       and triangle.b < @vertices.size
       and triangle.c < @vertices.size

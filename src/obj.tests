@@ -13,8 +13,25 @@ test "a plain file is written back as it was" {
 test "what modeling tools write is understood" {
   text = "\u{feff}# Rock\r\no rock\r\n\r\nv -0.000 0 0 # origin\r\n v\t4.0 0 0 0.5 0.5 1\r\n"
     + "vt 0.5 0.5\nvn 0 0 1\ns off\nf -2/1/1 2//1 3/1\nv 0 +4 -1."
-  expect rewritten(text) == "{three_vertices}f 1 2 3\n"
-  expect parse(text).left_out == [:groups, :colors, :texture, :normals, :smoothing]
+  shape = parse(text, is_shape_only: true)
+  expect format(shape.model).utf8_lossy() == "{three_vertices}f 1 2 3\n"
+  expect shape.left_out == [:groups, :colors, :texture, :normals, :smoothing]
+
+  in_one_form = text.replace("2//1 3/1", "2/1/1 3/1/1")
+  expect rewritten(in_one_form) == "{three_vertices}vt 0.5 0.5\nvn 0 0 1\nf 1/1/1 2/1/1 3/1/1\n"
+  expect parse(in_one_form).left_out == [:groups, :colors, :smoothing]
+}
+
+test "each face keeps its form, and each number its spelling" {
+  text = "{three_vertices}vt .5\nvt 0.50 -0.0000\nvt +2. 1E-005 0\nvn 0 0 1\nvn 0 0 1.0\n"
+    + "f 1/1 2/2 3/3\nf 1 2 3\nf 1//1 2//2 3//1\nf 1/3/2 1/1/1 3/2/2\n"
+  expect rewritten(text) == text
+}
+
+test "only used values are written, once each, in order of first use" {
+  text = "vt 9 9\nvt\t1   2 # twice\nvn 1 0 0\nf 1/4/2 2/-1/-1 3/3/+2\nvt 1 2\nvt 0 0\nvn 0 1 0\nvn 7 7 7\n"
+  expect rewritten(text + three_vertices)
+    == "{three_vertices}vt 0 0\nvt 1 2\nvn 0 1 0\nvn 1 0 0\nf 1/1/1 2/2/2 3/2/1\n"
 }
 
 test "a name needn't be UTF-8" {
@@ -60,4 +77,30 @@ test "a bad line is refused with its number" {
 
   expect_refused("usemtl stone\rf 1 2 3", :bad_line_end)
   for line in ["l 1 2", "solid rock"] { expect_refused(line, :unknown_statement) }
+}
+
+test "a bad value or corner is refused with its line's number, unless only the shape is read" {
+  (line, problem) = each(
+    ("vt", Problem.bad_texture),
+    ("vt 1 2 3 4", :bad_texture),
+    ("vn 1 2", :bad_normal),
+    ("vn 1 2 3 4", :bad_normal),
+    ("vt 0 nan", :bad_number),
+    ("vn 0 0 1e100", :bad_number),
+    ("f 1/ 2/ 3/", :bad_corner),
+    ("f 1// 2// 3//", :bad_corner),
+    ("f 1/1/ 2/1/ 3/1/", :bad_corner),
+    ("f 1/1/1 2/1/1 3/1/1/1", :bad_corner),
+    ("f 1 2 3/1", :mixed_corners),
+    ("f 1/1/1 2/1 3/1/1", :mixed_corners),
+    ("f 1//1 2/1/1 3/1/1", :mixed_corners),
+    ("f 1/1 2/2 3/3", :no_such_texture),
+    ("f 1/0 2/1 3/1", :no_such_texture),
+    ("f 1/1 2/-1 3/1", :no_such_texture),
+    ("f 1/1/1 2/1/1 3/2/2", :no_such_normal),
+    ("f 1//x 2//1 3//1", :no_such_normal),
+  )
+  text = "{three_vertices}{line}\nvt 0\nvt 1\nvn 0 0 1\n"
+  expect parse(text, is_shape_only: true).model.skin == Skin {}
+  expect_refused(text.trim_prefix(three_vertices), problem)
 }
