@@ -13,6 +13,9 @@ pub data Triangle { a: VertexId, b: VertexId, c: VertexId, material: MaterialId 
 
 pub type Corner = Int where 0 <= it <= 2
 
+// One corner of one triangle.
+pub data CornerId { id: TriangleId, corner: Corner }
+
 // Names are kept as bytes, because modeling tools write them in various encodings.
 pub type Name = List<u8>
 
@@ -45,6 +48,14 @@ pub spec fn Model.is_valid(self) -> Bool {
 }
 
 pub fn Triangle.corners(self) -> [VertexId; 3] { [@a, @b, @c] }
+
+pub fn Triangle.at(self, corner: Corner) -> VertexId {
+  match corner {
+    0 => @a
+    1 => @b
+    2 => @c
+  }
+}
 
 pub fn Triangle.has(self, vertex: VertexId) -> Bool { @a == vertex or @b == vertex or @c == vertex }
 

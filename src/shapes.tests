@@ -1,6 +1,8 @@
 // Models for the other tests.
 import random
-import ./model { MaterialId, Model, Palette, Point, Triangle, VertexId }
+import ./model { MaterialId, Model, Palette, Point, Triangle, TriangleId, VertexId }
+import ./skin { Trio }
+import ./values { Normal, Texture }
 
 pub fn stone_and_moss() -> Palette {
   Palette {
@@ -114,4 +116,37 @@ pub data Scrap { a: FewVertices, b: FewVertices, c: FewVertices, is_mossy: Bool 
 // Any triangle on the first few vertices, so that scraps often touch, repeat or have no area.
 pub fn Scrap.triangle(self) -> Triangle {
   Triangle { a: @a, b: @b, c: @c, material: if @is_mossy { 1 } else { 0 } }
+}
+
+pub fn texture(text: Str) -> Texture { Texture.from_text(text.bytes) else panic("a bad vt") }
+pub fn normal(text: Str) -> Normal { Normal.from_text(text.bytes) else panic("a bad vn") }
+
+pub type Shading = smooth | flat | unshaded
+
+// Gives a model texture coordinates and normals. Each chart is the view from above, moved to its
+// own part of the texture, and the odd ones are mirrored. A triangle with no chart is untextured.
+pub fn painted(
+  take model: Model,
+  chart_of: fn(TriangleId) -> Int?,
+  shading_of: fn(TriangleId) -> Shading,
+) -> Model {
+  var skin = copy model.skin
+  for id, triangle in model.triangles {
+    if chart_of(id) is some(chart) {
+      made = triangle.corners().map(vertex => {
+        Point { x, y, .. } = model.vertices[vertex]
+        texture("{if chart % 2 == 0 { x } else { -x }}e-4 {y + 5000 * chart}e-4")
+      })
+
+      skin.textures[id] = Trio { a: made[0], b: made[1], c: made[2] }
+    }
+
+    shading = shading_of(id)
+    if shading is :unshaded { continue }
+    normals = triangle.corners()
+      .map(vertex => normal(if shading is :flat { "0 -0.{id} 1" } else { "0.{vertex} 0 1" }))
+    skin.normals[id] = Trio { a: normals[0], b: normals[1], c: normals[2] }
+  }
+
+  Model { ..model, skin }
 }

@@ -1,5 +1,5 @@
 // The texture coordinates and normals at the corners of a model's triangles.
-import ./model { Corner, TriangleId }
+import ./model { Corner, CornerId, TriangleId }
 import ./values { Normal, Texture }
 
 // A value for each corner of a triangle.
@@ -15,6 +15,8 @@ pub fn Trio.at<T: Copy>(self, corner: Corner) -> T {
 
 // One kind of value. It leaves out the triangles that have none of that kind.
 pub type Layer<T> = Map<TriangleId, Trio<T>>
+
+pub fn value_at<T: Copy>(layer: Layer<T>, at: CornerId) -> T? { layer.get(at.id)?.at(at.corner) }
 
 pub data Skin { textures: Layer<Texture> = Map(), normals: Layer<Normal> = Map() }
 
