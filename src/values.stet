@@ -17,6 +17,18 @@ pub fn Value.from_text<fewest>(take text: List<u8>) -> Value<fewest>? {
   Value { text: Frozen.of(text) }
 }
 
+// The first number is at 0. One that's missing counts as zero.
+pub fn Value.number<fewest>(self, at: Size) -> Number {
+  claim never panics
+  claim terminates
+
+  if @text.value.split(' ').get(at) is some(word) and parse_number(word) is some(found) {
+    return found
+  }
+
+  Number { digits: 0, exponent: 0 }
+}
+
 fn is_value(text: [u8], fewest: Int) -> Bool {
   claim never panics
   claim terminates
