@@ -16,6 +16,9 @@ pub type Corner = Int where 0 <= it <= 2
 // One corner of one triangle.
 pub data CornerId { id: TriangleId, corner: Corner }
 
+pub fn CornerId.next(self) -> CornerId { CornerId { ..self, corner: (@corner + 1) % 3 } }
+pub fn CornerId.previous(self) -> CornerId { CornerId { ..self, corner: (@corner + 2) % 3 } }
+
 // Names are kept as bytes, because modeling tools write them in various encodings.
 pub type Name = List<u8>
 

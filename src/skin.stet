@@ -13,10 +13,41 @@ pub fn Trio.at<T: Copy>(self, corner: Corner) -> T {
   }
 }
 
+pub fn Trio.replacing<T: Copy>(self, corner: Corner, take value: T) -> Trio<T> {
+  match corner {
+    0 => Trio { ..self, a: value }
+    1 => Trio { ..self, b: value }
+    2 => Trio { ..self, c: value }
+  }
+}
+
+pub fn Trio.starting_at<T>(corner: Corner, take first: T, take next: T, take last: T) -> Trio<T> {
+  match corner {
+    0 => Trio { a: first, b: next, c: last }
+    1 => Trio { a: last, b: first, c: next }
+    2 => Trio { a: next, b: last, c: first }
+  }
+}
+
 // One kind of value. It leaves out the triangles that have none of that kind.
 pub type Layer<T> = Map<TriangleId, Trio<T>>
 
 pub fn value_at<T: Copy>(layer: Layer<T>, at: CornerId) -> T? { layer.get(at.id)?.at(at.corner) }
+
+pub proof fn corners_settle_trio<T: Equal + Copy>(one: Layer<T>, other: Layer<T>, at: CornerId) {
+  claim if value_at(one, at) == value_at(other, at)
+      and value_at(one, at.next()) == value_at(other, at.next())
+      and value_at(one, at.previous()) == value_at(other, at.previous()) {
+    one.get(at.id) == other.get(at.id)
+  }
+}
+
+pub fn put<T>(edit layer: Layer<T>, id: TriangleId, take values: Trio<T>?) {
+  match take values {
+    some(trio) => layer[id] = trio
+    none => _ = layer.swap_remove(id)
+  }
+}
 
 pub data Skin { textures: Layer<Texture> = Map(), normals: Layer<Normal> = Map() }
 
