@@ -5,7 +5,7 @@ import ./container {
   Body, Container, DamagedLevel, Level, cut_file_opens, open, written_file_opens,
 }
 import ./mesh {
-  Mesh, Split, has_one_listing, is_collapse, match_is_listed_too, triangles_per_split,
+  Mesh, Split, has_one_listing, is_step, match_is_listed_too, triangles_per_split,
   whole_mesh_lists_its_model,
 }
 import ./model { Model, Palette }
@@ -252,7 +252,7 @@ fn refine_stage(edit mesh: Mesh, split: Split) -> Bool {
 
   prove every progression: Progression {
     if progression.leads_on(mesh, [split]) {
-      is_collapse(progression.stages[progression.stage_with(mesh.triangles.size) + 1], split, mesh)
+      is_step(progression.stages[progression.stage_with(mesh.triangles.size) + 1], split, mesh)
     }
   }
 

@@ -3,24 +3,36 @@
 // A collapse merges a vertex into a neighbor, its parent, which stays where it is. The two
 // triangles beside their edge, its wings, disappear, and the vertex's other triangles move to the
 // parent. No new position is ever made up, so the split that undoes a collapse is exact.
-part proofs/mesh
+part skin_steps, proofs/mesh
 
 import ./geometry { Face, face_same_way, is_unflipped }
-import ./model { Corner, Model, Palette, Point, Triangle, TriangleId, VertexId }
+import ./model { Corner, CornerId, Model, Palette, Point, Triangle, TriangleId, VertexId }
+import ./patches { Patch, are_apart, collapse_layer, has_arrivals, refine_layer, undoes }
+import ./skin { Skin }
+import ./values { Normal, Texture }
 
 // Vertices and triangles have the same ids at every level, so the original order can be restored.
-pub data Mesh { vertices: Map<VertexId, Point>, triangles: Map<TriangleId, Triangle> }
+pub data Mesh {
+  vertices: Map<VertexId, Point>,
+  triangles: Map<TriangleId, Triangle>,
+  skin: Skin = Skin {},
+}
+
+pub spec fn Mesh.matches(self, other: Mesh) -> Bool {
+  @has_shape_of(other) and @skin.matches(other.skin)
+}
 
 // Whether both have the same vertices and triangles, under the same ids.
-pub spec fn Mesh.matches(self, other: Mesh) -> Bool {
+pub spec fn Mesh.has_shape_of(self, other: Mesh) -> Bool {
   (every id: VertexId { @vertices.get(id) == other.vertices.get(id) })
     and (every id: TriangleId { @triangles.get(id) == other.triangles.get(id) })
 }
 
-// Whether it has all of the model's vertices and triangles as they were, and no others.
+// Whether it has all of the model's vertices, triangles and values as they were, and no others.
 pub spec fn Mesh.is_whole(self, model: Model) -> Bool {
   (every id: VertexId { @vertices.get(id) == model.vertices.get(id) })
     and (every id: TriangleId { @triangles.get(id) == model.triangles.get(id) })
+    and @skin.matches(model.skin)
 }
 
 // Whether every vertex and material that a triangle names is there.
@@ -50,6 +62,8 @@ pub data Split {
   moved: List<TriangleId>,  // counterclockwise around the vertex, from the first wing to the last
   first: Wing,
   last: Wing,
+  textures: Patch<Texture> = [],
+  normals: Patch<Normal> = [],
 } where moved.size > 0
 
 pub const triangles_per_split = 2
@@ -81,7 +95,7 @@ fn rotated(triangle: Triangle, corner: Corner) -> Triangle {
 pub fn Mesh.of(model: Model) -> Mesh {
   claim result.is_whole(model) and result.triangles.size == model.triangles.size
 
-  var mesh = Mesh { vertices: Map(), triangles: Map() }
+  var mesh = Mesh { vertices: Map(), triangles: Map(), skin: model.skin }
   for id, point in model.vertices { mesh.vertices[id] = point }
   for id, triangle in model.triangles { mesh.triangles[id] = triangle }
   mesh
@@ -105,6 +119,7 @@ pub spec fn Mesh.is_listed_by(
     and are_sorted_ids(triangle_ids, @triangles)
     and model.vertices.size == vertex_ids.size
     and model.triangles.size == triangle_ids.size
+    and @skin.is_listed_by(model.skin, triangle_ids)
     and (every at, point in model.vertices { @vertices.get(vertex_ids[at]) == point })
     and every at, triangle in model.triangles {
       vertex_ids.get(triangle.a) is some(a)
@@ -154,7 +169,7 @@ pub fn Mesh.to_model(self, take palette: Palette) -> Model {
     Triangle { ..triangle, a: new_ids[triangle.a], b: new_ids[triangle.b], c: new_ids[triangle.c] }
   })
 
-  model = Model { palette, vertices, triangles }
+  model = Model { palette, vertices, triangles, skin: @skin.renumbered(triangle_ids) }
   prove @is_listed_by(model, vertex_ids, triangle_ids)
   model
 }
@@ -219,7 +234,7 @@ pub spec fn collapsed(fine: Mesh, split: Split, id: TriangleId) -> Triangle? {
   if split.moved.has(id) { triangle.replacing(split.vertex, split.parent) } else { triangle }
 }
 
-// Whether `split` records a collapse that turns `fine` into `coarse`.
+// Whether `split` records a collapse that turns the shape of `fine` into that of `coarse`.
 pub spec fn is_collapse(fine: Mesh, split: Split, coarse: Mesh) -> Bool {
   opaque
   describes(split, fine)
@@ -249,20 +264,15 @@ fn Mesh.keeps_facing(self, triangle: Triangle, split: Split) -> Bool {
   face_same_way(@face(triangle), @face(triangle.replacing(split.vertex, split.parent)))
 }
 
-// Makes the collapse that `split` undoes. Returns false, and changes nothing, if that would flip a
-// triangle or leave one without area.
-pub fn Mesh.collapse(edit self, split: Split) -> Bool {
+// Returns false, and changes nothing, if a triangle would be flipped or left without area.
+fn Mesh.collapse_shape(edit self, split: Split) -> Bool {
   require @is_described_by(split)
   proved require @has_corners() and describes(split, self)
   claim never panics except ["deep recursion"]
   claim if not result { identical(self, old self) }
+  claim identical(@skin, old @skin)
   claim if result { is_collapse(old self, split, self) }
   claim if result { @triangles.size == old @triangles.size - triangles_per_split }
-
-  // No other vertex is moved or removed.
-  claim every id: VertexId {
-    id == split.vertex or @vertices.get(id) == (old @vertices).get(id)
-  }
 
   // Each triangle is as it was, or else has area and faces the way that it did.
   claim every id, after in @triangles {
@@ -279,11 +289,13 @@ pub fn Mesh.collapse(edit self, split: Split) -> Bool {
   true
 }
 
-// Undoes a collapse. Returns false, and changes nothing, if the record doesn't fit this mesh.
-pub fn Mesh.refine(edit self, split: Split) -> Bool {
+// Returns false, and changes nothing, if the record doesn't fit this mesh.
+fn Mesh.refine_shape(edit self, split: Split) -> Bool {
   claim never panics
   claim if not result { identical(self, old self) }
   claim if result { @triangles.size == old @triangles.size + triangles_per_split }
+  claim identical(@skin, old @skin)
+  claim if result { @has_moved(split) }
   claim every id, point in old @vertices { @vertices.get(id) == point }
   claim every palette: Palette {
     if (old self).is_valid(palette) { @is_valid(palette) }
@@ -291,7 +303,7 @@ pub fn Mesh.refine(edit self, split: Split) -> Bool {
 
   // A split exactly undoes its collapse.
   claim every fine: Mesh {
-    if is_collapse(fine, split, old self) { result and @matches(fine) }
+    if is_collapse(fine, split, old self) { result and @has_shape_of(fine) }
   }
 
   parent_position = @vertices.get(split.parent) else return false

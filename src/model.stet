@@ -62,6 +62,12 @@ pub fn Triangle.at(self, corner: Corner) -> VertexId {
 
 pub fn Triangle.has(self, vertex: VertexId) -> Bool { @a == vertex or @b == vertex or @c == vertex }
 
+pub fn Triangle.corner_of(self, vertex: VertexId) -> Corner {
+  require @has(vertex)
+
+  if @a == vertex { 0 } else if @b == vertex { 1 } else { 2 }
+}
+
 // The corner that follows `vertex`, counterclockwise.
 pub fn Triangle.next(self, vertex: VertexId) -> VertexId {
   require @has(vertex)

@@ -26,7 +26,8 @@ test "a coarse model, worked by hand" {
 }
 
 test "any splits are read back" (splits: List<Split>) {
-  expect decode_splits(encode_splits(splits)) == splits
+  shapes = splits.map(split => Split { ..split, textures: [], normals: [] })
+  expect decode_splits(encode_splits(splits)) == shapes
 }
 
 test "a coarse model is read back, wherever its vertices are" (points: [Point; 9]) {

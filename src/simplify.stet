@@ -4,7 +4,7 @@ part proofs/simplify
 import ./edge_queue { Edge, EdgeQueue, Entry }
 import ./fans { Fans, Plan, has_one_material }
 import ./geometry { Face, face_same_way, swept_volume }
-import ./mesh { Mesh, Split, is_collapse }
+import ./mesh { Arrivals, Mesh, Split, is_collapse, is_step }
 import ./model { MaterialId, Model, Point, Triangle, TriangleId, VertexId }
 import ./rules {
   faces_as_before, is_spanned, is_within, keeps_facing, keeps_rules, keeps_seams, spans,
@@ -22,7 +22,7 @@ pub data Progression { coarse: Mesh, splits: List<Split>, stages: ProofOnly<List
 // Whether each split records the collapse between its stage and the next.
 pub spec fn is_series(stages: [Mesh], splits: [Split]) -> Bool {
   stages.size == splits.size + 1
-    and (every at in 0..splits.size { is_collapse(stages[at + 1], splits[at], stages[at]) })
+    and (every at in 0..splits.size { is_step(stages[at + 1], splits[at], stages[at]) })
     and (every at in 0..stages.size {
       stages[at].triangles.size == stages[0].triangles.size + 2 * at
     })
@@ -183,7 +183,7 @@ fn collapse_edge(
   claim never panics except ["deep recursion"]
   claim solids.piece_of == old solids.piece_of
   claim if result is :collapsed(made) {
-    is_collapse(old mesh, made.split, mesh)
+    is_step(old mesh, made.split, mesh)
       and mesh.triangles.size == old mesh.triangles.size - 2
       and made.fits(old mesh)
       and not pinned.has(made.split.vertex)
@@ -197,12 +197,11 @@ fn collapse_edge(
     invariant identical(mesh, old mesh)
 
     if turn > entry.turn { return :postponed(turn) }
-    plan = fans.plan(mesh, move.vertex, move.parent) else continue
+    var plan = fans.plan(mesh, move.vertex, move.parent) else continue
     gain = volume_gained(mesh, plan.split)
     if solids.is_spoiled_by(move.vertex, gain) { continue }
 
-    // allow(slow-guard): it only visits the triangles that the collapse moves.
-    if mesh.collapse(plan.split) {
+    if mesh.collapse(edit plan.split, Arrivals {}) {
       solids.add(move.vertex, gain)
       return :collapsed(plan)
     }

@@ -55,3 +55,44 @@ pub data Skin { textures: Layer<Texture> = Map(), normals: Layer<Normal> = Map()
 pub spec fn Skin.is_within(self, count: Int) -> Bool {
   (every id, _ in @textures { id < count }) and (every id, _ in @normals { id < count })
 }
+
+pub spec fn Skin.matches(self, other: Skin) -> Bool {
+  (every id: TriangleId { @textures.get(id) == other.textures.get(id) })
+    and (every id: TriangleId { @normals.get(id) == other.normals.get(id) })
+}
+
+// Whether `listed` has the values of just these triangles, each under its position in `ids`.
+pub spec fn Skin.is_listed_by(self, listed: Skin, ids: [TriangleId]) -> Bool {
+  is_renumbered(@textures, ids, listed.textures) and is_renumbered(@normals, ids, listed.normals)
+}
+
+spec fn is_renumbered<T: Equal + Copy>(
+  layer: Layer<T>,
+  ids: [TriangleId],
+  listed: Layer<T>,
+) -> Bool {
+  every at: TriangleId {
+    listed.get(at) == if at < ids.size { layer.get(ids[at]) } else { none }
+  }
+}
+
+pub fn Skin.renumbered(self, ids: [TriangleId]) -> Skin {
+  claim never panics
+  claim terminates
+  claim @is_listed_by(result, ids)
+
+  Skin { textures: renumbered(@textures, ids), normals: renumbered(@normals, ids) }
+}
+
+fn renumbered<T: Equal + Copy + Owned>(layer: Layer<T>, ids: [TriangleId]) -> Layer<T> {
+  claim is_renumbered(layer, ids, result)
+
+  var listed: Layer<T> = Map()
+  for at, id in ids {
+    invariant is_renumbered(layer, ids[..at], listed)
+
+    if layer.get(id) is some(values) { listed[at] = values }
+  }
+
+  listed
+}

@@ -51,6 +51,7 @@ pub proof fn whole_mesh_lists_its_model(mesh: Mesh, original: Model, listed: Mod
   require mesh.is_whole(original)
     and mesh.is_listed_in(listed)
     and listed.palette == original.palette
+  require original.skin.is_within(original.triangles.size)
   claim listed == original
 
   prove every vertex_ids: List<VertexId> {

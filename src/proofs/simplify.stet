@@ -4,7 +4,7 @@ part of simplify
 // The splits are in the order of their collapses here, which is the opposite of the stages'.
 proof fn series_grows(stages: [Mesh], splits: [Split], split: Split, coarse: Mesh) {
   require is_series(stages, splits.reversed())
-    and is_collapse(stages[0], split, coarse)
+    and is_step(stages[0], split, coarse)
     and coarse.triangles.size == stages[0].triangles.size - 2
   claim is_series([coarse] + stages, (splits + [split]).reversed())
 }
