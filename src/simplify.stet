@@ -1,16 +1,18 @@
 // Reduces a model to a coarse mesh by collapsing short edges, until none can safely be collapsed.
 part proofs/simplify
 
+import ./arrivals { SmoothNormals, arrivals_for, smooth_normals, would_smear }
 import ./edge_queue { Edge, EdgeQueue, Entry }
 import ./fans { Fans, Plan, has_one_material }
 import ./geometry { Face, face_same_way, swept_volume }
-import ./mesh { Arrivals, Mesh, Split, is_collapse, is_step }
+import ./mesh { Mesh, Split, is_collapse, is_step }
 import ./model { MaterialId, Model, Point, Triangle, TriangleId, VertexId }
 import ./rules {
   faces_as_before, is_spanned, is_within, keeps_facing, keeps_rules, keeps_seams, spans,
 }
 import ./seams { is_on_seam, seam_vertices }
 import ./solids { Solids, volume_gained }
+import ./texture_seams { texture_seam_vertices }
 
 // A collapse that dents the shape waits as if its edge were this many times the size of the dent.
 // By length alone, a wall's corners get chipped while its flat faces still have triangles to spare.
@@ -91,7 +93,9 @@ pub fn simplify(model: Model) -> Progression {
   // Every mesh on the way has the seams, and no flipped triangle.
   claim every stage in result.stages { keeps_rules(stage, model) }
 
-  pinned = seam_vertices(model.triangles)
+  on_texture_seams = texture_seam_vertices(model.triangles, model.skin.textures)
+  pinned = seam_vertices(model.triangles).union(on_texture_seams)
+  smooth = smooth_normals(model)
   var mesh = Mesh.of(model), fans = Fans.of(model), queue = inner_edges(model)
   var solids = Solids.of(model, mesh, fans), splits = List<Split>()
   spec var stages: List<Mesh> = [mesh]
@@ -109,7 +113,7 @@ pub fn simplify(model: Model) -> Progression {
     invariant every stage in stages { keeps_rules(stage, model) }
 
     if not mesh.vertices.has(entry.edge.low) or not mesh.vertices.has(entry.edge.high) { continue }
-    match collapse_edge(edit mesh, edit solids, fans, model, pinned, entry) {
+    match collapse_edge(edit mesh, edit solids, fans, model, pinned, smooth, entry) {
       :skipped => queue.park(entry.edge)
       :postponed(turn) => queue.postpone(entry.edge, turn)
       :collapsed(plan) => {
@@ -174,6 +178,7 @@ fn collapse_edge(
   fans: Fans,
   original: Model,
   pinned: Set<VertexId>,
+  smooth: SmoothNormals,
   entry: Entry,
 ) -> Outcome {
   proved require original.is_valid() and is_within(mesh, original)
@@ -200,8 +205,10 @@ fn collapse_edge(
     var plan = fans.plan(mesh, move.vertex, move.parent) else continue
     gain = volume_gained(mesh, plan.split)
     if solids.is_spoiled_by(move.vertex, gain) { continue }
+    if would_smear(mesh, original, plan.split) { continue }
 
-    if mesh.collapse(edit plan.split, Arrivals {}) {
+    arrivals = arrivals_for(mesh, original, smooth, plan.split)
+    if mesh.collapse(edit plan.split, arrivals) {
       solids.add(move.vertex, gain)
       return :collapsed(plan)
     }

@@ -1,5 +1,5 @@
 import ./obj
-import ./shapes { Scrap, ground, lens, roof, slate, stone_and_moss, torus }
+import ./shapes { Scrap, ground, lens, painted, roof, slate, stone_and_moss, torus }
 
 // These helpers follow the spec's words, and share nothing with the code that they check.
 fn front(model: Model, triangle: Triangle) -> [Int; 3] {
@@ -99,6 +99,7 @@ test "a border stays even if triangles without area run back along it" {
 fn expect_nothing_left_to_collapse(model: Model) {
   coarse = simplify(model).coarse
   pinned = Set.of(seam_edges(model.triangles).map(edge => edge.0))
+    .union(texture_seam_vertices(model.triangles, model.skin.textures))
 
   // A removed triangle is stood in for by one on a spare vertex, so that the others keep their ids.
   spare = model.vertices.size
@@ -115,7 +116,7 @@ fn expect_nothing_left_to_collapse(model: Model) {
   for _, triangle in coarse.triangles {
     for vertex in triangle.corners() {
       entry = Entry { edge: Edge.between(vertex, triangle.next(vertex)), turn: F64.infinity() }
-      expect collapse_edge(edit mesh, edit solids, fans, model, pinned, entry) is :skipped
+      expect collapse_edge(edit mesh, edit solids, fans, model, pinned, Map(), entry) is :skipped
     }
   }
 }
@@ -123,6 +124,12 @@ fn expect_nothing_left_to_collapse(model: Model) {
 test "it stops only when no edge can be collapsed" (cells: Cells, is_closed: Bool, seed: u64) {
   model = if is_closed { torus(cells, 300, seed) } else { ground(cells, 30, 4, seed) }
   expect_nothing_left_to_collapse(model)
+}
+
+test "it stops only then with a texture too" (cells: Cells, seam: u8, seed: u64) {
+  expect_nothing_left_to_collapse(
+    painted(torus(cells, 300, seed), id => Int(id < seam), _ => :flat)
+  )
 }
 
 test "a hub stays while it has more than 256 triangles" {
