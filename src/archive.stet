@@ -65,7 +65,7 @@ fn make_levels(palette: Palette, progression: Progression) -> List<Body> {
     group = progression.splits[done..].first_items(splits_in_level_after(triangles))
     body = Body {
       triangles: triangles + triangles_per_split * group.size,
-      bytes: records.encode_splits(group),
+      bytes: records.encode_splits(:shape_only, group),
     }
 
     (done, triangles) = (done + group.size, body.triangles)
@@ -210,7 +210,7 @@ fn read_group(file: Container, index: Size) -> List<Split>? {
 
   body = try file.body(index)
 
-  splits = records.decode_splits(body) catch _ { fail DamagedLevel { index } }
+  splits = records.decode_splits(:shape_only, body) catch _ { fail DamagedLevel { index } }
   added = file.levels[index].triangles - file.levels[index - 1].triangles
   if triangles_per_split * splits.size != added { fail DamagedLevel { index } }
   splits

@@ -138,7 +138,7 @@ test "made-up refinements that fit the mesh give a valid model" (inventions: [In
     }
 
     expect mesh.refine(split)
-    bodies.push(Body { triangles: count + 2, bytes: records.encode_splits([split]) })
+    bodies.push(Body { triangles: count + 2, bytes: records.encode_splits(:shape_only, [split]) })
   }
 
   unpacked = unpack(container.open(container.write(bodies)), no_budget)

@@ -2,11 +2,19 @@
 //
 // Each has a spec function that gives its bytes. Its writer claims to append those, and its reader
 // claims that if they come next, it returns the same value and moves past them.
+part value_field
+
 import cursor { Cursor }
 import leb128
 import ./model { Name, Point, Triangle, is_one_line }
+import ./values { Value }
 
 pub data Malformed {}
+
+pub table Version | number: u8 {
+  shape_only      | 1
+  with_skin       | 2
+}
 
 pub fn put_count(edit out: List<u8>, count: Size) {
   claim out == old out + leb128.encoding(count)
@@ -173,6 +181,19 @@ pub fn read_triangle(edit input: Cursor) -> Triangle {
     c: read_id(edit input, a),
     material: read_count(edit input),
   }
+}
+
+pub spec fn section_bytes(contents: [u8]) -> List<u8> { leb128.encoding(contents.size) + contents }
+
+pub fn read_section(edit input: Cursor) -> [u8] {
+  claim if succeeds { input.rest.size < old input.rest.size }
+  claim every contents: List<u8> {
+    if (old input.rest).starts_with(section_bytes(contents)) {
+      succeeds and result == contents and old input.rest == section_bytes(contents) + input.rest
+    }
+  }
+
+  input.length_prefixed()
 }
 
 spec fn name_bytes(name: Name) -> List<u8> { leb128.encoding(name.size) + name }

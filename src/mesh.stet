@@ -66,6 +66,9 @@ pub data Split {
   normals: Patch<Normal> = [],
 } where moved.size > 0
 
+pub fn Split.has_patches(self) -> Bool { not @textures.is_empty() or not @normals.is_empty() }
+pub spec fn Split.without_patches(self) -> Split { Split { ..self, textures: [], normals: [] } }
+
 pub const triangles_per_split = 2
 
 // Offsets wrap around, so that one fits in a Point however far apart its ends are.

@@ -43,5 +43,5 @@ pub spec fn is_group_of(body: Body, triangles_before: Int, progression: Progress
   0 <= from < to <= progression.splits.size
     and triangles_before == progression.triangles_at(from)
     and body.triangles == progression.triangles_at(to)
-    and body.bytes == splits_bytes(progression.splits[from..to])
+    and body.bytes == splits_bytes(:shape_only, progression.splits[from..to])
 }

@@ -25,6 +25,11 @@ fn slot_corner(ring: [CornerId], slot: Size) -> CornerId {
   if slot == ring.size + 2 { last.next() } else { last.previous() }
 }
 
+// The run that gives a value to every corner at the split's vertex.
+pub fn run_over_ring<T>(moved: [TriangleId], take value: T?) -> Run<T> {
+  Run { start: 2, end: moved.size + 4, value }
+}
+
 // A wing's guesses come from the moved triangle next to it.
 fn guess_corner(ring: [CornerId], slot: Size) -> CornerId {
   require ring.size >= 3

@@ -1,56 +1,104 @@
 // The bytes of one level: the coarse model, or a group of splits. FORMAT.md has the layout.
 //
 // Lists grow as their items are read, so a false count can't make a reader allocate much.
-part coarse_record
+part coarse_record, patch_record
 
 import cursor { Cursor }
 import leb128
 import ./fields {
-  Malformed, id_bytes, ids_bytes, names_bytes, offset_bytes, put_count, put_id, put_ids, put_names,
-  put_offset, put_triangle, read_count, read_id, read_ids, read_names, read_offset, read_triangle,
-  triangle_bytes,
+  Malformed, Version, put_value, read_value, value_bytes, id_bytes, ids_bytes, names_bytes,
+  offset_bytes, put_count, put_id, put_ids, put_names, put_offset, put_triangle, read_count,
+  read_id, read_ids, read_names, read_offset, read_triangle, triangle_bytes,
 }
 import ./mesh { Mesh, Split, Wing, offset_between, shifted }
 import ./model { Palette, Point, Triangle, TriangleId, VertexId }
+import ./patches { Patch, Run, run_over_ring }
+import ./values { Value }
 
 // Each of a split's two wings has one of three corners.
 const corner_pairs = 9
 
-pub spec fn splits_bytes(splits: [Split]) -> List<u8> {
+pub spec fn splits_bytes(version: Version, splits: [Split]) -> List<u8> {
   claim result.is_empty() == splits.is_empty()
 
-  splits.flat_map(split_bytes)
+  splits.flat_map(split => refinement_bytes(version, split))
 }
 
-pub fn encode_splits(splits: [Split]) -> List<u8> {
+pub spec fn can_hold(version: Version, split: Split) -> Bool {
+  version is :with_skin or not split.has_patches()
+}
+
+pub fn encode_splits(version: Version, splits: [Split]) -> List<u8> {
   claim never panics
-  claim result == splits_bytes(splits)
+  claim result == splits_bytes(version, splits)
 
   var out = List<u8>()
-  for split in splits { put_split(edit out, split) }
+  for split in splits { put_refinement(edit out, version, split) }
 
   out
 }
 
-pub fn decode_splits(bytes: [u8]) -> List<Split> {
+pub fn decode_splits(version: Version, bytes: [u8]) -> List<Split> {
   claim every written: List<Split> {
-    if bytes == splits_bytes(written) { succeeds and result == written }
+    if bytes == splits_bytes(version, written)
+        and (every split in written { can_hold(version, split) }) {
+      succeeds and result == written
+    }
   }
 
   var input = cursor.new(bytes), splits = List<Split>()
   while not input.is_at_end() {
     invariant every written: List<Split> {
-      if bytes == splits_bytes(written) {
+      if bytes == splits_bytes(version, written)
+          and (every split in written { can_hold(version, split) }) {
         splits.size <= written.size
           and splits == written[..splits.size]
-          and input.rest == written[splits.size..].flat_map(split_bytes)
+          and input.rest == splits_bytes(version, written[splits.size..])
       }
     }
 
-    splits.push(read_split(edit input))
+    splits.push(read_refinement(edit input, version))
   }
 
   splits
+}
+
+spec fn refinement_bytes(version: Version, split: Split) -> List<u8> {
+  opaque
+
+  claim result.size > 0
+
+  if version is :shape_only { return split_bytes(split) }
+  split_bytes(split)
+    + patch_bytes(split.textures, split.moved.size)
+    + patch_bytes(split.normals, split.moved.size)
+}
+
+fn put_refinement(edit out: List<u8>, version: Version, split: Split) {
+  claim out == old out + refinement_bytes(version, split)
+
+  put_split(edit out, split)
+  if version is :shape_only { return }
+  put_patch(edit out, split.textures, split.moved)
+  put_patch(edit out, split.normals, split.moved)
+}
+
+fn read_refinement(edit input: Cursor, version: Version) -> Split {
+  claim if succeeds { input.rest.size < old input.rest.size }
+  claim every written: Split {
+    if can_hold(version, written)
+        and (old input.rest).starts_with(refinement_bytes(version, written)) {
+      succeeds
+        and result == written
+        and old input.rest == refinement_bytes(version, written) + input.rest
+    }
+  }
+
+  var split = read_split(edit input)
+  if version is :shape_only { return split }
+  split.textures = read_patch(edit input, split.moved)
+  split.normals = read_patch(edit input, split.moved)
+  split
 }
 
 spec fn split_bytes(split: Split) -> List<u8> {
@@ -98,7 +146,9 @@ fn read_split(edit input: Cursor) -> Split {
   claim if succeeds { input.rest.size < old input.rest.size }
   claim every split: Split {
     if (old input.rest).starts_with(split_bytes(split)) {
-      succeeds and result == split and old input.rest == split_bytes(split) + input.rest
+      succeeds
+        and result == split.without_patches()
+        and old input.rest == split_bytes(split) + input.rest
     }
   }
 

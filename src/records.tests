@@ -1,5 +1,5 @@
 import ./model { Triangle }
-import ./shapes { ground, stone_and_moss }
+import ./shapes { ground, normal, stone_and_moss, texture }
 
 test "a split, worked by hand" {
   split = Split {
@@ -11,7 +11,19 @@ test "a split, worked by hand" {
     last: Wing { id: 9, corner: 2 },
   }
 
-  expect encode_splits([split]) == [0xac, 2, 1, 7, 0, 2, 14, 7, 2, 3, 6]
+  expect encode_splits(:shape_only, [split]) == [0xac, 2, 1, 7, 0, 2, 14, 7, 2, 3, 6]
+
+  patched = Split {
+    ..split,
+    textures: [Run { start: 2, end: 6, value: texture("7") }],
+    normals: [
+      Run { start: 0, end: 3, value: normal("0 0 1") },
+      Run { start: 5, end: 8, value: none },
+    ],
+  }
+
+  expect encode_splits(:with_skin, [patched])
+    == concat([encode_splits(:shape_only, [split]), [0, 1, '7'], [3, 0, 3, 5], "0 0 1", [5, 8, 0]])
 }
 
 test "a coarse model, worked by hand" {
@@ -27,7 +39,16 @@ test "a coarse model, worked by hand" {
 
 test "any splits are read back" (splits: List<Split>) {
   shapes = splits.map(split => Split { ..split, textures: [], normals: [] })
-  expect decode_splits(encode_splits(splits)) == shapes
+  expect decode_splits(:shape_only, encode_splits(:shape_only, splits)) == shapes
+
+  // Generated text is seldom a value, so some are added.
+  var patched = copy splits
+  for edit split in patched {
+    split.textures.push(run_over_ring(split.moved, texture("0.{split.vertex} {split.offset.x}")))
+    split.normals.push(Run { start: split.parent, end: 9, value: normal("-0.25 1E-005 .5") })
+  }
+
+  expect decode_splits(:with_skin, encode_splits(:with_skin, splits + patched)) == splits + patched
 }
 
 test "a coarse model is read back, wherever its vertices are" (points: [Point; 9]) {
@@ -58,8 +79,8 @@ test "a name can't smuggle in a line" {
   expect decode_coarse(encode_coarse(palette, mesh)) fails Malformed {}
 }
 
-test "an id can't be negative" { expect decode_splits([0, 1]) fails Malformed {} }
+test "an id can't be negative" { expect decode_splits(:shape_only, [0, 1]) fails Malformed {} }
 
 test "an id can't overflow" {
-  expect decode_splits(concat([[1, 0xfe], [0xff; 8], [1]])) fails Malformed {}
+  expect decode_splits(:shape_only, concat([[1, 0xfe], [0xff; 8], [1]])) fails Malformed {}
 }

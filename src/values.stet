@@ -32,9 +32,12 @@ pub fn Value.number<fewest>(self, at: Size) -> Number {
 fn is_value(text: [u8], fewest: Int) -> Bool {
   claim never panics
   claim terminates
-  claim if result { text.size > 0 and text.is_ascii() }
+  claim if result {
+    text.size > 0 and every byte in text { byte <= 'e' }
+  }
 
-  if text.is_empty() or not text.is_ascii() { return false }
+  // No number has a byte above 'e', which leaves the higher ones free for the file's codes.
+  if text.is_empty() or text.any(byte => byte > 'e') { return false }
   var count = 0
   for word in text.split(' ') {
     if count >= 3 or parse_number(word) is none { return false }
