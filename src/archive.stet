@@ -55,7 +55,7 @@ fn make_levels(palette: Palette, progression: Progression) -> List<Body> {
 
   var triangles = progression.coarse.triangles.size, done: Size = 0
   var bodies: List<Body> = [
-    Body { triangles, bytes: records.encode_coarse(palette, progression.coarse) },
+    Body { triangles, bytes: records.encode_coarse(:shape_only, palette, progression.coarse) },
   ]
   while done < progression.splits.size {
     invariant done <= progression.splits.size and triangles == progression.triangles_at(done)
@@ -192,7 +192,10 @@ fn unpack_coarse(file: Container) -> Unpacked {
   }
 
   body = file.body(0) else fail NoModel.cut_short
-  (palette, mesh) = records.decode_coarse(body) catch _ { fail DamagedLevel { index: 0 } }
+  (palette, mesh) = records.decode_coarse(:shape_only, body) catch _ {
+    fail DamagedLevel { index: 0 }
+  }
+
   if mesh.triangles.size != file.levels[0].triangles { fail DamagedLevel { index: 0 } }
   Unpacked { palette, mesh, level: 0 }
 }

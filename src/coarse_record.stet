@@ -1,4 +1,4 @@
-// The bytes of level 0, the coarse model.
+// The bytes of the coarse model's shape, which in version 1 are all of level 0.
 part of records
 
 const origin = Point { x: 0, y: 0, z: 0 }
@@ -7,7 +7,7 @@ type VertexEntry = MapEntry<VertexId, Point>
 type TriangleEntry = MapEntry<TriangleId, Triangle>
 
 // Whether the bytes have the palette, and then the mesh's vertices and triangles in some order.
-pub spec fn spells_coarse(bytes: [u8], palette: Palette, mesh: Mesh) -> Bool {
+pub spec fn spells_shape(bytes: [u8], palette: Palette, mesh: Mesh) -> Bool {
   opaque
   any vertices: List<VertexEntry> {
     any triangles: List<TriangleEntry> {
@@ -29,9 +29,9 @@ spec fn coarse_bytes(
     + triangles_bytes(triangles)
 }
 
-pub fn encode_coarse(palette: Palette, mesh: Mesh) -> List<u8> {
+pub fn encode_shape(palette: Palette, mesh: Mesh) -> List<u8> {
   claim never panics
-  claim spells_coarse(result, palette, mesh)
+  claim spells_shape(result, palette, mesh)
 
   (vertices, triangles) = (entries_by_id(mesh.vertices), entries_by_id(mesh.triangles))
   var out = List<u8>()
@@ -42,14 +42,15 @@ pub fn encode_coarse(palette: Palette, mesh: Mesh) -> List<u8> {
   out
 }
 
-pub fn decode_coarse(bytes: [u8]) -> (Palette, Mesh) {
+pub fn decode_shape(bytes: [u8]) -> (Palette, Mesh) {
   claim if succeeds { result.0.is_valid() and result.1.is_valid(result.0) }
+  claim if succeeds { result.1.skin.is_empty() }
   claim every names: Palette {
     every written: Mesh {
-      if spells_coarse(bytes, names, written) and names.is_valid() and written.is_valid(names) {
+      if spells_shape(bytes, names, written) and names.is_valid() and written.is_valid(names) {
         succeeds
           and result.0 == names
-          and result.1.matches(written)
+          and result.1.has_shape_of(written)
           and result.1.triangles.size == written.triangles.size
       }
     }
@@ -67,7 +68,7 @@ pub fn decode_coarse(bytes: [u8]) -> (Palette, Mesh) {
 }
 
 fn read_coarse(bytes: [u8]) -> (Palette, Mesh) {
-  claim if succeeds { result.0.is_valid() }
+  claim if succeeds { result.0.is_valid() and result.1.skin.is_empty() }
   claim every palette: Palette {
     every vertices: List<VertexEntry> {
       every triangles: List<TriangleEntry> {

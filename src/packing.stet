@@ -32,7 +32,7 @@ pub spec fn Packing.is_sound(self) -> Bool {
 pub spec fn are_bodies_of(bodies: [Body], palette: Palette, progression: Progression) -> Bool {
   bodies.size > 0
     and bodies[0].triangles == progression.coarse.triangles.size
-    and spells_coarse(bodies[0].bytes, palette, progression.coarse)
+    and spells_coarse(:shape_only, bodies[0].bytes, palette, progression.coarse)
     and every index in 1..bodies.size {
       is_group_of(bodies[index], bodies[index - 1].triangles, progression)
     }

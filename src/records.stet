@@ -1,22 +1,66 @@
 // The bytes of one level: the coarse model, or a group of splits. FORMAT.md has the layout.
 //
 // Lists grow as their items are read, so a false count can't make a reader allocate much.
-part coarse_record, patch_record
+part coarse_record, skin_record, patch_record
 
 import cursor { Cursor }
 import leb128
 import ./fields {
-  Malformed, Version, put_value, read_value, value_bytes, id_bytes, ids_bytes, names_bytes,
-  offset_bytes, put_count, put_id, put_ids, put_names, put_offset, put_triangle, read_count,
-  read_id, read_ids, read_names, read_offset, read_triangle, triangle_bytes,
+  Malformed, Version, put_values, read_values, values_bytes, read_section, section_bytes, put_value,
+  read_value, value_bytes, id_bytes, ids_bytes, names_bytes, offset_bytes, put_count, put_id,
+  put_ids, put_names, put_offset, put_triangle, read_count, read_id, read_ids, read_names,
+  read_offset, read_triangle, triangle_bytes,
 }
 import ./mesh { Mesh, Split, Wing, offset_between, shifted }
 import ./model { Palette, Point, Triangle, TriangleId, VertexId }
 import ./patches { Patch, Run, run_over_ring }
+import ./skin { Layer, Skin, Trio }
 import ./values { Value }
 
 // Each of a split's two wings has one of three corners.
 const corner_pairs = 9
+
+// Whether the bytes are a level 0 that holds all of the mesh.
+pub spec fn spells_coarse(version: Version, bytes: [u8], palette: Palette, mesh: Mesh) -> Bool {
+  opaque
+  match version {
+    :shape_only => spells_shape(bytes, palette, mesh) and mesh.skin.is_empty()
+    :with_skin => spells_skinned(bytes, palette, mesh)
+  }
+}
+
+pub spec fn is_read_back(palette: Palette, mesh: Mesh, names: Palette, written: Mesh) -> Bool {
+  palette == names and mesh.matches(written) and mesh.triangles.size == written.triangles.size
+}
+
+pub fn encode_coarse(version: Version, palette: Palette, mesh: Mesh) -> List<u8> {
+  proved require version is :with_skin or mesh.skin.is_empty()
+  claim never panics
+  claim spells_coarse(version, result, palette, mesh)
+
+  match version {
+    :shape_only => encode_shape(palette, mesh)
+    :with_skin => encode_skinned(palette, mesh)
+  }
+}
+
+pub fn decode_coarse(version: Version, bytes: [u8]) -> (Palette, Mesh) {
+  claim if succeeds { result.0.is_valid() and result.1.is_valid(result.0) }
+  claim every names: Palette {
+    every written: Mesh {
+      if spells_coarse(version, bytes, names, written)
+          and names.is_valid()
+          and written.is_valid(names) {
+        succeeds and is_read_back(result.0, result.1, names, written)
+      }
+    }
+  }
+
+  match version {
+    :shape_only => decode_shape(bytes)
+    :with_skin => decode_skinned(bytes)
+  }
+}
 
 pub spec fn splits_bytes(version: Version, splits: [Split]) -> List<u8> {
   claim result.is_empty() == splits.is_empty()

@@ -1,5 +1,5 @@
 import ./model { Triangle }
-import ./shapes { ground, normal, stone_and_moss, texture }
+import ./shapes { Shading, ground, normal, painted, stone_and_moss, texture }
 
 test "a split, worked by hand" {
   split = Split {
@@ -33,8 +33,13 @@ test "a coarse model, worked by hand" {
     triangles: Map.of_pairs([(4, Triangle { a: 5, b: 2, c: 5 })]),
   }
 
-  expect encode_coarse(palette, mesh)
+  expect encode_coarse(:shape_only, palette, mesh)
     == concat([[0, 1, 1, 'm'], [2, 4, 2, 0, 1, 6, 0, 6, 2], [1, 8, 5, 5, 0, 0]])
+
+  textures =
+    Map.of_pairs([(TriangleId(4), Trio { a: texture("7"), b: texture("0.5"), c: texture("7") })])
+  expect encode_coarse(:with_skin, palette, Mesh { ..mesh, skin: Skin { textures } })
+    == concat([[11, 2, 1, '7', 2, 210, '5', 1, 8, 0, 2, 1], [2, 0, 0], encode_shape(palette, mesh)])
 }
 
 test "any splits are read back" (splits: List<Split>) {
@@ -55,28 +60,71 @@ test "a coarse model is read back, wherever its vertices are" (points: [Point; 9
   var model = ground(2, 0, moss_from: 1)
   model.vertices = copy points[..]
   mesh = Mesh.of(model)
-  expect decode_coarse(encode_coarse(model.palette, mesh)) == (model.palette, mesh)
+  expect decode_coarse(:shape_only, encode_coarse(:shape_only, model.palette, mesh))
+    == (model.palette, mesh)
+}
+
+test "a coarse model is read back with its skin" (charts: [i8?; 8], shadings: [Shading; 8]) {
+  model = painted(
+    ground(2, 0, moss_from: 1),
+    id => charts[id].map(chart => Int(chart)),
+    id => shadings[id],
+  )
+  bytes = encode_coarse(:with_skin, model.palette, Mesh.of(model))
+  expect decode_coarse(:with_skin, bytes) == (model.palette, Mesh.of(model))
+}
+
+test "a layer can't pick a value that it lacks, list an empty one, or have bytes left over" {
+  expect decode_layer<1>([1, 1, '7', 1, 0, 0, 0, 0]).size == 1
+  expect decode_layer<1>([1, 1, '7', 1, 0, 0, 0, 2]) fails Malformed {}
+  expect decode_layer<1>([1, 0, 0]) fails Malformed {}
+  expect decode_layer<1>([0, 0, 0]) fails Malformed {}
 }
 
 test "a coarse model can't name a vertex or a material that it lacks" {
   var mesh = Mesh.of(ground(1, 0, moss_from: 1))
   mesh.triangles[7] =
     each(Triangle { a: 0, b: 1, c: 4 }, Triangle { a: 0, b: 1, c: 2, material: 2 })
-  expect decode_coarse(encode_coarse(stone_and_moss(), mesh)) fails Malformed {}
+  expect decode_coarse(
+    :shape_only,
+    encode_coarse(:shape_only, stone_and_moss(), mesh),
+  ) fails Malformed {}
 }
 
 test "a coarse model can't repeat an id, or have bytes left over" {
   (names, vertex, triangle) = ([u8(0), 1, 0], [u8(0); 4], [u8(0); 5])
-  expect decode_coarse(concat([names, [1], vertex, [1], triangle])).1.triangles.size == 1
-  expect decode_coarse(concat([names, [2], vertex, vertex, [1], triangle])) fails Malformed {}
-  expect decode_coarse(concat([names, [1], vertex, [2], triangle, triangle])) fails Malformed {}
-  expect decode_coarse(concat([names, [1], vertex, [1], triangle, [0]])) fails Malformed {}
+  expect decode_coarse(:shape_only, concat([names, [1], vertex, [1], triangle])).1.triangles.size
+    == 1
+  expect decode_coarse(:shape_only, concat([
+    names,
+    [2],
+    vertex,
+    vertex,
+    [1],
+    triangle,
+  ])) fails Malformed {}
+  expect decode_coarse(:shape_only, concat([
+    names,
+    [1],
+    vertex,
+    [2],
+    triangle,
+    triangle,
+  ])) fails Malformed {}
+  expect decode_coarse(:shape_only, concat([
+    names,
+    [1],
+    vertex,
+    [1],
+    triangle,
+    [0],
+  ])) fails Malformed {}
 }
 
 test "a name can't smuggle in a line" {
   palette = Palette { ..stone_and_moss(), libraries: [copy "a.mtl\nf 1 2 3".bytes] }
   mesh = Mesh.of(ground(1, 0, moss_from: 1))
-  expect decode_coarse(encode_coarse(palette, mesh)) fails Malformed {}
+  expect decode_coarse(:shape_only, encode_coarse(:shape_only, palette, mesh)) fails Malformed {}
 }
 
 test "an id can't be negative" { expect decode_splits(:shape_only, [0, 1]) fails Malformed {} }

@@ -51,6 +51,8 @@ pub fn put<T>(edit layer: Layer<T>, id: TriangleId, take values: Trio<T>?) {
 
 pub data Skin { textures: Layer<Texture> = Map(), normals: Layer<Normal> = Map() }
 
+pub fn Skin.is_empty(self) -> Bool { @textures.is_empty() and @normals.is_empty() }
+
 // Whether it has values only for the first `count` triangles.
 pub spec fn Skin.is_within(self, count: Int) -> Bool {
   (every id, _ in @textures { id < count }) and (every id, _ in @normals { id < count })

@@ -112,3 +112,46 @@ pub fn read_value<fewest>(edit input: Cursor) -> Value<fewest>? {
   value = Value<fewest>.from_text(spell(codes)) else fail Malformed {}
   value
 }
+
+pub spec fn values_bytes<fewest>(values: [Value<fewest>]) -> List<u8> {
+  leb128.encoding(values.size) + each_value_bytes(values)
+}
+
+spec fn each_value_bytes<fewest>(values: [Value<fewest>]) -> List<u8> {
+  values.flat_map(value => value_bytes(some(value)))
+}
+
+pub fn put_values<fewest>(edit out: List<u8>, values: [Value<fewest>]) {
+  claim out == old out + values_bytes(values)
+
+  put_count(edit out, values.size)
+  for at, value in values {
+    invariant out == old out + leb128.encoding(values.size) + each_value_bytes(values[..at])
+
+    put_value(edit out, some(value))
+  }
+}
+
+pub fn read_values<fewest>(edit input: Cursor) -> List<Value<fewest>> {
+  claim every values: List<Value<fewest>> {
+    if (old input.rest).starts_with(values_bytes(values)) {
+      succeeds and result == values and old input.rest == values_bytes(values) + input.rest
+    }
+  }
+
+  count = read_count(edit input)
+  var found = List<Value<fewest>>()
+  for at in 0..count {
+    invariant every values: List<Value<fewest>> {
+      if (old input.rest).starts_with(values_bytes(values)) {
+        count == values.size
+          and found == values[..at]
+          and old input.rest == leb128.encoding(count) + each_value_bytes(values[..at]) + input.rest
+      }
+    }
+
+    found.push(read_value<fewest>(edit input) else fail Malformed {})
+  }
+
+  found
+}
