@@ -4,6 +4,7 @@ part guarantees, proofs/archive
 import ./container {
   Body, Container, DamagedLevel, Level, cut_file_opens, open, written_file_opens,
 }
+import ./fields { Version }
 import ./mesh {
   Mesh, Split, has_one_listing, is_step, match_is_listed_too, triangles_per_split,
   whole_mesh_lists_its_model,
@@ -43,29 +44,44 @@ fn encode(model: Model) -> List<u8> {
   claim is_packing_of(result, model)
 
   progression = simplify(model)
-  bodies = make_levels(model.palette, progression)
-  prove Packing { model, progression, bodies }.is_sound()
-  container.write(bodies)
+  version = oldest_version_for(progression)
+  bodies = make_levels(version, model.palette, progression)
+  prove Packing { model, progression, version, bodies }.is_sound()
+  container.write(version, bodies)
 }
 
-fn make_levels(palette: Palette, progression: Progression) -> List<Body> {
+spec fn can_hold_all(version: Version, progression: Progression) -> Bool {
+  (version is :with_skin or progression.coarse.skin.is_empty())
+    and every split in progression.splits { records.can_hold(version, split) }
+}
+
+fn oldest_version_for(progression: Progression) -> Version {
+  claim can_hold_all(result, progression)
+
+  has_skin =
+    not progression.coarse.skin.is_empty() or progression.splits.any(split => split.has_patches())
+  if has_skin { :with_skin } else { :shape_only }
+}
+
+fn make_levels(version: Version, palette: Palette, progression: Progression) -> List<Body> {
+  proved require can_hold_all(version, progression)
   claim never panics
-  claim are_bodies_of(result, palette, progression)
+  claim are_bodies_of(version, result, palette, progression)
     and result[result.size - 1].triangles == progression.triangles_at(progression.splits.size)
 
   var triangles = progression.coarse.triangles.size, done: Size = 0
   var bodies: List<Body> = [
-    Body { triangles, bytes: records.encode_coarse(:shape_only, palette, progression.coarse) },
+    Body { triangles, bytes: records.encode_coarse(version, palette, progression.coarse) },
   ]
   while done < progression.splits.size {
     invariant done <= progression.splits.size and triangles == progression.triangles_at(done)
-    invariant are_bodies_of(bodies, palette, progression)
+    invariant are_bodies_of(version, bodies, palette, progression)
       and bodies[bodies.size - 1].triangles == triangles
 
     group = progression.splits[done..].first_items(splits_in_level_after(triangles))
     body = Body {
       triangles: triangles + triangles_per_split * group.size,
-      bytes: records.encode_splits(:shape_only, group),
+      bytes: records.encode_splits(version, group),
     }
 
     (done, triangles) = (done + group.size, body.triangles)
@@ -192,7 +208,7 @@ fn unpack_coarse(file: Container) -> Unpacked {
   }
 
   body = file.body(0) else fail NoModel.cut_short
-  (palette, mesh) = records.decode_coarse(:shape_only, body) catch _ {
+  (palette, mesh) = records.decode_coarse(file.version, body) catch _ {
     fail DamagedLevel { index: 0 }
   }
 
@@ -213,7 +229,7 @@ fn read_group(file: Container, index: Size) -> List<Split>? {
 
   body = try file.body(index)
 
-  splits = records.decode_splits(:shape_only, body) catch _ { fail DamagedLevel { index } }
+  splits = records.decode_splits(file.version, body) catch _ { fail DamagedLevel { index } }
   added = file.levels[index].triangles - file.levels[index - 1].triangles
   if triangles_per_split * splits.size != added { fail DamagedLevel { index } }
   splits

@@ -1,7 +1,7 @@
 import ./mesh { Wing }
 import ./model { Corner, Point }
 import ./obj
-import ./shapes { ground, torus }
+import ./shapes { Shading, ground, painted, torus }
 
 // Every model from the coarse one to the original, made without going through a file.
 fn every_step(model: Model) -> List<Mesh> {
@@ -16,8 +16,13 @@ fn every_step(model: Model) -> List<Mesh> {
   steps
 }
 
+// Two charts, with every kind of shading.
+fn patchwork(shape: Model) -> Model {
+  painted(shape, id => Int(id >= 14), id => Shading.all[3 * id / shape.triangles.size])
+}
+
 test "each budget and each cut gives the most detailed model available" {
-  model = each(torus(6, 50), ground(6, 9, moss_from: 2))
+  model = each(torus(6, 50), ground(6, 9, moss_from: 2), patchwork(ground(7, 9, moss_from: 7)))
   (file, steps) = (pack(model), every_step(model))
   levels = container.open(file).levels
   expect levels.size >= 4
@@ -67,6 +72,7 @@ test "damage matters only if the budget reaches it" {
 
 const small_file: List<u8> = pack(ground(4, 9, moss_from: 1))
 const small_ring: List<u8> = pack(torus(6, 50))
+const small_patchwork: List<u8> = pack(patchwork(ground(4, 9, moss_from: 4)))
 
 fn bodies_of(file: [u8]) -> List<Body> {
   container.open(file).levels.map(level => {
@@ -75,16 +81,17 @@ fn bodies_of(file: [u8]) -> List<Body> {
 }
 
 test "a forged level with a good checksum is refused, or gives a valid model" (
+  has_skin: Bool,
   is_coarse: Bool,
   position: u16,
   byte: u8,
 ) {
-  var bodies = bodies_of(small_file)
+  sound = if has_skin { small_patchwork[..] } else { small_file[..] }
+  var bodies = bodies_of(sound)
   edit forged = bodies[if is_coarse { 0 } else { 1 }].bytes
   forged[position % forged.size] = byte
-  unpacked = unpack(container.open(container.write(bodies)), no_budget) catch DamagedLevel(_) {
-    return
-  }
+  file = container.write(container.open(sound).version, bodies)
+  unpacked = unpack(container.open(file), no_budget) catch DamagedLevel(_) { return }
 
   exported = obj.parse(obj.format(unpacked.model())).model
   expect exported.triangles.size == 32 and exported.vertices.size == 25
@@ -93,9 +100,11 @@ test "a forged level with a good checksum is refused, or gives a valid model" (
 type Forgery = overwrite(u8) | insert(u8) | delete | recount(u8) | swap_with(level: u8)
 
 test "with forgeries all over it, a file is refused, or gives a valid model within the budget" (
+  has_skin: Bool,
   forgeries: [(u8, u16, Forgery)?; 4],
 ) {
-  var bodies = bodies_of(small_ring)
+  sound = if has_skin { small_patchwork[..] } else { small_ring[..] }
+  var bodies = bodies_of(sound)
   for (level, position, forgery) in forgeries.filter_map(forgery => forgery) {
     index = level % bodies.size
     at = position % bodies[index].bytes.size
@@ -108,7 +117,7 @@ test "with forgeries all over it, a file is refused, or gives a valid model with
     }
   }
 
-  file = container.write(bodies)
+  file = container.write(container.open(sound).version, bodies)
   for body in bodies {
     budget = max(body.triangles + 2, bodies[0].triangles)
     unpacked = unpack(container.open(file), budget) catch DamagedLevel(_) { continue }
@@ -141,7 +150,32 @@ test "made-up refinements that fit the mesh give a valid model" (inventions: [In
     bodies.push(Body { triangles: count + 2, bytes: records.encode_splits(:shape_only, [split]) })
   }
 
-  unpacked = unpack(container.open(container.write(bodies)), no_budget)
+  unpacked = unpack(container.open(container.write(:shape_only, bodies)), no_budget)
   exported = obj.parse(obj.format(unpacked.model())).model
   expect exported.triangles.size == 32 + 12 and exported.vertices.size == 25 + 6
+}
+
+test "a file is version 2 just if some face has values, even one that level 0 lacks" {
+  shape = ground(3, 0, moss_from: 3)
+  shaded = each(0..=18)
+  model = painted(shape, _ => none, id => if id == shaded { :flat } else { :unshaded })
+  expect (container.open(pack(model)).version is :with_skin) == (shaded < 18)
+}
+
+test "a level carries only values that one of its own models uses" (seed: u64) {
+  model = patchwork(ground(7, 9, moss_from: 7, seed: seed))
+  (bodies, steps) = (bodies_of(pack(model)), every_step(model))
+  expect records.decode_coarse(:with_skin, bodies[0].bytes).1 == steps[0]
+  expect steps[0].skin.textures.all((id, _) => steps[0].triangles.has(id))
+  expect steps[0].skin.normals.all((id, _) => steps[0].triangles.has(id))
+  for at, split in bodies[1..].flat_map(body => records.decode_splits(:with_skin, body.bytes)) {
+    used = steps[at + 1].to_model(model.palette).skin
+    for value in split.textures.filter_map(run => run.value) {
+      expect used.textures.any((_, trio) => [trio.a, trio.b, trio.c].has(value))
+    }
+
+    for value in split.normals.filter_map(run => run.value) {
+      expect used.normals.any((_, trio) => [trio.a, trio.b, trio.c].has(value))
+    }
+  }
 }

@@ -4,10 +4,9 @@ part proofs/container
 import crc { crc32, crc32_of, crc32_shows_change }
 import cursor { Cursor }
 import leb128
-import ./fields { put_count, read_count }
+import ./fields { Version, put_count, read_count }
 
 const magic = "PMSH"
-const version: u8 = 1
 
 // A level's contents, and how many triangles the model has once they're applied.
 pub data Body { triangles: Size, bytes: List<u8> }
@@ -16,8 +15,11 @@ pub data Body { triangles: Size, bytes: List<u8> }
 pub data Level { triangles: Size, start: Size, end: Size, checksum: u32 } where start <= end
 
 // A file whose header is sound. Its levels may be missing or damaged.
-pub type Container { pub readonly bytes: [u8], pub readonly levels: List<Level> }
-  where levels.size > 0
+pub type Container {
+  pub readonly bytes: [u8],
+  pub readonly version: Version,
+  pub readonly levels: List<Level>,
+} where levels.size > 0
   // All that comes before the first level is covered by the header's checksum.
   claim @levels[0].start <= @bytes.size and ends_with_its_checksum(@bytes[..@levels[0].start])
   // Every later byte belongs to exactly one level.
@@ -61,17 +63,27 @@ spec fn listings_bytes(bodies: [Body]) -> List<u8> {
   leb128.encoding(bodies.size) + bodies.flat_map(listing_bytes)
 }
 
-pub spec fn header_bytes(bodies: [Body]) -> List<u8> {
+spec fn size_of_header(bodies: [Body]) -> Int {
   opaque
-  checked = "PMSH".bytes + [1] + listings_bytes(bodies)
+  "PMSH".size + 1 + listings_bytes(bodies).size + 4
+}
+
+pub spec fn header_bytes(version: Version, bodies: [Body]) -> List<u8> {
+  opaque
+
+  claim result.size == size_of_header(bodies)
+
+  checked = "PMSH".bytes + [version.number] + listings_bytes(bodies)
   checked + checksum_bytes(crc32_of(0, checked))
 }
 
 spec fn contents(bodies: [Body]) -> List<u8> { bodies.flat_map(body => body.bytes) }
 
-pub spec fn file_bytes(bodies: [Body]) -> List<u8> { header_bytes(bodies) + contents(bodies) }
+pub spec fn file_bytes(version: Version, bodies: [Body]) -> List<u8> {
+  header_bytes(version, bodies) + contents(bodies)
+}
 
-// Whether each level says where its body is in `file_bytes(bodies)`, and what it holds.
+// Whether each level says where its body is in `file_bytes(version, bodies)`, and what it holds.
 pub spec fn are_levels_of(levels: [Level], bodies: [Body]) -> Bool {
   levels.size == bodies.size and every index, level in levels { is_level_of(level, bodies, index) }
 }
@@ -79,20 +91,20 @@ pub spec fn are_levels_of(levels: [Level], bodies: [Body]) -> Bool {
 spec fn is_level_of(level: Level, bodies: [Body], index: Int) -> Bool {
   bodies.get(index) is some(body)
     and level.triangles == body.triangles
-    and level.start == header_bytes(bodies).size + contents(bodies[..index]).size
+    and level.start == size_of_header(bodies) + contents(bodies[..index]).size
     and level.end == level.start + body.bytes.size
     and level.checksum == crc32_of(0, body.bytes)
 }
 
-pub fn write(bodies: [Body]) -> List<u8> {
+pub fn write(version: Version, bodies: [Body]) -> List<u8> {
   claim never panics
-  claim result == file_bytes(bodies)
+  claim result == file_bytes(version, bodies)
 
-  var out = concat([magic, [version]])
+  var out = concat([magic, [version.number]])
   put_listings(edit out, bodies)
   put_checksum(edit out, crc32(0, out))
   for at, body in bodies {
-    invariant out == header_bytes(bodies) + contents(bodies[..at])
+    invariant out == header_bytes(version, bodies) + contents(bodies[..at])
 
     out.extend(body.bytes)
   }
@@ -120,10 +132,10 @@ fn put_checksum(edit out: List<u8>, checksum: u32) {
 }
 
 // Whether the bytes have the header of a file that `write` could make of these bodies.
-spec fn has_header(bytes: [u8], bodies: [Body]) -> Bool {
+spec fn has_header(bytes: [u8], version: Version, bodies: [Body]) -> Bool {
   bodies.size > 0
-    and file_bytes(bodies).size <= Size.largest()
-    and bytes.starts_with(header_bytes(bodies))
+    and file_bytes(version, bodies).size <= Size.largest()
+    and bytes.starts_with(header_bytes(version, bodies))
 }
 
 pub fn open(bytes: [u8]) -> Container {
@@ -133,20 +145,22 @@ pub fn open(bytes: [u8]) -> Container {
 
   // A sound header is accepted, however much of the rest is missing or damaged.
   claim every bodies: List<Body> {
-    if has_header(bytes, bodies) and bytes.size <= file_bytes(bodies).size {
-      succeeds and are_levels_of(result.levels, bodies)
+    every written: Version {
+      if has_header(bytes, written, bodies) and bytes.size <= file_bytes(written, bodies).size {
+        succeeds and result.version == written and are_levels_of(result.levels, bodies)
+      }
     }
   }
 
   if not magic.bytes.starts_with(bytes.first_items(magic.size)) { fail BadHeader.not_pmesh }
-  levels = read_header(bytes) catch cursor.Error(e) {
+  (version, levels) = read_header(bytes) catch cursor.Error(e) {
     fail if e.kind is :truncated { BadHeader.incomplete } else { BadHeader.damaged }
   }
 
   last = levels.last() else fail BadHeader.damaged
 
   if bytes.size > last.end { fail BadHeader.extra_bytes }
-  Container { bytes, levels }
+  Container { bytes, version, levels }
 }
 
 data Listing { triangles: Size, size: Size, checksum: u32 }
@@ -159,24 +173,28 @@ spec fn are_listings_of(listings: [Listing], bodies: [Body]) -> Bool {
   listings.size == bodies.size and every at, listing in listings { listing.is_of(bodies[at]) }
 }
 
-fn read_header(bytes: [u8]) -> List<Level> {
-  claim if succeeds and result.first() is some(first) {
+fn read_header(bytes: [u8]) -> (Version, List<Level>) {
+  claim if succeeds and result.1.first() is some(first) {
     first.start <= bytes.size
       and ends_with_its_checksum(bytes[..first.start])
-      and are_adjacent(result)
+      and are_adjacent(result.1)
   }
 
   claim every bodies: List<Body> {
-    if has_header(bytes, bodies) { succeeds and are_levels_of(result, bodies) }
+    every written: Version {
+      if has_header(bytes, written, bodies) {
+        succeeds and result.0 == written and are_levels_of(result.1, bodies)
+      }
+    }
   }
 
   var input = cursor.new(bytes)
   _ = input.bytes(magic.size)
-  if input.u8() != version { fail BadHeader.other_version }
+  version = Version.numbered(input.u8()) else fail BadHeader.other_version
   listings = read_listings(edit input)
   checked = bytes[..bytes.size - input.remaining()]
   if read_checksum(edit input) != crc32(0, checked) { fail BadHeader.damaged }
-  place_levels(listings, bytes.size - input.remaining())
+  (version, place_levels(listings, bytes.size - input.remaining()))
 }
 
 fn place_levels(listings: [Listing], header_size: Size) -> List<Level> {
@@ -186,8 +204,8 @@ fn place_levels(listings: [Listing], header_size: Size) -> List<Level> {
 
   claim every bodies: List<Body> {
     if are_listings_of(listings, bodies)
-        and header_size == header_bytes(bodies).size
-        and file_bytes(bodies).size <= Size.largest() {
+        and header_size == size_of_header(bodies)
+        and header_size + contents(bodies).size <= Size.largest() {
       succeeds and are_levels_of(result, bodies)
     }
   }
@@ -202,7 +220,7 @@ fn place_levels(listings: [Listing], header_size: Size) -> List<Level> {
     }
 
     invariant every bodies: List<Body> {
-      if are_listings_of(listings, bodies) and header_size == header_bytes(bodies).size {
+      if are_listings_of(listings, bodies) and header_size == size_of_header(bodies) {
         start == header_size + contents(bodies[..at]).size
           and every index, level in levels { is_level_of(level, bodies, index) }
       }

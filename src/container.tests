@@ -1,5 +1,5 @@
 fn sample() -> List<u8> {
-  write([
+  write(:shape_only, [
     Body { triangles: 4, bytes: "123456789".bytes },
     Body { triangles: 200, bytes: "a".bytes },
   ])
@@ -11,6 +11,12 @@ test "the layout, worked by hand" {
   header =
     concat(["PMSH", [1, 2], [4, 9, 0x26, 0x39, 0xf4, 0xcb], [0xc8, 1, 1, 0x43, 0xbe, 0xb7, 0xe8]])
   expect sample() == concat([header, crc32(0, header).le_bytes(), "123456789a"])
+}
+
+test "a file with a skin is version 2" {
+  file = write(:with_skin, [Body { triangles: 4, bytes: [] }])
+  expect file[4] == 2 and open(file).version == :with_skin
+  expect open(sample()).version == :shape_only
 }
 
 test "a file that's cut anywhere gives the levels that are whole" {
@@ -60,8 +66,8 @@ test "sizes that add up to more than any file has are refused" {
 
 test "other files are refused" {
   expect open("v 0 0 0") fails :not_pmesh
-  expect open(concat(["PMSH", [2]])) fails :other_version
-  expect open(write([])) fails :damaged
+  expect open(concat(["PMSH", [each(0, 3)]])) fails :other_version
+  expect open(write(:shape_only, [])) fails :damaged
   expect open(concat(["PMSH", [1], [0xff; 8], [0x7f]])) fails :damaged
   expect open(sample() + [0]) fails :extra_bytes
 }

@@ -16,6 +16,12 @@ pub table Version | number: u8 {
   with_skin       | 2
 }
 
+pub fn Version.numbered(number: u8) -> Version? {
+  claim every version: Version { (result == version) == (version.number == number) }
+
+  Version.all.first_where(known => known.number == number)
+}
+
 pub fn put_count(edit out: List<u8>, count: Size) {
   claim out == old out + leb128.encoding(count)
 

@@ -9,7 +9,7 @@ proof fn whole_opens(packing: Packing, file: [u8]) {
   require packing.makes(file)
   claim packing.is_in(open(file)) and is_uncut(open(file))
 
-  written_file_opens(packing.bodies, file)
+  written_file_opens(packing.version, packing.bodies, file)
 }
 
 proof fn cut_opens(packing: Packing, file: [u8], size: Size) {
@@ -17,8 +17,8 @@ proof fn cut_opens(packing: Packing, file: [u8], size: Size) {
   claim packing.is_in(open(file[..size]))
     and identical(open(file[..size]).levels, open(file).levels)
 
-  written_file_opens(packing.bodies, file)
-  cut_file_opens(packing.bodies, open(file).levels, file[..size])
+  written_file_opens(packing.version, packing.bodies, file)
+  cut_file_opens(packing.version, packing.bodies, open(file).levels, file[..size])
 }
 
 proof fn levels_rise(packing: Packing, file: Container, earlier: Size, later: Size) {
@@ -31,6 +31,7 @@ proof fn levels_rise(packing: Packing, file: Container, earlier: Size, later: Si
   if earlier < later {
     levels_rise(packing, file, earlier, later - 1)
     prove is_group_of(
+      packing.version,
       packing.bodies[later],
       packing.bodies[later - 1].triangles,
       packing.progression,

@@ -9,7 +9,8 @@ proof fn contents_around(bodies: [Body], index: Int) {
 }
 
 proof fn cut_file_stores_bodies(file: Container, bodies: [Body]) {
-  require are_levels_of(file.levels, bodies) and file.bytes.is_prefix_of(file_bytes(bodies))
+  require are_levels_of(file.levels, bodies)
+    and file.bytes.is_prefix_of(file_bytes(file.version, bodies))
   claim file.stores(bodies)
 
   prove every index, level in file.levels {
@@ -19,33 +20,34 @@ proof fn cut_file_stores_bodies(file: Container, bodies: [Body]) {
   }
 }
 
-proof fn header_opens(bodies: [Body], bytes: [u8]) {
+proof fn header_opens(version: Version, bodies: [Body], bytes: [u8]) {
   require bodies.size <= 1 << 48
-    and has_header(bytes, bodies)
-    and bytes.is_prefix_of(file_bytes(bodies))
+    and has_header(bytes, version, bodies)
+    and bytes.is_prefix_of(file_bytes(version, bodies))
   claim are_levels_of(open(bytes).levels, bodies) and open(bytes).stores(bodies)
+  claim open(bytes).version == version
 
   cut_file_stores_bodies(open(bytes), bodies)
 }
 
-pub proof fn written_file_opens(bodies: [Body], file: [u8]) {
-  require 0 < bodies.size <= 1 << 48 and file == file_bytes(bodies)
+pub proof fn written_file_opens(version: Version, bodies: [Body], file: [u8]) {
+  require 0 < bodies.size <= 1 << 48 and file == file_bytes(version, bodies)
 
   spec levels = open(file).levels
   claim open(file).stores(bodies) and are_levels_of(levels, bodies)
-  claim levels[levels.size - 1].end == file.size
+  claim levels[levels.size - 1].end == file.size and open(file).version == version
 
-  header_opens(bodies, file)
+  header_opens(version, bodies, file)
 }
 
 // A written file can be opened wherever it's cut after its header, and lists the same levels.
-pub proof fn cut_file_opens(bodies: [Body], levels: [Level], cut: [u8]) {
-  require 0 < bodies.size <= 1 << 48 and file_bytes(bodies).size <= Size.largest()
+pub proof fn cut_file_opens(version: Version, bodies: [Body], levels: [Level], cut: [u8]) {
+  require 0 < bodies.size <= 1 << 48 and file_bytes(version, bodies).size <= Size.largest()
   require are_levels_of(levels, bodies) and levels[0].start <= cut.size
-  require cut.is_prefix_of(file_bytes(bodies))
-  claim open(cut).stores(bodies) and open(cut).levels == levels
+  require cut.is_prefix_of(file_bytes(version, bodies))
+  claim open(cut).stores(bodies) and open(cut).levels == levels and open(cut).version == version
 
-  header_opens(bodies, cut)
+  header_opens(version, bodies, cut)
 }
 
 // A level with one changed byte is always refused.
