@@ -10,15 +10,20 @@ import ./report { report }
 
 // Stores a scenery model as a coarse shape and refinements, so one file serves any triangle budget.
 type Command =
-  | pack(model: cli.FileOrDash, out: cli.FileOrDash)           // make a pmesh file of an OBJ model
+  | pack(model: cli.FileOrDash, out: cli.FileOrDash, Keep)     // make a pmesh file of an OBJ model
   | export(file: cli.FileOrDash, out: cli.FileOrDash, Limits)  // write the best OBJ model that fits
   | levels(file: cli.FileOrDash)                               // list each level's cost in bytes
+
+data Keep {
+  shape_only: Bool,  // leave out texture coordinates and normals
+}
 
 data Limits {
   budget: Size?,  // the most triangles to export
 }
 
 Command is cli.Cli
+Keep is cli.Cli
 Limits is cli.Cli { budget as "-b --budget N" }
 
 // The input was read, but can't be used.
@@ -40,7 +45,8 @@ fn main() -> u8 {
 
 fn run(command: Command) {
   match command {
-    :pack(model, out) => convert(model.path(), out.path(), bytes => pack(bytes))
+    :pack(model, out, keep) =>
+      convert(model.path(), out.path(), bytes => pack(bytes, keep.shape_only))
     :export(file, out, limits) =>
       convert(file.path(), out.path(), bytes => export(bytes, limits.budget else no_budget))
     :levels(file) => print_levels(file.path())
@@ -71,15 +77,15 @@ fn read_input(from: Path?, to: Path?) -> List<u8> {
   io.reader_or_stdin(from).read_all()
 }
 
-fn pack(text: [u8]) -> Converted {
+fn pack(text: [u8], is_shape_only: Bool = false) -> Converted {
   claim never panics except ["deep recursion"]
 
   // Any model that has a triangle is packed, into a file that guarantees.stet applies to.
-  claim if obj.parse(text, is_shape_only: true) returns given and given.model.triangles.size > 0 {
+  claim if obj.parse(text, is_shape_only) returns given and given.model.triangles.size > 0 {
     succeeds and is_packing_of(result.bytes, given.model)
   }
 
-  parsed = obj.parse(text, is_shape_only: true) catch e {
+  parsed = obj.parse(text, is_shape_only) catch e {
     fail Refusal { message: "line {e.line_number}: {e.problem.message}" }
   }
 

@@ -4,7 +4,7 @@ import server/scenarios {
   write_file,
 }
 import ./model { Point }
-import ./shapes { ground, torus }
+import ./shapes { ground, painted, torus }
 
 const tent = "v 0 0 1\nv 4 0 0\nv 0 5 0\nv -6 0 0\nv 0 -7 0\n"
   + "usemtl cloth\nf 1 2 3\nf 4 1 3\nf 4 5 1\nf 1 5 2\n"
@@ -93,9 +93,16 @@ test "pack says what it refuses or leaves out" with scenarios {
       == says("line 2: a vertex needs three coordinates", 1)
     expect run_command("pack - out", input: "v 1 2 3") == says("the model has no triangles", 1)
     expect read_file("out") is none
-    expect run_command("pack - out", input: "vt 0 0\nvn 0 0 1\n{tent}").stderr
+    expect run_command("pack - out --shape-only", input: "vt 0 0\nvn 0 0 1\n{tent}").stderr
       .starts_with("pmesh: warning: left out texture coordinates, normals\n")
     expect read_file_bytes("out") == packed_tent()
+    expect run_command("pack - other", input: "vt 0 0\nvn 0 0 1\ns 1\n{tent}").stderr
+      .starts_with("pmesh: warning: left out smoothing groups\n")
+    expect read_file_bytes("other") == packed_tent()
+    expect run_command(
+      "pack - bad",
+      input: "v 0 0 0\nv 9 0 0\nv 0 9 0\nvt 0 0\nvt 1 0\nf 1/1 2/2 3/3\n",
+    ) == says("line 6: a face names a texture coordinate that doesn't exist", 1)
   })
 }
 
@@ -138,12 +145,14 @@ fn seams_in(text: [u8]) -> Set<(Point, Point, List<u8>)> {
 }
 
 test "every exported OBJ has the original's seams, and no new ones" (
+  has_skin: Bool,
   hole: u8,
   roughness: u8,
   seed: u64,
 ) {
   var model = ground(6, roughness % 20, moss_from: 2, seed: seed)
   model.triangles.remove(hole % model.triangles.size)
+  if has_skin { model = painted(model, id => Int(id >= 36), _ => :flat) }
   text = obj.format(model)
   (file, seams) = (pack(text).bytes, seams_in(text))
   coarse = open(file).levels[0].triangles
@@ -156,7 +165,8 @@ test "every exported OBJ has the original's seams, and no new ones" (
 }
 
 test "a file that's cut at any byte exports what the whole one does at its last whole level" {
-  file = pack(obj.format(torus(5, 50))).bytes
+  model = each(torus(5, 50), painted(ground(5, 5, moss_from: 5), _ => 0, _ => :smooth))
+  file = pack(obj.format(model)).bytes
   levels = open(file).levels
   models = levels.map(level => export(file, level.triangles).bytes)
   expect levels.size >= 3
@@ -166,4 +176,72 @@ test "a file that's cut at any byte exports what the whole one does at its last 
       none => expect export(file[..size], no_budget) fails Refusal { .. }
     }
   }
+}
+
+const slabs = "v 0 0 0\nv 100 0 0\nv 100 100 0\nv 0 100 0\nv 10 20 0\nv 200 0 0\nv 300 0 0\n"
+  + "v 300 100 0\nv 200 100 0\nv 210 20 1\n"
+  + "vt 0.9 0.9\nvt 0.100000   0.200000\nvt 0 0\nvt 1. -0.0000\nvt 1 1\nvt 1E-005 1\n"
+  + "vt 0.100000 0.200000\n"
+  + "vn -.1 -.1 1\nvn .1 -.1 1\nvn .1 .1 1\nvn -.1 .1 1\nvn 0 0 1\n"
+  + "usemtl moss\nf 1/3/1 2/4/2 5/2/5\nf 2/4/2 3/5/3 5/-1/-1\nf 3/5/3 4/6/4 5/7/5\n"
+  + "f 4/6/4 1/3/1 5/2/5\n"
+  + "usemtl stone\nf 6//6 7//6 10//6\nf 7//7 8//7 10//7\nf 8//8 9//8 10//8\nf 9//9 6//9 10//9\n"
+  + "vn 0 -0.050 0.999\nvn 0.011 0 1.000\nvn 0 0.012 1.000\nvn -0.100 0 0.995\n"
+
+const whole_slabs = "v 0 0 0\nv 100 0 0\nv 100 100 0\nv 0 100 0\nv 10 20 0\nv 200 0 0\nv 300 0 0\n"
+  + "v 300 100 0\nv 200 100 0\nv 210 20 1\n"
+  + "vt 0 0\nvt 1. -0.0000\nvt 0.100000 0.200000\nvt 1 1\nvt 1E-005 1\n"
+  + "vn -.1 -.1 1\nvn .1 -.1 1\nvn 0 0 1\nvn .1 .1 1\nvn -.1 .1 1\nvn 0 -0.050 0.999\n"
+  + "vn 0.011 0 1.000\nvn 0 0.012 1.000\nvn -0.100 0 0.995\n"
+  + "usemtl moss\nf 1/1/1 2/2/2 5/3/3\nf 2/2/2 3/4/4 5/3/3\nf 3/4/4 4/5/5 5/3/3\n"
+  + "f 4/5/5 1/1/1 5/3/3\n"
+  + "usemtl stone\nf 6//6 7//6 10//6\nf 7//7 8//7 10//7\nf 8//8 9//8 10//8\nf 9//9 6//9 10//9\n"
+
+const coarse_slabs = "v 0 0 0\nv 100 0 0\nv 100 100 0\nv 0 100 0\nv 200 0 0\nv 300 0 0\n"
+  + "v 300 100 0\nv 200 100 0\n"
+  + "vt 1. -0.0000\nvt 1 1\nvt 0 0\nvt 1E-005 1\n"
+  + "vn .1 -.1 1\nvn .1 .1 1\nvn -.1 -.1 1\nvn -.1 .1 1\nvn 0.011 0 1.000\nvn 0 0.012 1.000\n"
+  + "usemtl moss\nf 2/1/1 3/2/2 1/3/3\nf 3/2/2 4/4/4 1/3/3\n"
+  + "usemtl stone\nf 6//5 7//5 5//5\nf 7//6 8//6 5//6\n"
+
+fn printed_by(command: Str) -> Text {
+  result = run_command(command)
+  expect result.exit_code == 0
+  result.stdout
+}
+
+test "texture coordinates and normals are exported at every budget" with scenarios {
+  scenarios.run(main, autostart: false, files: [("slabs.obj", slabs)], () => {
+    expect run_command("pack slabs.obj slabs.pmesh")
+      == says("packed 2 levels, from 4 to 8 triangles, in 262 bytes")
+    expect printed_by("export slabs.pmesh -") == whole_slabs
+    expect printed_by("export slabs.pmesh - --budget 4") == coarse_slabs
+  })
+}
+
+const seamed = "v 0 0 0\nv 100 0 0\nv 100 100 0\nv 0 100 0\nv 10 20 0\nv 200 0 0\nv 300 0 0\n"
+  + "v 300 100 0\nv 200 100 0\nv 205 10 0\n"
+  + "vt 0 0\nvt 0.4 0.6\nvt 1 1\nvt 0 1\nvt 0.2 0.8\nvt 1 0\nvt 0.05 0.1\nvt 1 0.9\nvt 0.9 1\n"
+  + "f 1/1 2/2 5/5\nf 2/2 3/3 5/5\nf 3/3 4/4 5/5\nf 4/4 1/1 5/5\nf 6/1 7/6 10/7\nf 7/6 8/8 10/7\n"
+  + "f 8/9 9/4 10/7\nf 9/4 6/1 10/7\n"
+
+const coarse_seamed = "v 0 0 0\nv 100 0 0\nv 100 100 0\nv 0 100 0\nv 200 0 0\nv 300 0 0\n"
+  + "v 300 100 0\nv 200 100 0\nv 205 10 0\n"
+  + "vt 0 0\nvt 0.4 0.6\nvt 0 1\nvt 1 1\nvt 1 0\nvt 0.05 0.1\nvt 1 0.9\nvt 0.9 1\n"
+  + "f 1/1 2/2 4/3\nf 2/2 3/4 4/3\nf 5/1 6/5 9/6\nf 6/5 7/7 9/6\nf 7/8 8/3 9/6\nf 8/3 5/1 9/6\n"
+
+const coarse_shape = "v 0 0 0\nv 100 0 0\nv 100 100 0\nv 0 100 0\nv 200 0 0\nv 300 0 0\n"
+  + "v 300 100 0\nv 200 100 0\n"
+  + "f 2 3 1\nf 3 4 1\nf 6 7 5\nf 7 8 5\n"
+
+test "seams and smears stop collapses, unless only the shape is packed" with scenarios {
+  scenarios.run(main, autostart: false, files: [("seam.obj", seamed)], () => {
+    expect run_command("pack seam.obj seam.pmesh")
+      == says("packed 2 levels, from 6 to 8 triangles, in 186 bytes")
+    expect printed_by("export seam.pmesh - --budget 6") == coarse_seamed
+    warning = "warning: left out texture coordinates"
+    expect run_command("pack seam.obj shape.pmesh --shape-only")
+      == says("{warning}\npmesh: packed 2 levels, from 4 to 8 triangles, in 107 bytes")
+    expect printed_by("export shape.pmesh - --budget 4") == coarse_shape
+  })
 }

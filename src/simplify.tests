@@ -66,6 +66,11 @@ test "the rules hold for a closed shape" (cells: Cells, roughness: u8, seed: u64
   expect_rules_at_every_step(torus(cells, roughness, seed))
 }
 
+test "the rules hold with a skin" (cells: Cells, is_closed: Bool, seam: u8, seed: u64) {
+  shape = if is_closed { torus(cells, 100, seed) } else { ground(cells, 30, 4, seed) }
+  expect_rules_at_every_step(painted(shape, id => Int(id < seam), _ => :smooth))
+}
+
 test "the rules hold with holes, stray triangles and vertices in one place" (
   holes: (u8?, u8?),
   scraps: [Scrap?; 4],
