@@ -357,14 +357,16 @@ fn put_values<fewest>(
 }
 
 fn put_face(edit out: List<u8>, triangle: Triangle, textures: Trio<Size>?, normals: Trio<Size>?) {
+  if textures is none and normals is none {
+    out.extend("f {triangle.a + 1} {triangle.b + 1} {triangle.c + 1}\n")
+    return
+  }
+
   out.push('f')
   for corner, vertex in triangle.corners() {
-    match (textures?.at(corner), normals?.at(corner)) {
-      (none, none) => out.extend(" {vertex + 1}")
-      (some(texture), none) => out.extend(" {vertex + 1}/{texture + 1}")
-      (none, some(normal)) => out.extend(" {vertex + 1}//{normal + 1}")
-      (some(texture), some(normal)) => out.extend(" {vertex + 1}/{texture + 1}/{normal + 1}")
-    }
+    out.extend(" {vertex + 1}/")
+    if textures is some(positions) { out.extend("{positions.at(corner) + 1}") }
+    if normals is some(positions) { out.extend("/{positions.at(corner) + 1}") }
   }
 
   out.push('\n')
