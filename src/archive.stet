@@ -6,8 +6,8 @@ import ./container {
 }
 import ./fields { Version }
 import ./mesh {
-  Mesh, Split, has_one_listing, is_step, match_is_listed_too, triangles_per_split,
-  whole_mesh_lists_its_model,
+  Mesh, Split, has_one_listing, is_step, match_is_listed_too, step_reaches_match,
+  triangles_per_split, whole_mesh_lists_its_model,
 }
 import ./model { Model, Palette }
 import ./packing { Packing, are_bodies_of, is_group_of, is_packing_of }
@@ -273,6 +273,9 @@ fn refine_stage(edit mesh: Mesh, split: Split) -> Bool {
     if progression.leads_on(mesh, [split]) {
       is_step(progression.stages[progression.stage_with(mesh.triangles.size) + 1], split, mesh)
     }
+  } by {
+    at = progression.stage_with(mesh.triangles.size)
+    step_reaches_match(progression.stages[at + 1], split, progression.stages[at], mesh)
   }
 
   mesh.refine(split)

@@ -7,7 +7,10 @@ part skin_steps, proofs/mesh
 
 import ./geometry { Face, face_same_way, is_unflipped }
 import ./model { Corner, CornerId, Model, Palette, Point, Triangle, TriangleId, VertexId }
-import ./patches { Patch, are_apart, collapse_layer, has_arrivals, refine_layer, undoes }
+import ./patches {
+  Patch, are_apart, collapse_layer, has_arrivals, refine_layer, undoes, undoes_match,
+  empty_patch_adds_nothing,
+}
 import ./skin { Skin }
 import ./values { Normal, Texture }
 

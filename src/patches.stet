@@ -4,6 +4,8 @@
 // wing's. Those and the wings' other corners are the split's slots. Each slot has a guess, which is
 // a value that a moved triangle has before the split, and a patch corrects the wrong guesses. On a
 // smooth surface, that takes a single run with the new vertex's value.
+part proofs/patches
+
 import ./model { CornerId, TriangleId }
 import ./skin { Layer, Trio, corners_settle_trio, put, value_at }
 
@@ -269,25 +271,4 @@ fn restored<T: Copy + Owned>(layer: Layer<T>, ring: [CornerId], slots: [T?], at:
   }
 
   Trio.starting_at(corner.corner, try slots[at + 2], try next, try previous)
-}
-
-proof fn restores_trio<T: Equal + Copy + Owned>(
-  patch: [Run<T>],
-  ring: [CornerId],
-  coarse: Layer<T>,
-  fine: Layer<T>,
-  slots: [T?],
-  at: Size,
-) {
-  require undoes(patch, ring, coarse, fine)
-    and at < ring.size
-    and slots.size == ring.size + 4
-    and slots.size <= 1 << 48
-  require every slot in 0..slots.size {
-    slots[slot] == patched(patch, slot, value_at(coarse, guess_corner(ring, slot)))
-  }
-
-  claim restored(coarse, ring, slots, at) == fine.get(ring[at].id)
-
-  prove every slot in 0..slots.size { slots[slot] == value_at(fine, slot_corner(ring, slot)) }
 }

@@ -75,7 +75,15 @@ pub fn Mesh.refine(edit self, split: Split) -> Bool {
   ring_size = split.moved.size + triangles_per_split
   fits = patches.fits(split.textures, ring_size) and patches.fits(split.normals, ring_size)
   if not fits or not @refine_shape(split) { return false }
-  if @skin.is_empty() and not split.has_patches() { return true }
+  if @skin.is_empty() and not split.has_patches() {
+    prove every fine: Mesh {
+      if restores_skin(fine, split, @skin) { @skin.matches(fine.skin) }
+    } by {
+      bare_step_adds_no_skin(fine, split, @skin)
+    }
+
+    return true
+  }
 
   ring = @ring(split)
   prove every fine: Mesh {

@@ -1,4 +1,4 @@
-// Why the order in which a mesh was built makes no difference to the model that lists it.
+// Why the order in which a mesh was built makes no difference to its listing, or to a split.
 part of mesh
 
 proof fn same_rising_ids(one: [Size], other: [Size]) {
@@ -70,4 +70,22 @@ proof fn ids_count_up(ids: [Size], count: Size) {
   claim ids.size == count and every at, id in ids { id == at }
 
   if count > 0 { ids_count_up(ids[..ids.size - 1], count - 1) }
+}
+
+pub proof fn step_reaches_match(fine: Mesh, split: Split, coarse: Mesh, other: Mesh) {
+  require is_step(fine, split, coarse) and other.matches(coarse)
+  claim is_step(fine, split, other)
+
+  ring = ring_in(fine, split)
+  undoes_match(split.textures, ring, coarse.skin.textures, fine.skin.textures, other.skin.textures)
+  undoes_match(split.normals, ring, coarse.skin.normals, fine.skin.normals, other.skin.normals)
+}
+
+proof fn bare_step_adds_no_skin(fine: Mesh, split: Split, coarse: Skin) {
+  require restores_skin(fine, split, coarse) and coarse.is_empty() and not split.has_patches()
+  claim coarse.matches(fine.skin)
+
+  ring = ring_in(fine, split)
+  empty_patch_adds_nothing(split.textures, ring, coarse.textures, fine.skin.textures)
+  empty_patch_adds_nothing(split.normals, ring, coarse.normals, fine.skin.normals)
 }
