@@ -28,6 +28,20 @@ pub spec fn Fans.agree_with(self, mesh: Mesh) -> Bool {
     }
 }
 
+pub spec fn Fans.have_edges_of(self, mesh: Mesh) -> Bool { has_edges_of(@edges, mesh) }
+
+spec fn has_edges_of(edges: Set<Edge>, mesh: Mesh) -> Bool {
+  opaque
+  every id: TriangleId {
+    if mesh.triangles.get(id) is some(triangle) { has_sides_of(edges, triangle) }
+  }
+}
+
+spec fn has_sides_of(edges: Set<Edge>, triangle: Triangle) -> Bool {
+  Triangle { a, b, c, .. } = triangle
+  edges.has(Edge.between(a, b)) and edges.has(Edge.between(b, c)) and edges.has(Edge.between(c, a))
+}
+
 // A triangle as one of its corners sees it: `from` and `to` are the ends of the opposite side.
 data Blade { id: TriangleId, from: VertexId, to: VertexId }
 
@@ -52,6 +66,41 @@ pub spec fn Plan.fits(self, mesh: Mesh) -> Bool {
     and corners_at(mesh.triangles.get(last.id), @rim[@rim.size - 1]) > 0
 }
 
+// Whether each moved triangle has one corner at the plan's vertex, and the others on its rim.
+pub spec fn Plan.has_rim(self, mesh: Mesh) -> Bool {
+  is_rim(@rim, mesh, @split.vertex, @split.moved)
+}
+
+spec fn is_rim(rim: [VertexId], mesh: Mesh, vertex: VertexId, moved: [TriangleId]) -> Bool {
+  opaque
+  every id in moved {
+    mesh.triangles.get(id) is some(triangle)
+      and triangle.has(vertex)
+      and rim.has(triangle.next(vertex))
+      and rim.has(triangle.previous(vertex))
+  }
+}
+
+// Whether the split names each of its vertex's corners, in a triangle of its own, and the only
+// neighbors that the vertex shares with its parent are the wings' tips.
+pub spec fn is_clean(mesh: Mesh, split: Split) -> Bool {
+  opaque
+  Split { vertex, parent, moved, first, last, .. } = split
+  (every id: TriangleId {
+    corners_at(mesh.triangles.get(id), vertex)
+      == Int(id == first.id or id == last.id or moved.has(id))
+  })
+    and every id in moved {
+      every other: TriangleId {
+        every shared: VertexId {
+          if mesh.joins(id, shared) and mesh.joins(other, shared) and mesh.joins(other, parent) {
+            mesh.joins(first.id, shared) or mesh.joins(last.id, shared)
+          }
+        }
+      }
+    }
+}
+
 pub spec fn has_one_material(mesh: Mesh, vertex: VertexId) -> Bool {
   every one_id: TriangleId {
     every other_id: TriangleId {
@@ -66,7 +115,7 @@ pub fn Fans.of(model: Model) -> Fans {
   proved require model.is_valid()
   claim never panics
   claim every mesh: Mesh {
-    if mesh.is_whole(model) { result.agree_with(mesh) }
+    if mesh.is_whole(model) { result.agree_with(mesh) and result.have_edges_of(mesh) }
   }
 
   var by_vertex = List.filled(model.vertices.size, List<TriangleId>())
@@ -87,8 +136,12 @@ pub fn Fans.of(model: Model) -> Fans {
 }
 
 fn edges_of(triangles: [Triangle]) -> Set<Edge> {
+  claim every triangle in triangles { has_sides_of(result, triangle) }
+
   var edges = Set<Edge>()
-  for triangle in triangles {
+  for at, triangle in triangles {
+    invariant every done in triangles[..at] { has_sides_of(edges, done) }
+
     Triangle { a, b, c, .. } = triangle
     edges.extend([Edge.between(a, b), Edge.between(b, c), Edge.between(c, a)])
   }
@@ -130,6 +183,10 @@ pub fn Fans.plan(self, mesh: Mesh, vertex: VertexId, parent: VertexId) -> Plan? 
     describes(planned.split, mesh)
   }
 
+  claim if result is some(planned) and has_one_material(mesh, vertex) and @have_edges_of(mesh) {
+    planned.has_rim(mesh) and is_clean(mesh, planned.split)
+  }
+
   ring = try @ring(mesh, vertex, parent)
   (first, last) = (ring[0].id, ring[ring.size - 1].id)
   plan = Plan {
@@ -155,6 +212,13 @@ pub fn Fans.plan(self, mesh: Mesh, vertex: VertexId, parent: VertexId) -> Plan? 
   prove if has_one_material(mesh, vertex) { describes(plan.split, mesh) }
   if plan.new_neighbors().any(other => @edges.has(Edge.between(parent, other))) { return none }
   if plan.rim is [left, right] and @share_triangle(mesh, [parent, left, right]) { return none }
+  proof ring_gives_rim(mesh, ring, plan)
+  prove if has_one_material(mesh, vertex) and @have_edges_of(mesh) {
+    is_clean(mesh, plan.split)
+  } by {
+    new_edges_make_it_clean(@edges, plan, mesh)
+  }
+
   plan
 }
 
@@ -252,6 +316,16 @@ pub fn Fans.apply(edit self, plan: Plan, fine: ProofOnly<Mesh>) {
     if is_collapse(fine, plan.split, coarse) { @agree_with(coarse) }
   }
 
+  claim every coarse: Mesh {
+    if (old self).have_edges_of(fine)
+        and plan.has_rim(fine)
+        and is_collapse(fine, plan.split, coarse) {
+      @have_edges_of(coarse)
+    }
+  } by {
+    collapse_keeps_edges(old @edges, @edges, plan, fine, coarse)
+  }
+
   split = plan.split
   proof wings_have_tips(plan, fine)
   move_edges(edit @edges, plan)
@@ -276,7 +350,16 @@ pub fn Fans.apply(edit self, plan: Plan, fine: ProofOnly<Mesh>) {
   }
 }
 
+spec fn are_edges_moved(before: Set<Edge>, after: Set<Edge>, plan: Plan) -> Bool {
+  opaque
+  Split { vertex, parent, .. } = plan.split
+  (every edge in before { after.has(edge) or edge.low == vertex or edge.high == vertex })
+    and every at in 1..plan.rim.size - 1 { after.has(Edge.between(parent, plan.rim[at])) }
+}
+
 fn move_edges(edit edges: Set<Edge>, plan: Plan) {
+  claim are_edges_moved(old edges, edges, plan)
+
   Split { vertex, parent, .. } = plan.split
   for neighbor in plan.rim + [parent] { edges.swap_remove(Edge.between(vertex, neighbor)) }
   for neighbor in plan.new_neighbors() { edges.add(Edge.between(parent, neighbor)) }

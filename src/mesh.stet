@@ -53,6 +53,11 @@ pub spec fn Mesh.has_corners(self) -> Bool {
   }
 }
 
+// Whether the mesh has this triangle, with a corner at the vertex.
+pub spec fn Mesh.joins(self, id: TriangleId, vertex: VertexId) -> Bool {
+  @triangles.get(id) is some(triangle) and triangle.has(vertex)
+}
+
 // A triangle beside the collapsed edge. `corner` says which of its corners the split's vertex is.
 // Its other corners and its material follow from the moved triangle next to it.
 pub data Wing { id: TriangleId, corner: Corner }

@@ -94,3 +94,56 @@ proof fn collapse_keeps_corners(plan: Plan, fine: Mesh, coarse: Mesh) {
 
   prove every id: TriangleId { corners_at(coarse.triangles.get(id), plan.split.vertex) == 0 }
 }
+
+proof fn ring_gives_rim(mesh: Mesh, ring: [Blade], plan: Plan) {
+  require is_ring(mesh, plan.split.vertex, ring)
+  require plan.split.moved == ring[1..ring.size - 1].map(blade => blade.id)
+  require plan.rim == ring[1..].map(blade => blade.from)
+  claim plan.has_rim(mesh)
+
+  prove every at, id in plan.split.moved {
+    is_blade(mesh, plan.split.vertex, Blade { id, from: plan.rim[at], to: plan.rim[at + 1] })
+  }
+}
+
+proof fn new_edges_make_it_clean(edges: Set<Edge>, plan: Plan, mesh: Mesh) {
+  require plan.fits(mesh)
+    and plan.has_rim(mesh)
+    and describes(plan.split, mesh)
+    and has_edges_of(edges, mesh)
+  require every at in 1..plan.rim.size - 1 {
+    not edges.has(Edge.between(plan.split.parent, plan.rim[at]))
+  }
+
+  claim is_clean(mesh, plan.split)
+
+  wings_have_tips(plan, mesh)
+  prove every id in plan.split.moved { corners_at(mesh.triangles.get(id), plan.split.vertex) == 1 }
+  prove every at in 1..plan.rim.size - 1 {
+    every other: TriangleId {
+      not (mesh.joins(other, plan.rim[at]) and mesh.joins(other, plan.split.parent))
+    }
+  }
+}
+
+proof fn collapse_keeps_edges(
+  before: Set<Edge>,
+  after: Set<Edge>,
+  plan: Plan,
+  fine: Mesh,
+  coarse: Mesh,
+) {
+  require plan.fits(fine) and plan.has_rim(fine) and is_collapse(fine, plan.split, coarse)
+  require has_edges_of(before, fine) and are_edges_moved(before, after, plan)
+  claim has_edges_of(after, coarse)
+
+  wings_have_tips(plan, fine)
+  prove before.has(Edge.between(plan.split.parent, plan.rim[0]))
+  prove before.has(Edge.between(plan.split.parent, plan.rim[plan.rim.size - 1]))
+  prove every neighbor in plan.rim { after.has(Edge.between(plan.split.parent, neighbor)) }
+  prove every id: TriangleId {
+    if collapsed(fine, plan.split, id) is some(triangle) { has_sides_of(after, triangle) }
+  } by {
+    cases plan.split.moved.has(id)
+  }
+}
