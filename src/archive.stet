@@ -14,6 +14,7 @@ import ./packing { Packing, are_bodies_of, is_group_of, is_packing_of }
 import ./records
 import ./rules { is_faithful, listing_is_faithful }
 import ./simplify { Progression, simplify }
+import ./skin_rules { has_faithful_skin }
 
 // Each level adds a quarter to the triangles. So a large model has few levels, and yet a cut wastes
 // at most about a fifth of the triangles that were sent.

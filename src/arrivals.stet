@@ -16,6 +16,7 @@ pub fn texture_at_parent(mesh: Mesh, split: Split) -> Texture? {
 pub type SmoothNormals = Map<VertexId, Normal>
 
 pub spec fn is_smooth(model: Model, vertex: VertexId, normal: Normal) -> Bool {
+  opaque
   (any corner: CornerId { vertex_at(model.triangles, corner) == vertex })
     and every corner: CornerId {
       if vertex_at(model.triangles, corner) == vertex {

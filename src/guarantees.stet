@@ -11,7 +11,7 @@ spec fn is_last_whole(levels: [Level], index: Size, size: Int) -> Bool {
     and if levels.get(index + 1) is some(next) { size < next.end }
 }
 
-// Rule 1: applying every refinement gives exactly the original.
+// Rules 1 and 7: applying every refinement gives exactly the original, with its skin.
 pub proof fn whole_file_gives_original(packing: Packing, file: [u8]) {
   require packing.makes(file)
   claim unpack(open(file), no_budget).model() == packing.model
@@ -27,6 +27,20 @@ pub proof fn export_is_faithful(packing: Packing, file: [u8], size: Size, budget
   spec coarse = open(file).levels[0]
   claim if coarse.end <= size and coarse.triangles <= budget {
     is_faithful(unpack(open(file[..size]), budget).model(), packing.model)
+  }
+
+  if size < coarse.end or budget < coarse.triangles { return }
+  cut_opens(packing, file, size)
+  unpacks_faithfully(packing, open(file[..size]), budget)
+}
+
+// Rule 8: an export has the original's texture seams, no smears, and the right normals.
+pub proof fn export_has_faithful_skin(packing: Packing, file: [u8], size: Size, budget: Size) {
+  require packing.makes(file) and size <= file.size
+
+  spec coarse = open(file).levels[0]
+  claim if coarse.end <= size and coarse.triangles <= budget {
+    has_faithful_skin(unpack(open(file[..size]), budget).model(), packing.model)
   }
 
   if size < coarse.end or budget < coarse.triangles { return }

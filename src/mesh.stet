@@ -58,6 +58,8 @@ pub spec fn Mesh.joins(self, id: TriangleId, vertex: VertexId) -> Bool {
   @triangles.get(id) is some(triangle) and triangle.has(vertex)
 }
 
+pub spec fn Mesh.vertex_at(self, at: CornerId) -> VertexId? { @triangles.get(at.id)?.at(at.corner) }
+
 // A triangle beside the collapsed edge. `corner` says which of its corners the split's vertex is.
 // Its other corners and its material follow from the moved triangle next to it.
 pub data Wing { id: TriangleId, corner: Corner }

@@ -5,6 +5,7 @@ import ./model { Model, Palette }
 import ./records { can_hold, spells_coarse, splits_bytes }
 import ./rules { keeps_rules }
 import ./simplify { Progression }
+import ./skin_rules { keeps_skin }
 
 // A model, and all that `pack` makes of it on the way to a file.
 pub data Packing { model: Model, progression: Progression, version: Version, bodies: List<Body> }
@@ -29,6 +30,7 @@ pub spec fn Packing.is_sound(self) -> Bool {
     and @progression.is_sound()
     and @progression.stages[last].is_whole(@model)
     and (every stage in @progression.stages { keeps_rules(stage, @model) })
+    and (every stage in @progression.stages { keeps_skin(stage, @model) })
     and are_bodies_of(@version, @bodies, @model.palette, @progression)
     and @bodies[@bodies.size - 1].triangles == @progression.triangles_at(last)
 }

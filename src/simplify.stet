@@ -1,16 +1,17 @@
 // Reduces a model to a coarse mesh by collapsing short edges, until none can safely be collapsed.
 part proofs/simplify
 
-import ./arrivals { SmoothNormals, arrivals_for, smooth_normals, would_smear }
+import ./arrivals { SmoothNormals, are_smooth_normals, arrivals_for, smooth_normals, would_smear }
 import ./edge_queue { Edge, EdgeQueue, Entry }
-import ./fans { Fans, Plan, has_one_material }
+import ./fans { Fans, Plan, has_one_material, is_clean }
 import ./geometry { Face, face_same_way, swept_volume }
-import ./mesh { Mesh, Split, is_collapse, is_step }
+import ./mesh { Mesh, Split, describes, is_collapse, is_step }
 import ./model { MaterialId, Model, Point, Triangle, TriangleId, VertexId }
 import ./rules {
   faces_as_before, is_spanned, is_within, keeps_facing, keeps_rules, keeps_seams, spans,
 }
 import ./seams { is_on_seam, seam_vertices }
+import ./skin_rules { collapse_keeps_skin, is_held, keeps_skin, whole_keeps_skin }
 import ./solids { Solids, volume_gained }
 import ./texture_seams { texture_seam_vertices }
 
@@ -79,6 +80,10 @@ spec fn pins_seams(pinned: Set<VertexId>, model: Model) -> Bool {
   }
 }
 
+spec fn pins_texture_seams(pinned: Set<VertexId>, model: Model) -> Bool {
+  every vertex: VertexId { pinned.has(vertex) or not is_held(model, vertex) }
+}
+
 spec fn pins_material_boundaries(pinned: Set<VertexId>, mesh: Mesh) -> Bool {
   every vertex: VertexId { pinned.has(vertex) or has_one_material(mesh, vertex) }
 }
@@ -92,6 +97,7 @@ pub fn simplify(model: Model) -> Progression {
 
   // Every mesh on the way has the seams, and no flipped triangle.
   claim every stage in result.stages { keeps_rules(stage, model) }
+  claim every stage in result.stages { keeps_skin(stage, model) }
 
   on_texture_seams = texture_seam_vertices(model.triangles, model.skin.textures)
   pinned = seam_vertices(model.triangles).union(on_texture_seams)
@@ -100,6 +106,7 @@ pub fn simplify(model: Model) -> Progression {
   var solids = Solids.of(model, mesh, fans), splits = List<Split>()
   spec var stages: List<Mesh> = [mesh]
   proof whole_keeps_rules(mesh, model)
+  proof whole_keeps_skin(mesh, model)
   proof seams_hold_material_boundaries(mesh, model, pinned)
   while queue.pop_or_retry(splits.size) is some(entry) {
     invariant is_series(stages, splits.reversed())
@@ -111,6 +118,7 @@ pub fn simplify(model: Model) -> Progression {
 
     // An export can stop at any stage, so it isn't enough for the last one to keep the rules.
     invariant every stage in stages { keeps_rules(stage, model) }
+    invariant fans.have_edges_of(mesh) and every stage in stages { keeps_skin(stage, model) }
 
     if not mesh.vertices.has(entry.edge.low) or not mesh.vertices.has(entry.edge.high) { continue }
     match collapse_edge(edit mesh, edit solids, fans, model, pinned, smooth, entry) {
@@ -184,6 +192,8 @@ fn collapse_edge(
   proved require original.is_valid() and is_within(mesh, original)
   proved require fans.agree_with(mesh) and pins_material_boundaries(pinned, mesh)
   proved require mesh.vertices.has(entry.edge.low) and mesh.vertices.has(entry.edge.high)
+  proved require keeps_skin(mesh, original) and fans.have_edges_of(mesh)
+  proved require pins_texture_seams(pinned, original) and are_smooth_normals(smooth, original)
   proved require solids.piece_of.size == original.vertices.size
   claim never panics except ["deep recursion"]
   claim solids.piece_of == old solids.piece_of
@@ -191,6 +201,8 @@ fn collapse_edge(
     is_step(old mesh, made.split, mesh)
       and mesh.triangles.size == old mesh.triangles.size - 2
       and made.fits(old mesh)
+      and made.has_rim(old mesh)
+      and keeps_skin(mesh, original)
       and not pinned.has(made.split.vertex)
       and flips_nothing(old mesh, original, made.split.vertex, made.split.parent)
   } else {
@@ -205,16 +217,41 @@ fn collapse_edge(
     var plan = fans.plan(mesh, move.vertex, move.parent) else continue
     gain = volume_gained(mesh, plan.split)
     if solids.is_spoiled_by(move.vertex, gain) { continue }
-    if would_smear(mesh, original, plan.split) { continue }
 
-    arrivals = arrivals_for(mesh, original, smooth, plan.split)
-    if mesh.collapse(edit plan.split, arrivals) {
+    if collapse_unless_spoiled(edit mesh, edit plan.split, original, smooth) {
       solids.add(move.vertex, gain)
       return :collapsed(plan)
     }
   }
 
   :skipped
+}
+
+// Returns false, and changes nothing, if a triangle would be spoiled in space or in the texture.
+fn collapse_unless_spoiled(
+  edit mesh: Mesh,
+  edit split: Split,
+  original: Model,
+  smooth: SmoothNormals,
+) -> Bool {
+  proved require mesh.has_corners() and describes(split, mesh) and is_clean(mesh, split)
+  proved require keeps_skin(mesh, original) and not is_held(original, split.vertex)
+  proved require are_smooth_normals(smooth, original)
+  claim never panics except ["deep recursion"]
+  claim split.without_patches() == (old split).without_patches()
+  claim if result {
+    is_step(old mesh, split, mesh)
+      and mesh.triangles.size == old mesh.triangles.size - 2
+      and keeps_skin(mesh, original)
+  } else {
+    identical(mesh, old mesh)
+  }
+
+  if would_smear(mesh, original, split) { return false }
+  arrivals = arrivals_for(mesh, original, smooth, split)
+  if not mesh.collapse(edit split, arrivals) { return false }
+  proof collapse_keeps_skin(old mesh, old split, mesh, original, smooth, arrivals)
+  true
 }
 
 // Returns the ways to collapse an edge, each with its turn, and the earlier one first.

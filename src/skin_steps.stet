@@ -29,9 +29,11 @@ pub fn Mesh.collapse(edit self, edit split: Split, arrivals: Arrivals) -> Bool {
   proved require @has_corners() and describes(split, self)
   claim never panics except ["deep recursion"]
   claim if not result { identical(self, old self) }
-  claim split == Split { ..old split, textures: split.textures, normals: split.normals }
+  claim split.without_patches() == (old split).without_patches()
   claim if result {
-    is_step(old self, split, self) and arrivals.are_in(old self, split, @skin)
+    is_step(old self, split, self)
+      and is_collapse(old self, old split, self)
+      and arrivals.are_in(old self, old split, @skin)
   }
 
   claim if result { @triangles.size == old @triangles.size - triangles_per_split }

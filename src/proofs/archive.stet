@@ -93,6 +93,7 @@ proof fn unpacks_faithfully(packing: Packing, file: Container, budget: Size) {
   require packing.is_in(file)
   require file.levels[0].end <= file.bytes.size and file.levels[0].triangles <= budget
   claim is_faithful(unpack(file, budget).model(), packing.model)
+  claim has_faithful_skin(unpack(file, budget).model(), packing.model)
 
   unpacked = unpack(file, budget)
   stage = packing.progression.stages[packing.progression.stage_with(unpacked.mesh.triangles.size)]
