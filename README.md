@@ -25,16 +25,17 @@ Build it with `stet build -o tmp/pmesh`. Then:
     pmesh: warning: the file is cut short after level 2
     pmesh: exported 82 of 432 triangles from the first 867 bytes
 
-- Models are Wavefront OBJ, with triangles and whole-number coordinates of up to 64 bits. Materials are kept. Texture coordinates, normals, colors and groups are left out, with a warning.
+- Models are Wavefront OBJ, with triangles and whole-number coordinates of up to 64 bits. Materials, texture coordinates and normals are kept, at every budget and in cut files. Colors, groups and smoothing groups are left out, with a warning.
+- Texture seams stay in every export, so they limit how coarse a model can get. For a budget below that, `pack --shape-only` leaves out texture coordinates and normals too.
 - A level's `total` is how many of the file's first bytes it takes to export that level.
 - Without `--budget`, an export has all that the file holds. `-` is standard input or output.
 - The exit code is 1 if the input can't be used or the budget is below the coarse model's triangles, and 2 for a wrong command line or a file that can't be read or written. A pipe that closes early gives 141.
 
-A million triangles take about 25 seconds and 400 MB to pack, into 10 MB, and a second to export. [FORMAT.md](FORMAT.md) describes the file, and [NOTES.md](NOTES.md) has the finer rules.
+A million triangles take about 25 seconds and 400 MB to pack, into 10 MB, and a second to export. Smooth and textured, they take 800 MB to pack, into 22 MB, and 5 seconds to export. Such a file is about a quarter of its OBJ's size. [FORMAT.md](FORMAT.md) describes the file, and [NOTES.md](NOTES.md) has the finer rules.
 
 ## What's proved
 
-The proofs start at the model that `pack` has read from OBJ, go through the file's bytes, and stop at the model that `export` writes as OBJ. [src/guarantees.stet](src/guarantees.stet) states these, by the numbers of the rules in NOTES.md. They hold for every model, every cut of its file that leaves level 0 whole, and every budget that level 0 fits. No such export is refused.
+The proofs start at the model that `pack` has read from OBJ, go through the file's bytes, and stop at the model that `export` writes as OBJ. [src/guarantees.stet](src/guarantees.stet) states these, by the numbers of the rules in NOTES.md. They hold for every model, textured or not, every cut of its file that leaves level 0 whole, and every budget that level 0 fits. No such export is refused.
 
 1. The whole file, with no budget, gives exactly the original model.
 2. If a triangle has a corner on an open border or a material boundary, or a side between two such corners, every export has a triangle of the same material with that corner or side, in the same place. An open border is a side that no triangle runs back along. An export has no vertex where the original had none.
@@ -42,6 +43,12 @@ The proofs start at the model that `pack` has read from OBJ, go through the file
 4. An export is within the budget, and has as many of the refinements in whole levels as fit.
 5. A cut file gives the same model as the whole file does, when that's limited to the triangles of the cut file's last whole level.
 6. A level's `total` bytes give exactly its `triangles`. A cut between the header and there gives fewer, or no model. Its `bytes` are what it adds to the total before it, and the last total is the file's size. This proof stops at the cells of the levels' rows.
+7. The whole file, with no budget, gives every corner exactly the text of its texture coordinate and its normal.
+8. In every export:
+   - If a triangle of the original has a corner on a texture seam, or a side between two such corners, some triangle has that corner or side, with the same texture coordinates. No vertex is on a seam unless it was in the original.
+   - Each corner has a texture coordinate that the original has at that vertex. Where seams cut the model into parts, it comes from the triangle's own part.
+   - A triangle is textured just if it was. If it had area in the texture, it still has, and isn't mirrored. The arithmetic is exact.
+   - A corner that had no normal has none. Any other has its vertex's normal, if all of the original's corners there had the same one, and otherwise its own.
 
 These hold for any input, however damaged:
 
@@ -57,6 +64,10 @@ These hold for any input, however damaged:
 ## What's only tested
 
 - That OBJ text is read and written correctly, and that the command line's budget and files are the ones used.
+- That a texture coordinate's text is read as the right numbers, from which its triangle's area is worked out.
+- That no new seam appears between two vertices that are each on a seam already.
+- That normals never stop a collapse, and that a texture stops none but those at seams and those that would smear it.
+- That a level carries no values that only later levels need, that a textured rock packs to under a third of its OBJ, and that a model with no values is packed as version 1.
 - That the bytes are laid out as FORMAT.md says, and that a file cut inside its header is refused.
 - The printing of the table of levels, and its row for the header.
 - That a collapse opens no new border, closes none, doesn't pinch the surface, and doesn't flatten a solid or turn it inside out.
