@@ -57,8 +57,6 @@ pub fn fits<T>(patch: [Run<T>], ring_size: Size) -> Bool {
   claim result == is_in_order(patch, ring_size + 4)
 
   for at, run in patch {
-    invariant is_in_order(patch[..at], ring_size + 4)
-
     if run.end <= run.start or run.end > ring_size + 4 { return false }
     if at > 0 and run.start < patch[at - 1].end { return false }
   }
@@ -248,11 +246,7 @@ fn correct<T: Equal + Copy + Owned>(edit slots: [T?], patch: [Run<T>]) {
   proved require is_in_order(patch, slots.size)
   claim every slot in 0..slots.size { slots[slot] == patched(patch, slot, (old slots)[slot]) }
 
-  for at, run in patch {
-    invariant every slot in 0..slots.size {
-      slots[slot] == patched(patch[..at], slot, (old slots)[slot])
-    }
-
+  for run in patch {
     for slot in run.start..run.end { slots[slot] = run.value }
   }
 }

@@ -91,8 +91,6 @@ fn renumbered<T: Equal + Copy + Owned>(layer: Layer<T>, ids: [TriangleId]) -> La
 
   var listed: Layer<T> = Map()
   for at, id in ids {
-    invariant is_renumbered(layer, ids[..at], listed)
-
     if layer.get(id) is some(values) { listed[at] = values }
   }
 

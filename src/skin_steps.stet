@@ -50,7 +50,6 @@ pub fn Mesh.collapse(edit self, edit split: Split, arrivals: Arrivals) -> Bool {
   }
 
   ring = @ring(split)
-  prove are_apart(ring)
 
   // allow(slow-guard): it only visits the triangles that the collapse moves.
   if not @collapse_shape(split) { return false }

@@ -1,4 +1,5 @@
-// Why a walk that's back at its start after as many steps as there are triangles has met them all.
+// Why a walk that's back at its start after as many steps as there are triangles has met them all,
+// and why the fans and their edges keep up with a collapse.
 part of fans
 
 proof fn walk_never_repeats(blades: [Blade], ring: [Blade], earlier: Int, later: Int) {
@@ -119,6 +120,8 @@ proof fn new_edges_make_it_clean(edges: Set<Edge>, plan: Plan, mesh: Mesh) {
 
   wings_have_tips(plan, mesh)
   prove every id in plan.split.moved { corners_at(mesh.triangles.get(id), plan.split.vertex) == 1 }
+
+  // Every edge of the mesh is in `edges`, so no triangle joins the parent to a new neighbor.
   prove every at in 1..plan.rim.size - 1 {
     every other: TriangleId {
       not (mesh.joins(other, plan.rim[at]) and mesh.joins(other, plan.split.parent))
@@ -143,7 +146,5 @@ proof fn collapse_keeps_edges(
   prove every neighbor in plan.rim { after.has(Edge.between(plan.split.parent, neighbor)) }
   prove every id: TriangleId {
     if collapsed(fine, plan.split, id) is some(triangle) { has_sides_of(after, triangle) }
-  } by {
-    cases plan.split.moved.has(id)
   }
 }

@@ -32,8 +32,6 @@ pub proof fn undoes_match<T: Equal + Copy>(
   require undoes(patch, ring, coarse, fine)
   require every id: TriangleId { other.get(id) == coarse.get(id) }
   claim undoes(patch, ring, other, fine)
-
-  prove every corner: CornerId { identical(value_at(other, corner), value_at(coarse, corner)) }
 }
 
 pub proof fn empty_patch_adds_nothing<T: Equal + Copy>(
@@ -44,8 +42,4 @@ pub proof fn empty_patch_adds_nothing<T: Equal + Copy>(
 ) {
   require undoes(patch, ring, coarse, fine) and patch.is_empty() and coarse.is_empty()
   claim every id: TriangleId { not fine.has(id) }
-
-  prove every at in 0..ring.size {
-    slot_corner(ring, at + 2) == ring[at] and not fine.has(ring[at].id)
-  }
 }

@@ -6,11 +6,6 @@ pub proof fn whole_keeps_skin(mesh: Mesh, model: Model) {
   claim keeps_skin(mesh, model)
 
   prove every corner: CornerId { spot(mesh, corner) == original_spot(model, corner) }
-  prove keeps_texture_seams(mesh, model)
-  prove adds_no_seams(mesh, model)
-  prove crosses_no_seams(mesh, model)
-  prove has_no_smears(mesh, model)
-  prove keeps_normals(mesh, model)
 }
 
 pub proof fn collapse_keeps_skin(
@@ -27,7 +22,6 @@ pub proof fn collapse_keeps_skin(
   require every id in split.moved { has_arrival(arrivals, fine, model, smooth, split, id) }
   claim keeps_skin(coarse, model)
 
-  unfold keeps_skin(fine, model)
   collapse_moves_corners(fine, split, coarse)
   wings_match_neighbors(fine, split)
   collapse_moves_spots(fine, split, coarse, arrivals)
@@ -46,7 +40,6 @@ pub proof fn collapse_keeps_skin(
     collapse_stays_in(fine, split, coarse, model, region)
   }
 
-  prove crosses_no_seams(coarse, model)
   collapse_adds_no_smear(fine, split, coarse, model)
   collapse_keeps_normals(fine, split, coarse, model, smooth, arrivals)
 }
@@ -277,6 +270,8 @@ proof fn corners_still_agree(
   joined_before(fine, split, coarse, one.id, vertex)
   joined_before(fine, split, coarse, other.id, vertex)
   prove fine.vertex_at(split.first.at_vertex().next()) == split.parent
+
+  // Two corners that shared no edge before the collapse agree by way of a wing.
   if fine.vertex_at(one) == split.vertex {
     if fine.vertex_at(other) != split.vertex {
       agrees_with_arrival(fine, split, vertex, one.id, other)
@@ -324,7 +319,6 @@ proof fn agree_across_wing(fine: Mesh, split: Split, one: CornerId, other: Corne
   wing = if fine.joins(split.first.id, tip) { split.first.id } else { split.last.id }
   prove fine.joins(wing, split.vertex) and fine.joins(wing, split.parent)
   corners_agree(fine, split.vertex, one, corner_at(fine.triangles, wing, tip))
-  corners_agree(fine, split.parent, other, corner_at(fine.triangles, wing, tip))
 }
 
 proof fn collapse_stays_in(
@@ -343,7 +337,6 @@ proof fn collapse_stays_in(
   prove every corner: CornerId {
     if spot(coarse, corner) is some(found) { is_from(model, region, region.has(corner.id), found) }
   } by {
-    spot_after(fine, split, coarse, corner)
     if fine.vertex_at(corner) == split.vertex {
       on_one_side(fine, model, region, split.vertex, corner, split.first.at_vertex())
     }
@@ -361,9 +354,6 @@ proof fn on_one_side(
   require is_cut_off(model, region) and stays_in(mesh, model, region) and not is_held(model, vertex)
   require mesh.vertex_at(one) == vertex and mesh.vertex_at(other) == vertex
   claim region.has(one.id) == region.has(other.id)
-
-  prove spot(mesh, one) is some(found) and is_from(model, region, region.has(one.id), found)
-  prove spot(mesh, other) is some(found) and is_from(model, region, region.has(other.id), found)
 }
 
 proof fn collapse_adds_no_smear(fine: Mesh, split: Split, coarse: Mesh, model: Model) {
@@ -379,7 +369,6 @@ proof fn collapse_adds_no_smear(fine: Mesh, split: Split, coarse: Mesh, model: M
     if coarse.triangles.has(id) { has_no_smear(coarse.skin, model, id) }
   } by {
     textures_after(fine, split, coarse, id)
-    prove has_no_smear(fine.skin, model, id)
   }
 }
 
@@ -404,7 +393,6 @@ proof fn textures_after(fine: Mesh, split: Split, coarse: Mesh, id: TriangleId) 
   spot_after(fine, split, coarse, corner)
   spot_after(fine, split, coarse, corner.next())
   spot_after(fine, split, coarse, corner.previous())
-  corners_agree(fine, split.vertex, corner, split.first.at_vertex())
 }
 
 proof fn collapse_keeps_normals(
