@@ -1,17 +1,19 @@
 # Notes
 
 ## Open questions
-None.
+- Do the backs that `--two-sided` adds count against `--budget`? The ticket doesn't say. They do here, since a client has to draw them, and rule 4 would otherwise break. So the same budget gives a coarser model with the option than without it.
 
 ## Rules that must always hold
 1. With every refinement applied, I get back exactly my triangles and coordinates.
 2. Vertices on open borders and material boundaries are in every export, where I put them.
 3. No collapse flips a triangle or leaves one without area.
-4. An export never has more triangles than my budget, and is the most detailed one available within it.
+4. An export never has more triangles than my budget, counting any backs, and is the most detailed one available within it.
 5. A file that's cut short still gives every level that arrived whole, and damaged bytes never become a model.
 6. The bytes reported for a level are exactly the bytes I have to send for it.
 7. With every refinement applied, every corner has exactly the texture coordinate and normal that I gave it.
-8. In every export, texture seams are where I put them, with their coordinates on both sides, and no triangle takes a coordinate from across a seam, or is mirrored or flattened in the texture.
+8. In every export, texture seams are where I put them, with their coordinates on both sides, and no triangle takes a coordinate from across a seam, or is mirrored or flattened in the texture. A back shows the picture from behind, which doesn't count as mirroring it.
+9. Every exported triangle of a material that I name with `--two-sided` has exactly one back, which lies on it and faces the other way, and no other triangle gets one.
+10. A back has its front's texture coordinate at each vertex, and the opposite normal.
 
 ## Other rules
 - A full export has the original order of vertices, triangles and corners, and keeps unused vertices. The same model always packs to the same bytes.
@@ -37,6 +39,11 @@ None.
 - An export that needs a damaged level is refused.
 - Each refinement adds two triangles. Each level but the last adds about a quarter to the triangles, and at least 16.
 - An export may stop partway through a level to fill its budget, but only uses a level that arrived whole.
+- A back comes straight after its front, with the second and third corners swapped, and has its material and form. A triangle gets one even if it has no area, or was already copied and reversed by hand.
+- To reverse a normal, a number that equals zero stays as written. Any other loses its leading `-`, or else gains one in place of any `+`. The export is refused if a back that it writes would need a number of more than 32 characters.
+- `--two-sided` matches a name byte for byte, and naming it twice changes nothing. The model has a material just if some face of the original uses it, and any other name is refused, even the empty one.
+- With its backs, a refinement takes up to four triangles of the budget, and an export stops at the first one that doesn't fit. With room for two more after a level, it needs the next level to find that out, so it warns if that's missing and is refused if it's damaged.
+- "exported N of M triangles" leaves out the backs, and "added K back faces" follows whenever `--two-sided` is given. A budget that a refusal suggests includes them.
 - `levels` lists missing levels too. It exits with 1 for a damaged level, and with 0 for a file that's only cut short after its header.
 - A file with extra bytes after its last level is refused.
 - An existing output is replaced, unless it's the input, given by any name or by `< FILE`. A file that the shell has opened for writing, as by `>>` or `<>`, or has partly read, isn't recognized.
