@@ -29,6 +29,20 @@ pub fn Value.number<fewest>(self, at: Size) -> Number {
   Number { digits: 0, exponent: 0 }
 }
 
+// The normal that points the other way. It's none if a number would have too many characters.
+pub fn opposite(normal: Normal) -> Normal? {
+  claim never panics
+  claim terminates
+
+  Normal.from_text(normal.text.value.split(' ').map(negated).join(" "))
+}
+
+fn negated(word: [u8]) -> List<u8> {
+  if parse_number(word)?.digits == 0 { return word }
+  if word.strip_prefix("-") is some(unsigned) { return unsigned }
+  concat(["-", word.strip_prefix("+") else word])
+}
+
 fn is_value(text: [u8], fewest: Int) -> Bool {
   claim never panics
   claim terminates

@@ -1,3 +1,5 @@
+import ./shapes { normal }
+
 test "a number is read exactly, however it's written" {
   (word, digits, exponent) = each(
     ("0.500000", 500_000, -6),
@@ -33,4 +35,21 @@ test "a texture coordinate has one to three numbers, and a normal three" {
 
 test "a value's numbers are one space apart" {
   expect Texture.from_text(each("1  2", " 1", "1 ", "1\t2", "1\n2").bytes) is none
+}
+
+test "an opposite normal changes just the signs, and leaves a zero as it's written" {
+  (given, wanted) = each(
+    ("-0.0 +.6 -8e-1", "-0.0 -.6 8e-1"),
+    ("0 +0 -0", "0 +0 -0"),
+    ("0e5 .000 0.E-19", "0e5 .000 0.E-19"),
+    ("1e-99 +2.E+0 -010", "-1e-99 -2.E+0 010"),
+  )
+  expect opposite(normal(given)) == normal(wanted)
+}
+
+test "a normal has no opposite if a sign would take a number past 32 characters" {
+  (ones, zeros) = ("1".repeat(31), "0".repeat(32))
+  expect opposite(normal("{ones} +{ones} -{ones}")) == normal("-{ones} -{ones} {ones}")
+  expect opposite(normal("{zeros} 0 1")) == normal("{zeros} 0 -1")
+  expect opposite(normal(each("1{ones} 0 0", "0 .{ones} 0", "0 0 0{ones}"))) is none
 }
