@@ -1,6 +1,6 @@
 // Models for the other tests.
 import random
-import ./model { MaterialId, Model, Palette, Point, Triangle, TriangleId, VertexId }
+import ./model { MaterialId, Model, Name, Palette, Point, Triangle, TriangleId, VertexId }
 import ./skin { Trio }
 import ./values { Normal, Texture }
 
@@ -10,6 +10,8 @@ pub fn stone_and_moss() -> Palette {
     materials: [copy "stone".bytes, copy "moss".bytes],
   }
 }
+
+pub fn names(texts: [Str]) -> List<Name> { texts.map(text => copy text.bytes) }
 
 // Adds a quad as two triangles. The diagonal and the corner that comes first are random.
 fn add_quad(

@@ -1,0 +1,59 @@
+// Gives the triangles of chosen materials a back, so that they can be seen from behind.
+import ./model { Model, Name, Palette, Triangle }
+import ./skin { Skin, Trio }
+import ./values { Normal, opposite }
+
+// Whether each of a palette's materials gets backs.
+pub data TwoSided { by_material: List<Bool> }
+
+pub fn TwoSided.of(palette: Palette, names: [Name]) -> TwoSided {
+  TwoSided { by_material: palette.materials.map(name => names.has(name)) }
+}
+
+pub fn TwoSided.has(self, triangle: Triangle) -> Bool {
+  @by_material.get(triangle.material) == true
+}
+
+// The opposite of this normal would have a number that's too long.
+pub data LongNormal { normal: Normal }
+
+// Follows each two-sided triangle with its back.
+pub fn with_backs(take model: Model, two_sided: TwoSided) -> Model {
+  proved require model.is_valid()
+  claim never panics
+  claim terminates
+  claim if succeeds { result.is_valid() }
+
+  var triangles = List<Triangle>(), skin = Skin {}, opposites = Map<Normal, Normal>()
+  for id, front in model.triangles {
+    (textures, normals) = (model.skin.textures.get(id), model.skin.normals.get(id))
+    if textures is some(values) { skin.textures[triangles.size] = values }
+    if normals is some(values) { skin.normals[triangles.size] = values }
+    triangles.push(front)
+    if not two_sided.has(front) { continue }
+
+    if textures is some(values) {
+      skin.textures[triangles.size] = Trio { a: values.a, b: values.c, c: values.b }
+    }
+
+    if normals is some(values) {
+      skin.normals[triangles.size] = Trio {
+        a: shared_opposite(edit opposites, values.a),
+        b: shared_opposite(edit opposites, values.c),
+        c: shared_opposite(edit opposites, values.b),
+      }
+    }
+
+    triangles.push(Triangle { ..front, b: front.c, c: front.b })
+  }
+
+  Model { ..model, triangles, skin }
+}
+
+// Several corners have each normal, so its opposite is worked out once, and they share the text.
+fn shared_opposite(edit opposites: Map<Normal, Normal>, normal: Normal) -> Normal {
+  if opposites.get(normal) is some(known) { return known }
+  made = opposite(normal) else fail LongNormal { normal }
+  opposites[normal] = made
+  made
+}
