@@ -1,6 +1,7 @@
 // Packs a model into a progressive file, and unpacks as much of one as a budget allows.
 part guarantees, proofs/archive
 
+import ./backs { TwoSided }
 import ./container {
   Body, Container, DamagedLevel, Level, cut_file_opens, open, written_file_opens,
 }
@@ -9,7 +10,7 @@ import ./mesh {
   Mesh, Split, has_one_listing, is_step, match_is_listed_too, step_reaches_match,
   triangles_per_split, whole_mesh_lists_its_model,
 }
-import ./model { Model, Palette }
+import ./model { Model, Name, Palette }
 import ./packing { Packing, are_bodies_of, is_group_of, is_packing_of }
 import ./records
 import ./rules { is_faithful, listing_is_faithful }
@@ -121,31 +122,40 @@ fn restores(file: [u8], model: Model) -> Bool {
   restored == model
 }
 
-// `level` is the last one that was used, perhaps only in part.
 pub type Unpacked {
   pub readonly palette: Palette,
   pub readonly mesh: Mesh,
-  pub readonly level: Size,
+  pub readonly level: Size,         // the last one that was used, perhaps only in part
+  pub readonly is_cut_short: Bool,  // whether there's room for more, but the next level is missing
+  pub readonly two_sided: TwoSided,
+  pub readonly backs: Size,  // how many of the mesh's triangles are two-sided
 }
   claim @palette.is_valid() and @mesh.is_valid(@palette)
 
+// The backs are still to be added to this.
 pub fn Unpacked.model(self) -> Model { @mesh.to_model(@palette) }
+
+// A client has to draw the backs too, so they count against the budget.
+pub fn Unpacked.faces(self) -> Size { @mesh.triangles.size + @backs }
 
 pub spec fn Unpacked.is_from(self, packing: Packing) -> Bool {
   @palette == packing.model.palette and packing.progression.has_stage(@mesh)
 }
 
-pub type NoModel = over_budget | cut_short
+pub type NoModel = over_budget(needed: Size) | cut_short | no_such_material(Name)
+
+// `sound_budget` is just enough for the levels before the damaged one.
+pub data Damage { level: Size, sound_budget: Size }
 
 pub spec fn are_intact(file: Container, levels: Int) -> Bool {
   levels <= file.levels.size and every index in 0..levels { file.is_intact(file.levels[index]) }
 }
 
 // Returns the most detailed model within the budget. Levels that it doesn't need aren't looked at.
-pub fn unpack(file: Container, budget: Size) -> Unpacked {
+pub fn unpack(file: Container, budget: Size, two_sided: [Name] = []) -> Unpacked {
   claim never panics
   claim terminates
-  claim if succeeds { result.mesh.triangles.size <= budget }
+  claim if succeeds { result.faces() <= budget }
 
   // Each level that went into the model arrived whole, and matches its checksum.
   claim if succeeds {
@@ -153,15 +163,19 @@ pub fn unpack(file: Container, budget: Size) -> Unpacked {
       and result.mesh.triangles.size <= file.levels[result.level].triangles
   }
 
-  claim (fails NoModel.over_budget) == (budget < file.levels[0].triangles)
-  claim (fails NoModel.cut_short)
-    == (file.levels[0].triangles <= budget and file.bytes.size < file.levels[0].end)
-  claim if fails DamagedLevel { index: damaged } {
+  claim if two_sided.is_empty() {
+    (fails NoModel.over_budget(_)) == (budget < file.levels[0].triangles)
+      and (fails NoModel.cut_short)
+        == (file.levels[0].triangles <= budget and file.bytes.size < file.levels[0].end)
+      and not fails NoModel.no_such_material(_)
+  }
+
+  claim if fails Damage { level: damaged, .. } {
     damaged < file.levels.size and are_intact(file, damaged)
   }
 
-  // It only leaves room in the budget if it has used up every level that arrived whole.
-  claim if succeeds and result.mesh.triangles.size + 2 <= budget {
+  // With no backs, it only leaves room if it has used up every level that arrived whole.
+  claim if succeeds and two_sided.is_empty() and result.mesh.triangles.size + 2 <= budget {
     file.levels.get(result.level)?.triangles == result.mesh.triangles.size
       and if file.levels.get(result.level + 1) is some(next) { file.bytes.size < next.end }
   }
@@ -169,52 +183,53 @@ pub fn unpack(file: Container, budget: Size) -> Unpacked {
   // What `pack` wrote is never called damaged, wherever it's cut, and gives one of its stages.
   claim every packing: Packing {
     if packing.is_in(file) {
-      not fails DamagedLevel and if succeeds { result.is_from(packing) }
+      not fails Damage and if succeeds { result.is_from(packing) }
     }
   }
 
-  if file.levels[0].triangles > budget { fail NoModel.over_budget }
-  var unpacked = unpack_coarse(file)
+  // The header doesn't count backs, so with those only the coarse model can say what it needs.
+  least = file.levels[0].triangles
+  if two_sided.is_empty() and least > budget { fail NoModel.over_budget(least) }
+  var unpacked = unpack_coarse(file, two_sided)
+  if unpacked.faces() > budget { fail NoModel.over_budget(unpacked.faces()) }
   for index in 1..file.levels.size {
-    invariant unpacked.level == index - 1 and unpacked.mesh.triangles.size <= budget
+    invariant unpacked.level == index - 1 and unpacked.faces() <= budget
     invariant are_intact(file, index)
-      and unpacked.mesh.triangles.size <= file.levels[index - 1].triangles
+      and unpacked.mesh.triangles.size == file.levels[index - 1].triangles
     invariant every packing: Packing {
       if packing.is_in(file) { unpacked.is_from(packing) }
     }
 
-    // While there's room, each level so far has been applied in full.
-    invariant if has_room(unpacked.mesh, budget) {
-      unpacked.mesh.triangles.size == file.levels[index - 1].triangles
-    }
-
-    if not has_room(unpacked.mesh, budget) { break }
-    splits = read_group(file, index) else break
-    if not refine_within(edit unpacked.mesh, splits, budget) { fail DamagedLevel { index } }
-    unpacked.level = index
+    if unpacked.faces() + triangles_per_split > budget { break }
+    damage = Damage { level: index, sound_budget: unpacked.faces() }
+    group = read_group(file, index) catch _ { fail damage }
+    splits = group else return Unpacked { ..unpacked, is_cut_short: true }
+    applied = unpacked.refine_within(splits, budget) else fail damage
+    if applied > 0 or splits.is_empty() { unpacked.level = index }
+    if applied < splits.size { break }
   }
 
   unpacked
 }
 
-pub fn has_room(mesh: Mesh, budget: Size) -> Bool {
-  mesh.triangles.size + triangles_per_split <= budget
-}
-
-fn unpack_coarse(file: Container) -> Unpacked {
+fn unpack_coarse(file: Container, names: [Name]) -> Unpacked {
   claim every packing: Packing {
     if packing.is_in(file) {
-      not fails DamagedLevel and if succeeds { result.is_from(packing) }
+      not fails Damage and if succeeds { result.is_from(packing) }
     }
   }
 
-  body = file.body(0) else fail NoModel.cut_short
-  (palette, mesh) = records.decode_coarse(file.version, body) catch _ {
-    fail DamagedLevel { index: 0 }
+  damage = Damage { level: 0, sound_budget: 0 }
+  body = (file.body(0) catch _ { fail damage }) else fail NoModel.cut_short
+  (palette, mesh) = records.decode_coarse(file.version, body) catch _ { fail damage }
+  if mesh.triangles.size != file.levels[0].triangles { fail damage }
+  for name in names {
+    if not palette.materials.has(name) { fail NoModel.no_such_material(name) }
   }
 
-  if mesh.triangles.size != file.levels[0].triangles { fail DamagedLevel { index: 0 } }
-  Unpacked { palette, mesh, level: 0 }
+  two_sided = TwoSided.of(palette, names)
+  backs = mesh.triangles.count((_, triangle) => two_sided.has(triangle))
+  Unpacked { palette, mesh, level: 0, is_cut_short: false, two_sided, backs }
 }
 
 fn read_group(file: Container, index: Size) -> List<Split>? {
@@ -236,32 +251,33 @@ fn read_group(file: Container, index: Size) -> List<Split>? {
   splits
 }
 
-// Applies splits for as long as there's room. Returns false if one doesn't fit the mesh.
-fn refine_within(edit mesh: Mesh, splits: [Split], budget: Size) -> Bool {
-  claim if old mesh.triangles.size <= budget { mesh.triangles.size <= budget }
-  claim mesh.triangles.size <= old mesh.triangles.size + triangles_per_split * splits.size
-  claim if result and has_room(mesh, budget) {
-    mesh.triangles.size == old mesh.triangles.size + triangles_per_split * splits.size
-  }
-
-  claim every palette: Palette {
-    if (old mesh).is_valid(palette) { mesh.is_valid(palette) }
+// Applies splits for as long as there's room, and says how many. It's none if one doesn't fit the
+// mesh.
+fn Unpacked.refine_within(edit self, splits: [Split], budget: Size) -> Size? {
+  claim if (old self).faces() <= budget { @faces() <= budget }
+  claim if result is some(applied) {
+    applied <= splits.size
+      and @mesh.triangles.size == old @mesh.triangles.size + triangles_per_split * applied
   }
 
   claim every progression: Progression {
-    if progression.leads_on(old mesh, splits) { result and progression.has_stage(mesh) }
+    if progression.leads_on(old @mesh, splits) {
+      result is not none and progression.has_stage(@mesh)
+    }
   }
 
   for at, split in splits {
     invariant every progression: Progression {
-      if progression.leads_on(old mesh, splits) { progression.leads_on(mesh, splits[at..]) }
+      if progression.leads_on(old @mesh, splits) { progression.leads_on(@mesh, splits[at..]) }
     }
 
-    if not has_room(mesh, budget) { break }
-    if not refine_stage(edit mesh, split) { return false }
+    backs = @two_sided.count_wings(@mesh, split)
+    if @faces() + triangles_per_split + backs > budget { return at }
+    if not refine_stage(edit @mesh, split) { return none }
+    @backs += backs
   }
 
-  true
+  splits.size
 }
 
 // This is `Mesh.refine`, with its claim put in terms of stages.

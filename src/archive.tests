@@ -1,7 +1,7 @@
 import ./mesh { Wing }
 import ./model { Corner, Point }
 import ./obj
-import ./shapes { Shading, ground, painted, torus }
+import ./shapes { Shading, ground, names, painted, torus }
 
 // Every model from the coarse one to the original, made without going through a file.
 fn every_step(model: Model) -> List<Mesh> {
@@ -32,11 +32,48 @@ test "each budget and each cut gives the most detailed model available" {
     for budget in 0..model.triangles.size + 3 {
       match steps.last_where(step => step.triangles.size <= min(budget, available)) {
         some(best) => expect unpack(cut, budget).mesh == best
-        none if budget < levels[0].triangles => expect unpack(cut, budget) fails :over_budget
+        none if budget < levels[0].triangles => expect unpack(cut, budget) fails :over_budget(_)
         none => expect unpack(cut, budget) fails :cut_short
       }
     }
   }
+}
+
+test "with backs too, each budget and each cut gives the most detailed model that fits" {
+  model = ground(7, 9, moss_from: 3)
+  two_sided = each(names(["stone"]), names(["moss"]), names(["moss", "stone"]))
+  (file, steps) = (pack(model), every_step(model))
+  levels = container.open(file).levels
+  costs = steps.map(step => {
+    step.triangles.values().sum(t => 1 + Int(two_sided.has(model.palette.materials[t.material])))
+  })
+
+  expect levels.size >= 4
+  for whole in levels {
+    cut = container.open(file[..whole.end])
+    available = costs[..steps.count(step => step.triangles.size <= whole.triangles)]
+    for budget in 0..2 * model.triangles.size + 3 {
+      unpacked = unpack(cut, budget, two_sided) catch NoModel(:over_budget(needed)) {
+        expect budget < needed and needed == costs[0]
+        continue
+      }
+
+      best = available.count(cost => cost <= budget) - 1
+      count = steps[best].triangles.size
+      expect unpacked.mesh == steps[best] and unpacked.faces() == costs[best]
+      expect levels.find_where(level => level.triangles >= count) == unpacked.level
+      expect unpacked.is_cut_short
+        == (count == whole.triangles and whole.end < file.size and costs[best] + 2 <= budget)
+    }
+  }
+}
+
+test "a two-sided material has to be one of the model's" {
+  name = each("", "Moss", "moss ", "mos")
+  expect unpack(container.open(small_file), no_budget, names([
+    "moss",
+    name,
+  ])) fails :no_such_material(_)
 }
 
 test "any coordinates are restored" (points: [Point; 16], unused: List<Point>) {
@@ -67,7 +104,7 @@ test "damage matters only if the budget reaches it" {
   sound = unpack(container.open(file), levels[1].triangles)
   file[levels[2].start] ^= 1
   expect unpack(container.open(file), levels[1].triangles + 1) == sound
-  expect unpack(container.open(file), levels[1].triangles + 2) fails DamagedLevel { index: 2 }
+  expect unpack(container.open(file), levels[1].triangles + 2) fails Damage { level: 2, .. }
 }
 
 const small_file: List<u8> = pack(ground(4, 9, moss_from: 1))
@@ -91,7 +128,7 @@ test "a forged level with a good checksum is refused, or gives a valid model" (
   edit forged = bodies[if is_coarse { 0 } else { 1 }].bytes
   forged[position % forged.size] = byte
   file = container.write(container.open(sound).version, bodies)
-  unpacked = unpack(container.open(file), no_budget) catch DamagedLevel(_) { return }
+  unpacked = unpack(container.open(file), no_budget) catch Damage(_) { return }
 
   exported = obj.parse(obj.format(unpacked.model())).model
   expect exported.triangles.size == 32 and exported.vertices.size == 25
@@ -120,7 +157,7 @@ test "with forgeries all over it, a file is refused, or gives a valid model with
   file = container.write(container.open(sound).version, bodies)
   for body in bodies {
     budget = max(body.triangles + 2, bodies[0].triangles)
-    unpacked = unpack(container.open(file), budget) catch DamagedLevel(_) { continue }
+    unpacked = unpack(container.open(file), budget) catch Damage(_) { continue }
     exported = obj.parse(obj.format(unpacked.model())).model
     expect exported.triangles.size == unpacked.mesh.triangles.size
     expect exported.triangles.size <= budget

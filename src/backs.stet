@@ -1,4 +1,5 @@
 // Gives the triangles of chosen materials a back, so that they can be seen from behind.
+import ./mesh { Mesh, Split }
 import ./model { Model, Name, Palette, Triangle }
 import ./skin { Skin, Trio }
 import ./values { Normal, opposite }
@@ -12,6 +13,13 @@ pub fn TwoSided.of(palette: Palette, names: [Name]) -> TwoSided {
 
 pub fn TwoSided.has(self, triangle: Triangle) -> Bool {
   @by_material.get(triangle.material) == true
+}
+
+// How many of a split's wings would get a back. Each has the material of the moved triangle by it.
+pub fn TwoSided.count_wings(self, coarse: Mesh, split: Split) -> Size {
+  [split.moved[0], split.moved[split.moved.size - 1]].count(
+    id => coarse.triangles.get(id) is some(moved) and @has(moved)
+  )
 }
 
 // The opposite of this normal would have a number that's too long.

@@ -2,8 +2,8 @@
 import cli
 import io
 import system
-import ./archive { NoModel, Unpacked, has_room, no_budget }
-import ./container { Container, DamagedLevel }
+import ./archive { Damage, NoModel, Unpacked, no_budget }
+import ./container { Container }
 import ./obj
 import ./packing { is_packing_of }
 import ./report { report }
@@ -119,7 +119,7 @@ fn export(bytes: [u8], budget: Size) -> Converted {
   file = open(bytes)
   unpacked = unpack(file, budget)
   var messages = List<Text>()
-  if has_room(unpacked.mesh, budget) and unpacked.level + 1 < file.levels.size {
+  if unpacked.is_cut_short {
     messages.push("warning: the file is cut short after level {unpacked.level}")
   }
 
@@ -136,7 +136,10 @@ fn print_levels(from: Path?) {
   file = open(bytes)
   table = report(file)
   io.with_stdout(add => add(table.text))
-  if table.first_damaged is some(level) { fail Refusal { message: describe_damage(file, level) } }
+  if table.first_damaged is some(level) {
+    sound_budget = if level == 0 { 0 } else { file.levels[level - 1].triangles }
+    fail Refusal { message: describe(Damage { level, sound_budget }) }
+  }
 }
 
 fn open(bytes: [u8]) -> Container {
@@ -144,20 +147,21 @@ fn open(bytes: [u8]) -> Container {
 }
 
 fn unpack(file: Container, budget: Size) -> Unpacked {
-  coarse = file.levels[0]
   archive.unpack(file, budget) catch failure {
     message = match failure {
-      NoModel(:over_budget) => "the coarse model needs a budget of {coarse.triangles}"
+      NoModel(:over_budget(needed)) => "the coarse model needs a budget of {needed}"
       NoModel(:cut_short) =>
-        "the file has only {file.bytes.size} bytes, and its coarse model needs {coarse.end}"
-      DamagedLevel(damaged) => describe_damage(file, damaged.index)
+        "the file has only {file.bytes.size} bytes, and its coarse model needs {file.levels[0].end}"
+      NoModel(:no_such_material(name)) =>
+        "the model has no material named \"{system.decode_file_name(name)}\""
+      Damage(damage) => describe(damage)
     }
 
     fail Refusal { message }
   }
 }
 
-fn describe_damage(file: Container, level: Size) -> Text {
-  if level == 0 { return "the coarse model is damaged" }
-  "level {level} is damaged, but --budget {file.levels[level - 1].triangles} still exports"
+fn describe(damage: Damage) -> Text {
+  if damage.level == 0 { return "the coarse model is damaged" }
+  "level {damage.level} is damaged, but --budget {damage.sound_budget} still exports"
 }

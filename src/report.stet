@@ -1,7 +1,7 @@
 // The table of what each level costs, and whether this copy of the file can supply it.
 import unicode
-import ./archive { NoModel, no_budget, unpack }
-import ./container { Container, DamagedLevel }
+import ./archive { Damage, NoModel, no_budget, unpack }
+import ./container { Container }
 
 pub data Report { text: Text, first_damaged: Size? }
 
@@ -72,7 +72,7 @@ fn find_damage(file: Container) -> Size? {
 
   _ = unpack(file, no_budget) catch failure {
     return match failure {
-      DamagedLevel(damaged) => damaged.index
+      Damage(damage) => damage.level
       NoModel(_) => none
     }
   }
