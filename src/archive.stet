@@ -1,7 +1,7 @@
 // Packs a model into a progressive file, and unpacks as much of one as a budget allows.
 part guarantees, proofs/archive
 
-import ./backs { TwoSided }
+import ./backs { TwoSided, with_backs }
 import ./container {
   Body, Container, DamagedLevel, Level, cut_file_opens, open, written_file_opens,
 }
@@ -132,8 +132,15 @@ pub type Unpacked {
 }
   claim @palette.is_valid() and @mesh.is_valid(@palette)
 
-// The backs are still to be added to this.
+// The model's own triangles.
 pub fn Unpacked.model(self) -> Model { @mesh.to_model(@palette) }
+
+// The model that an export writes.
+pub fn Unpacked.backed_model(self) -> Model {
+  claim if @backs == 0 { succeeds and result == @model() }
+
+  if @backs == 0 { @model() } else { with_backs(@model(), @two_sided) }
+}
 
 // A client has to draw the backs too, so they count against the budget.
 pub fn Unpacked.faces(self) -> Size { @mesh.triangles.size + @backs }

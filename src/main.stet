@@ -4,6 +4,7 @@ import io
 import system
 import ./archive { Damage, NoModel, Unpacked, no_budget }
 import ./container { Container }
+import ./model { Name }
 import ./obj
 import ./packing { is_packing_of }
 import ./report { report }
@@ -11,20 +12,24 @@ import ./report { report }
 // Stores a scenery model as a coarse shape and refinements, so one file serves any triangle budget.
 type Command =
   | pack(model: cli.FileOrDash, out: cli.FileOrDash, Keep)     // make a pmesh file of an OBJ model
-  | export(file: cli.FileOrDash, out: cli.FileOrDash, Limits)  // write the best OBJ model that fits
+  | export(file: cli.FileOrDash, out: cli.FileOrDash, Client)  // write the best OBJ model that fits
   | levels(file: cli.FileOrDash)                               // list each level's cost in bytes
 
 data Keep {
   shape_only: Bool,  // leave out texture coordinates and normals
 }
 
-data Limits {
-  budget: Size?,  // the most triangles to export
+data Client {
+  budget: Size?,          // the most triangles to export, counting back faces
+  two_sided: List<Text>,  // add a back face to each triangle of this material
 }
 
 Command is cli.Cli
 Keep is cli.Cli
-Limits is cli.Cli { budget as "-b --budget N" }
+
+Client is cli.Cli {
+  budget as "-b --budget N", two_sided as "--two-sided MATERIAL"
+}
 
 // The input was read, but can't be used.
 data Refusal { message: Text }
@@ -47,8 +52,10 @@ fn run(command: Command) {
   match command {
     :pack(model, out, keep) =>
       convert(model.path(), out.path(), bytes => pack(bytes, keep.shape_only))
-    :export(file, out, limits) =>
-      convert(file.path(), out.path(), bytes => export(bytes, limits.budget else no_budget))
+    :export(file, out, client) => {
+      names = client.two_sided.map(name => system.raw_name_bytes(name))
+      convert(file.path(), out.path(), bytes => export(bytes, client.budget else no_budget, names))
+    }
     :levels(file) => print_levels(file.path())
   }
 }
@@ -103,21 +110,24 @@ fn pack(text: [u8], is_shape_only: Bool = false) -> Converted {
   Converted { bytes, messages }
 }
 
-fn export(bytes: [u8], budget: Size) -> Converted {
+fn export(bytes: [u8], budget: Size, two_sided: [Name] = []) -> Converted {
   claim never panics
   claim terminates
 
   // It writes the model that guarantees.stet is about, and refuses nothing else.
   claim if succeeds {
-    result.bytes == obj.format(archive.unpack(container.open(bytes), budget).model())
+    result.bytes
+      == obj.format(archive.unpack(container.open(bytes), budget, two_sided).backed_model())
   }
 
-  claim if container.open(bytes) returns opened and archive.unpack(opened, budget) returns _ {
+  claim if container.open(bytes) returns opened
+      and archive.unpack(opened, budget, two_sided) returns found
+      and found.backed_model() returns _ {
     succeeds
   }
 
   file = open(bytes)
-  unpacked = unpack(file, budget)
+  unpacked = unpack(file, budget, two_sided)
   var messages = List<Text>()
   if unpacked.is_cut_short {
     messages.push("warning: the file is cut short after level {unpacked.level}")
@@ -126,7 +136,16 @@ fn export(bytes: [u8], budget: Size) -> Converted {
   original = file.levels[file.levels.size - 1]
   triangles = "{unpacked.mesh.triangles.size} of {original.triangles} triangles"
   messages.push("exported {triangles} from the first {file.levels[unpacked.level].end} bytes")
-  Converted { bytes: obj.format(unpacked.model()), messages }
+  if not two_sided.is_empty() {
+    messages.push("added {unpacked.backs} back face{if unpacked.backs == 1 { "" } else { "s" }}")
+  }
+
+  model = unpacked.backed_model() catch long {
+    normal = long.normal.text.value.utf8_lossy()
+    fail Refusal { message: "reversing the normal {normal} would take a number past 32 characters" }
+  }
+
+  Converted { bytes: obj.format(model), messages }
 }
 
 fn print_levels(from: Path?) {
@@ -146,8 +165,8 @@ fn open(bytes: [u8]) -> Container {
   container.open(bytes) catch problem { fail Refusal { message: problem.message } }
 }
 
-fn unpack(file: Container, budget: Size) -> Unpacked {
-  archive.unpack(file, budget) catch failure {
+fn unpack(file: Container, budget: Size, two_sided: [Name]) -> Unpacked {
+  archive.unpack(file, budget, two_sided) catch failure {
     message = match failure {
       NoModel(:over_budget(needed)) => "the coarse model needs a budget of {needed}"
       NoModel(:cut_short) =>

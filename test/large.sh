@@ -27,6 +27,16 @@ cmp hill.obj whole.obj
 "$PROGRAM" export hill.pmesh small.obj --budget 5001
 test "$(triangles small.obj)" = 5000
 
+"$PROGRAM" export hill.pmesh backed.obj --two-sided moss 2> err
+grep -qx 'pmesh: added 120000 back faces' err
+awk '{ print } $2 == "moss" { is_moss = 1 } is_moss && $1 == "f" { print "f", $2, $4, $3 }' hill.obj |
+  cmp - backed.obj
+
+# A refinement takes at most four triangles, with its backs.
+"$PROGRAM" export hill.pmesh backed.obj --two-sided moss --budget 9001
+test "$(triangles backed.obj)" -le 9001
+test "$(triangles backed.obj)" -gt 8997
+
 # Each level's reported total is enough to export it, with the seams as they were.
 seams hill.obj > seams.txt
 "$PROGRAM" levels hill.pmesh > levels.txt

@@ -51,5 +51,13 @@ expect_input_kept() {
 expect_input_kept pack tent.obj tent.pmesh
 expect_input_kept export tent.pmesh tent.obj
 
+# A material's name needn't be UTF-8.
+ivy=$(printf 'h\351dera')
+{ echo "usemtl $ivy"; cat tent.obj; } | "$PROGRAM" pack - ivy.pmesh
+expect_exit 0 "$PROGRAM" export ivy.pmesh - --two-sided "$ivy"
+expect_text err 'added 3 back faces'
+expect_exit 1 "$PROGRAM" export ivy.pmesh - --two-sided "$(printf 'h\350dera')"
+expect_text err 'no material named "h\x{e8}dera"'
+
 expect_exit 0 "$PROGRAM" --help
 expect_text out usage

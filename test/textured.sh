@@ -38,6 +38,16 @@ corners rock.obj > corners.txt
 "$PROGRAM" export rock.pmesh whole.obj
 corners whole.obj | cmp - corners.txt
 
+# A back has its front's first, third and second corners, with their normals reversed.
+"$PROGRAM" export rock.pmesh backed.obj --two-sided ''
+corners backed.obj > backed.txt
+awk '{
+  print
+  for (i = NF - 2; i <= NF; i++) if ($i + 0 != 0) $i = $i ~ /^-/ ? substr($i, 2) : "-" $i
+  back[NR % 3] = $0
+  if (NR % 3 == 0) print back[1] "\n" back[0] "\n" back[2]
+}' corners.txt | cmp - backed.txt
+
 # Each cut of the file has only corners that the original has, and both sides of the seam.
 sort -u corners.txt > given.txt
 on_seam given.txt > seam.txt
