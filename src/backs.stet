@@ -4,10 +4,11 @@ import ./model { Model, Name, Palette, Triangle }
 import ./skin { Skin, Trio }
 import ./values { Normal, opposite }
 
-// Whether each of a palette's materials gets backs.
+// Whether each of a palette's materials gets backs. It's empty if none is named.
 pub data TwoSided { by_material: List<Bool> }
 
 pub fn TwoSided.of(palette: Palette, names: [Name]) -> TwoSided {
+  if names.is_empty() { return TwoSided { by_material: [] } }
   TwoSided { by_material: palette.materials.map(name => names.has(name)) }
 }
 
@@ -17,6 +18,8 @@ pub fn TwoSided.has(self, triangle: Triangle) -> Bool {
 
 // How many of a split's wings would get a back. Each has the material of the moved triangle by it.
 pub fn TwoSided.count_wings(self, coarse: Mesh, split: Split) -> Size {
+  // The lookups would slow down an export that has no backs.
+  if @by_material.is_empty() { return 0 }
   [split.moved[0], split.moved[split.moved.size - 1]].count(
     id => coarse.triangles.get(id) is some(moved) and @has(moved)
   )
