@@ -131,6 +131,7 @@ pub type Unpacked {
   pub readonly backs: Size,  // how many of the mesh's triangles are two-sided
 }
   claim @palette.is_valid() and @mesh.is_valid(@palette)
+  claim @backs == @two_sided.count(@mesh.materials())
 
 // The model's own triangles.
 pub fn Unpacked.model(self) -> Model { @mesh.to_model(@palette) }
@@ -138,6 +139,7 @@ pub fn Unpacked.model(self) -> Model { @mesh.to_model(@palette) }
 // The model that an export writes.
 pub fn Unpacked.backed_model(self) -> Model {
   claim if @backs == 0 { succeeds and result == @model() }
+  claim if succeeds { result.is_valid() and result.triangles.size == @faces() }
 
   if @backs == 0 { @model() } else { with_backs(@model(), @two_sided) }
 }
@@ -163,6 +165,7 @@ pub fn unpack(file: Container, budget: Size, two_sided: [Name] = []) -> Unpacked
   claim never panics
   claim terminates
   claim if succeeds { result.faces() <= budget }
+  claim if succeeds { result.two_sided == TwoSided.of(result.palette, two_sided) }
 
   // Each level that went into the model arrived whole, and matches its checksum.
   claim if succeeds {
@@ -201,6 +204,7 @@ pub fn unpack(file: Container, budget: Size, two_sided: [Name] = []) -> Unpacked
   if unpacked.faces() > budget { fail NoModel.over_budget(unpacked.faces()) }
   for index in 1..file.levels.size {
     invariant unpacked.level == index - 1 and unpacked.faces() <= budget
+    invariant unpacked.two_sided == TwoSided.of(unpacked.palette, two_sided)
     invariant are_intact(file, index)
       and unpacked.mesh.triangles.size == file.levels[index - 1].triangles
     invariant every packing: Packing {
@@ -261,6 +265,11 @@ fn read_group(file: Container, index: Size) -> List<Split>? {
 // Applies splits for as long as there's room, and says how many. It's none if one doesn't fit the
 // mesh.
 fn Unpacked.refine_within(edit self, splits: [Split], budget: Size) -> Size? {
+  claim @palette == old @palette and @two_sided == old @two_sided and @level == old @level
+  claim if @two_sided.by_material.is_empty() and @faces() + triangles_per_split <= budget {
+    result is none or result == splits.size
+  }
+
   claim if (old self).faces() <= budget { @faces() <= budget }
   claim if result is some(applied) {
     applied <= splits.size
@@ -274,6 +283,7 @@ fn Unpacked.refine_within(edit self, splits: [Split], budget: Size) -> Size? {
   }
 
   for at, split in splits {
+    invariant @mesh.triangles.size == old @mesh.triangles.size + triangles_per_split * at
     invariant every progression: Progression {
       if progression.leads_on(old @mesh, splits) { progression.leads_on(@mesh, splits[at..]) }
     }

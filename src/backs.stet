@@ -1,6 +1,6 @@
 // Gives the triangles of chosen materials a back, so that they can be seen from behind.
-import ./mesh { Mesh, Split }
-import ./model { Model, Name, Palette, Triangle }
+import ./mesh { Mesh, Split, adds_wing_materials }
+import ./model { MaterialId, Model, Name, Palette, Triangle, materials_of }
 import ./skin { Skin, Trio }
 import ./values { Normal, opposite }
 
@@ -16,8 +16,23 @@ pub fn TwoSided.has(self, triangle: Triangle) -> Bool {
   @by_material.get(triangle.material) == true
 }
 
+// How many backs it takes for triangles of these materials.
+pub spec fn TwoSided.count(self, materials: [MaterialId]) -> Int {
+  claim 0 <= result <= materials.size
+  claim if @by_material.is_empty() { result == 0 }
+
+  materials.count(material => @by_material.get(material) == true)
+}
+
 // How many of a split's wings would get a back. Each has the material of the moved triangle by it.
 pub fn TwoSided.count_wings(self, coarse: Mesh, split: Split) -> Size {
+  claim result <= 2 and if @by_material.is_empty() { result == 0 }
+  claim every fine: Mesh {
+    if adds_wing_materials(coarse, split, fine) {
+      @count(fine.materials()) == @count(coarse.materials()) + result
+    }
+  }
+
   // The lookups would slow down an export that has no backs.
   if @by_material.is_empty() { return 0 }
   [split.moved[0], split.moved[split.moved.size - 1]].count(
@@ -34,9 +49,14 @@ pub fn with_backs(take model: Model, two_sided: TwoSided) -> Model {
   claim never panics
   claim terminates
   claim if succeeds { result.is_valid() }
+  claim if succeeds {
+    result.triangles.size == model.triangles.size + two_sided.count(materials_of(model.triangles))
+  }
 
   var triangles = List<Triangle>(), skin = Skin {}, opposites = Map<Normal, Normal>()
   for id, front in model.triangles {
+    invariant triangles.size == id + two_sided.count(materials_of(model.triangles[..id]))
+
     (textures, normals) = (model.skin.textures.get(id), model.skin.normals.get(id))
     if textures is some(values) { skin.textures[triangles.size] = values }
     if normals is some(values) { skin.normals[triangles.size] = values }

@@ -6,7 +6,9 @@
 part skin_steps, proofs/mesh
 
 import ./geometry { Face, face_same_way, is_unflipped }
-import ./model { Corner, CornerId, Model, Palette, Point, Triangle, TriangleId, VertexId }
+import ./model {
+  Corner, CornerId, MaterialId, Model, Palette, Point, Triangle, TriangleId, VertexId, materials_of,
+}
 import ./patches {
   Patch, are_apart, collapse_layer, has_arrivals, refine_layer, undoes, undoes_match,
   empty_patch_adds_nothing,
@@ -59,6 +61,9 @@ pub spec fn Mesh.joins(self, id: TriangleId, vertex: VertexId) -> Bool {
 }
 
 pub spec fn Mesh.vertex_at(self, at: CornerId) -> VertexId? { @triangles.get(at.id)?.at(at.corner) }
+
+// Each triangle's material.
+pub spec fn Mesh.materials(self) -> List<MaterialId> { materials_of(@triangles.values()) }
 
 // A triangle beside the collapsed edge. `corner` says which of its corners the split's vertex is.
 // Its other corners and its material follow from the moved triangle next to it.
@@ -159,6 +164,7 @@ pub fn Mesh.to_model(self, take palette: Palette) -> Model {
   claim terminates
   claim result.is_valid() and result.palette == palette and @is_listed_in(result)
   claim result.triangles.size == @triangles.size
+  claim is_permutation(materials_of(result.triangles), @materials())
 
   vertex_ids = sorted_ids(@vertices)
   var vertices = List<Point>(), new_ids = Map<VertexId, VertexId>()
@@ -184,6 +190,7 @@ pub fn Mesh.to_model(self, take palette: Palette) -> Model {
 
   model = Model { palette, vertices, triangles, skin: @skin.renumbered(triangle_ids) }
   prove @is_listed_by(model, vertex_ids, triangle_ids)
+  proof listing_has_same_materials(self, triangle_ids, model.triangles)
   model
 }
 
@@ -191,6 +198,7 @@ fn sorted_ids<T>(items: Map<Size, T>) -> List<Size> {
   claim never panics
   claim terminates
   claim result.size == items.size and are_sorted_ids(result, items)
+  claim is_permutation(result, items.keys())
 
   items.keys().sorted()
 }
@@ -302,6 +310,12 @@ fn Mesh.collapse_shape(edit self, split: Split) -> Bool {
   true
 }
 
+pub spec fn adds_wing_materials(coarse: Mesh, split: Split, fine: Mesh) -> Bool {
+  coarse.triangles.get(split.moved[0]) is some(first)
+    and coarse.triangles.get(split.moved[split.moved.size - 1]) is some(last)
+    and fine.materials() == coarse.materials() + [first.material, last.material]
+}
+
 // Returns false, and changes nothing, if the record doesn't fit this mesh.
 fn Mesh.refine_shape(edit self, split: Split) -> Bool {
   claim never panics
@@ -309,6 +323,7 @@ fn Mesh.refine_shape(edit self, split: Split) -> Bool {
   claim if result { @triangles.size == old @triangles.size + triangles_per_split }
   claim identical(@skin, old @skin)
   claim if result { @has_moved(split) }
+  claim if result { adds_wing_materials(old self, split, self) }
   claim every id, point in old @vertices { @vertices.get(id) == point }
   claim every palette: Palette {
     if (old self).is_valid(palette) { @is_valid(palette) }
@@ -343,10 +358,12 @@ fn move_corners(
 ) {
   proved require every id in ids { triangles.has(id) }
   claim triangles.size == old triangles.size
+  claim materials_of(triangles.values()) == materials_of((old triangles).values())
   claim are_moved(old triangles, triangles, ids, from, to)
 
   for at, id in ids {
     invariant are_moved(old triangles, triangles, ids[..at], from, to)
+    invariant materials_of(triangles.values()) == materials_of((old triangles).values())
 
     edit triangle = triangles[id]
     triangle = triangle.replacing(from, to)

@@ -50,6 +50,10 @@ pub spec fn Model.is_valid(self) -> Bool {
   }
 }
 
+pub spec fn materials_of(triangles: [Triangle]) -> List<MaterialId> {
+  triangles.map(triangle => triangle.material)
+}
+
 pub fn Triangle.corners(self) -> [VertexId; 3] { [@a, @b, @c] }
 
 pub fn Triangle.at(self, corner: Corner) -> VertexId {

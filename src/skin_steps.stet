@@ -63,6 +63,7 @@ pub fn Mesh.refine(edit self, split: Split) -> Bool {
   claim never panics
   claim if not result { identical(self, old self) }
   claim if result { @triangles.size == old @triangles.size + triangles_per_split }
+  claim if result { adds_wing_materials(old self, split, self) }
   claim every id, point in old @vertices { @vertices.get(id) == point }
   claim every palette: Palette {
     if (old self).is_valid(palette) { @is_valid(palette) }

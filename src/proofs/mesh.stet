@@ -89,3 +89,28 @@ proof fn bare_step_adds_no_skin(fine: Mesh, split: Split, coarse: Skin) {
   empty_patch_adds_nothing(split.textures, ring, coarse.textures, fine.skin.textures)
   empty_patch_adds_nothing(split.normals, ring, coarse.normals, fine.skin.normals)
 }
+
+proof fn listing_has_same_materials(mesh: Mesh, ids: [TriangleId], listed: [Triangle]) {
+  require is_permutation(ids, mesh.triangles.keys()) and listed.size == ids.size
+  require every at, triangle in listed {
+    mesh.triangles.get(ids[at])?.material == triangle.material
+  }
+
+  claim is_permutation(materials_of(listed), mesh.materials())
+
+  permutation_map(ids, mesh.triangles.keys(), id => material_at(mesh, id))
+  prove ids.map(id => material_at(mesh, id)) == materials_of(listed)
+  prove mesh.triangles.keys().map(id => material_at(mesh, id)) == mesh.materials()
+}
+
+spec fn material_at(mesh: Mesh, id: TriangleId) -> MaterialId {
+  mesh.triangles.get(id)?.material else 0
+}
+
+pub proof fn match_has_same_materials(mesh: Mesh, other: Mesh) {
+  require mesh.has_shape_of(other) and mesh.triangles.size == other.triangles.size
+  claim is_permutation(mesh.materials(), other.materials())
+
+  permutation_of_equal_maps(mesh.triangles, other.triangles)
+  permutation_map(mesh.triangles.values(), other.triangles.values(), triangle => triangle.material)
+}
