@@ -29,15 +29,70 @@ pub fn Value.number<fewest>(self, at: Size) -> Number {
   Number { digits: 0, exponent: 0 }
 }
 
+// Whether each number of one is exactly minus that of the other.
+pub spec fn are_opposite(one: Normal, other: Normal) -> Bool {
+  opaque
+  (words, others) = (one.text.value.parts(' '), other.text.value.parts(' '))
+  words.size == others.size and every at, word in words { is_negation(others[at], word) }
+}
+
+spec fn is_negation(one: [u8], other: [u8]) -> Bool {
+  opaque
+  number_in(one) is some(left)
+    and number_in(other) is some(right)
+    and left.digits == -right.digits
+    and left.exponent == right.exponent
+}
+
+spec fn number_in(word: [u8]) -> Number? {
+  opaque
+  if word.size <= max_characters { parse_number(word) } else { none }
+}
+
 // The normal that points the other way. It's none if a number would have too many characters.
 pub fn opposite(normal: Normal) -> Normal? {
   claim never panics
   claim terminates
+  claim if result is some(other) { are_opposite(normal, other) }
 
-  Normal.from_text(normal.text.value.split(' ').map(negated).join(" "))
+  given = normal.text.value.split(' ').list()
+  var words = List<List<u8>>()
+  for at, word in given {
+    invariant words.size == at and every done, other in words {
+      not other.has(' ') and (number_in(other) is none or is_negation(other, given[done]))
+    }
+
+    words.push(negated(word))
+  }
+
+  proof joined_words_split(words)
+  made = try Normal.from_text(words.join(" "))
+  prove made.text.value.parts(' ') == words
+  prove every word in given { number_in(word) is not none }
+  prove every word in words { number_in(word) is not none }
+  prove every at, word in given { is_negation(words[at], word) }
+  made
+}
+
+proof fn joined_words_split(words: [List<u8>]) {
+  require words.size > 0 and every word in words { not word.has(' ') }
+  decreases words.size
+  claim words.join(" ").parts(' ') == words
+
+  if words.size == 1 {
+    parts_one(words[0], ' ')
+    return
+  }
+
+  (before, last) = (words[..words.size - 1], words[words.size - 1])
+  joined_words_split(before)
+  parts_join(before.join(" "), ' ', last)
 }
 
 fn negated(word: [u8]) -> List<u8> {
+  claim result.has(' ') == word.has(' ')
+  claim number_in(word) is none or number_in(result) is none or is_negation(result, word)
+
   if parse_number(word)?.digits == 0 { return word }
   if word.strip_prefix("-") is some(unsigned) { return unsigned }
   concat(["-", word.strip_prefix("+") else word])
@@ -48,6 +103,10 @@ fn is_value(text: [u8], fewest: Int) -> Bool {
   claim terminates
   claim if result {
     text.size > 0 and every byte in text { byte <= 'e' }
+  }
+
+  claim if result {
+    every word in text.parts(' ') { number_in(word) is not none }
   }
 
   // No number has a byte above 'e', which leaves the higher ones free for the file's codes.
