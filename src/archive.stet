@@ -1,14 +1,14 @@
 // Packs a model into a progressive file, and unpacks as much of one as a budget allows.
 part guarantees, proofs/archive
 
-import ./backs { TwoSided, with_backs }
+import ./backs { TwoSided, has_backs, one_sided_model_has_backs, with_backs }
 import ./container {
   Body, Container, DamagedLevel, Level, cut_file_opens, open, written_file_opens,
 }
 import ./fields { Version }
 import ./mesh {
-  Mesh, Split, has_one_listing, is_step, match_is_listed_too, step_reaches_match,
-  triangles_per_split, whole_mesh_lists_its_model,
+  Mesh, Split, collapse_drops_wing_materials, has_one_listing, is_step, match_has_same_materials,
+  match_is_listed_too, step_reaches_match, triangles_per_split, whole_mesh_lists_its_model,
 }
 import ./model { Model, Name, Palette }
 import ./packing { Packing, are_bodies_of, is_group_of, is_packing_of }
@@ -140,8 +140,12 @@ pub fn Unpacked.model(self) -> Model { @mesh.to_model(@palette) }
 pub fn Unpacked.backed_model(self) -> Model {
   claim if @backs == 0 { succeeds and result == @model() }
   claim if succeeds { result.is_valid() and result.triangles.size == @faces() }
+  claim if succeeds { has_backs(result, @model(), @two_sided) }
 
-  if @backs == 0 { @model() } else { with_backs(@model(), @two_sided) }
+  fronts = @model()
+  if @backs > 0 { return with_backs(fronts, @two_sided) }
+  proof one_sided_model_has_backs(fronts, @two_sided)
+  fronts
 }
 
 // A client has to draw the backs too, so they count against the budget.
@@ -149,6 +153,18 @@ pub fn Unpacked.faces(self) -> Size { @mesh.triangles.size + @backs }
 
 pub spec fn Unpacked.is_from(self, packing: Packing) -> Bool {
   @palette == packing.model.palette and packing.progression.has_stage(@mesh)
+}
+
+// Whether it has all of every level that arrived whole.
+spec fn Unpacked.uses_up(self, file: Container) -> Bool {
+  file.levels.get(@level)?.triangles == @mesh.triangles.size
+    and if file.levels.get(@level + 1) is some(next) { file.bytes.size < next.end }
+}
+
+// Whether the next stage would be over the budget, with its backs.
+spec fn Unpacked.is_full(self, progression: Progression, budget: Size) -> Bool {
+  progression.stages.get(progression.stage_with(@mesh.triangles.size) + 1) is some(next)
+    and @two_sided.faces(next) > budget
 }
 
 pub type NoModel = over_budget(needed: Size) | cut_short | no_such_material(Name)
@@ -186,14 +202,26 @@ pub fn unpack(file: Container, budget: Size, two_sided: [Name] = []) -> Unpacked
 
   // With no backs, it only leaves room if it has used up every level that arrived whole.
   claim if succeeds and two_sided.is_empty() and result.mesh.triangles.size + 2 <= budget {
-    file.levels.get(result.level)?.triangles == result.mesh.triangles.size
-      and if file.levels.get(result.level + 1) is some(next) { file.bytes.size < next.end }
+    result.uses_up(file)
   }
 
   // What `pack` wrote is never called damaged, wherever it's cut, and gives one of its stages.
   claim every packing: Packing {
     if packing.is_in(file) {
       not fails Damage and if succeeds { result.is_from(packing) }
+    }
+  }
+
+  // With backs, it also leaves room that's too little for the next stage.
+  claim every packing: Packing {
+    if packing.is_in(file) and succeeds and result.faces() + 2 <= budget {
+      result.is_full(packing.progression, budget) or result.uses_up(file)
+    }
+  }
+
+  claim every packing: Packing {
+    if packing.is_in(file) and file.levels[0].end <= file.bytes.size {
+      succeeds == can_export(packing, budget, two_sided)
     }
   }
 
@@ -230,12 +258,26 @@ fn unpack_coarse(file: Container, names: [Name]) -> Unpacked {
     }
   }
 
+  claim every packing: Packing {
+    if packing.is_in(file) and succeeds {
+      result.faces() == result.two_sided.faces(packing.progression.coarse)
+    }
+  }
+
   damage = Damage { level: 0, sound_budget: 0 }
   body = (file.body(0) catch _ { fail damage }) else fail NoModel.cut_short
   (palette, mesh) = records.decode_coarse(file.version, body) catch _ { fail damage }
   if mesh.triangles.size != file.levels[0].triangles { fail damage }
   for name in names {
     if not palette.materials.has(name) { fail NoModel.no_such_material(name) }
+  }
+
+  prove every other: Mesh {
+    if mesh.has_shape_of(other) and mesh.triangles.size == other.triangles.size {
+      is_permutation(mesh.materials(), other.materials())
+    }
+  } by {
+    match_has_same_materials(mesh, other)
   }
 
   two_sided = TwoSided.of(palette, names)
@@ -278,7 +320,9 @@ fn Unpacked.refine_within(edit self, splits: [Split], budget: Size) -> Size? {
 
   claim every progression: Progression {
     if progression.leads_on(old @mesh, splits) {
-      result is not none and progression.has_stage(@mesh)
+      result is not none
+        and progression.has_stage(@mesh)
+        and (result == splits.size or @is_full(progression, budget))
     }
   }
 
@@ -289,7 +333,16 @@ fn Unpacked.refine_within(edit self, splits: [Split], budget: Size) -> Size? {
     }
 
     backs = @two_sided.count_wings(@mesh, split)
-    if @faces() + triangles_per_split + backs > budget { return at }
+    if @faces() + triangles_per_split + backs > budget {
+      prove every progression: Progression {
+        if progression.leads_on(@mesh, splits[at..]) { @is_full(progression, budget) }
+      } by {
+        next_stage_adds_wings(progression, @mesh, split, @two_sided)
+      }
+
+      return at
+    }
+
     if not refine_stage(edit @mesh, split) { return none }
     @backs += backs
   }

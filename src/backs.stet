@@ -33,6 +33,10 @@ pub spec fn TwoSided.count(self, materials: [MaterialId]) -> Int {
   materials.count(material => @by_material.get(material) == true)
 }
 
+pub spec fn TwoSided.faces(self, mesh: Mesh) -> Int {
+  mesh.triangles.size + @count(mesh.materials())
+}
+
 // How many of a split's wings would get a back. Each has the material of the moved triangle by it.
 pub fn TwoSided.count_wings(self, coarse: Mesh, split: Split) -> Size {
   claim result <= 2 and if @by_material.is_empty() { result == 0 }

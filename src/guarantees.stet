@@ -139,3 +139,62 @@ pub proof fn cut_file_lists_every_level(packing: Packing, file: [u8], size: Size
   whole_opens(packing, file)
   if levels[0].start <= size { cut_opens(packing, file, size) }
 }
+
+// Whether the model has these materials, and its coarsest stage fits the budget with their backs.
+spec fn can_export(packing: Packing, budget: Size, names: [Name]) -> Bool {
+  (every name in names { packing.model.palette.materials.has(name) })
+    and TwoSided.of(packing.model.palette, names).faces(packing.progression.coarse) <= budget
+}
+
+// Rules 2, 3, 5 and 8, with two-sided materials: a whole or cut file gives a faithful model.
+pub proof fn two_sided_export_is_faithful(
+  packing: Packing,
+  file: [u8],
+  size: Size,
+  budget: Size,
+  names: [Name],
+) {
+  require packing.makes(file) and open(file).levels[0].end <= size <= file.size
+  require can_export(packing, budget, names)
+
+  spec fronts = unpack(open(file[..size]), budget, names).model()
+  claim is_faithful(fronts, packing.model) and has_faithful_skin(fronts, packing.model)
+
+  cut_opens(packing, file, size)
+  stage_is_faithful(packing, unpack(open(file[..size]), budget, names))
+}
+
+// Rule 4, with two-sided materials: any finer stage that has arrived is over the budget.
+pub proof fn two_sided_export_is_most_detailed(
+  packing: Packing,
+  file: [u8],
+  size: Size,
+  index: Size,
+  budget: Size,
+  names: [Name],
+  other: Size,
+) {
+  require packing.makes(file) and size <= file.size
+
+  spec levels = open(file).levels
+  claim if is_last_whole(levels, index, size)
+      and unpack(open(file[..size]), budget, names) returns found
+      and packing.progression.stages.get(other) is some(stage)
+      and found.mesh.triangles.size < stage.triangles.size <= levels[index].triangles {
+    found.two_sided.faces(stage) > budget
+  }
+
+  whole_opens(packing, file)
+  if not is_last_whole(levels, index, size) { return }
+  levels_rise(packing, open(file), 0, index)
+  cut_opens(packing, file, size)
+  unpacks_best_stage(packing, open(file[..size]), index, budget, names, other)
+}
+
+// Rules 4, 9 and 10, for any file at all: an export has just the right backs, within the budget.
+pub proof fn export_has_backs(file: Container, budget: Size, names: [Name]) {
+  claim if unpack(file, budget, names) returns found and found.backed_model() returns written {
+    has_backs(written, found.model(), TwoSided.of(written.palette, names))
+      and written.triangles.size <= budget
+  }
+}

@@ -95,7 +95,14 @@ proof fn unpacks_faithfully(packing: Packing, file: Container, budget: Size) {
   claim is_faithful(unpack(file, budget).model(), packing.model)
   claim has_faithful_skin(unpack(file, budget).model(), packing.model)
 
-  unpacked = unpack(file, budget)
+  stage_is_faithful(packing, unpack(file, budget))
+}
+
+proof fn stage_is_faithful(packing: Packing, unpacked: Unpacked) {
+  require packing.is_sound() and unpacked.is_from(packing)
+  claim is_faithful(unpacked.model(), packing.model)
+  claim has_faithful_skin(unpacked.model(), packing.model)
+
   stage = packing.progression.stages[packing.progression.stage_with(unpacked.mesh.triangles.size)]
   match_is_listed_too(unpacked.mesh, stage, unpacked.model())
   listing_is_faithful(stage, packing.model, unpacked.model())
@@ -129,4 +136,82 @@ proof fn stage_has_one_model(packing: Packing, one: Unpacked, other: Unpacked) {
 
   match_is_listed_too(one.mesh, other.mesh, one.model())
   has_one_listing(other.mesh, one.model(), other.model())
+}
+
+proof fn next_stage_adds_wings(
+  progression: Progression,
+  mesh: Mesh,
+  split: Split,
+  two_sided: TwoSided,
+) {
+  require progression.leads_on(mesh, [split])
+
+  spec at = progression.stage_with(mesh.triangles.size)
+  claim two_sided.faces(progression.stages[at + 1])
+    == two_sided.faces(mesh) + 2 + two_sided.count_wings(mesh, split)
+
+  step_reaches_match(progression.stages[at + 1], split, progression.stages[at], mesh)
+  collapse_drops_wing_materials(progression.stages[at + 1], split, mesh)
+}
+
+proof fn faces_rise(progression: Progression, two_sided: TwoSided, earlier: Size, later: Size) {
+  require progression.is_sound() and earlier <= later < progression.stages.size
+  decreases later
+  claim two_sided.faces(progression.stages[earlier]) + 2 * (later - earlier)
+    <= two_sided.faces(progression.stages[later])
+
+  if earlier < later {
+    faces_rise(progression, two_sided, earlier, later - 1)
+    next_stage_adds_wings(
+      progression,
+      progression.stages[later - 1],
+      progression.splits[later - 1],
+      two_sided,
+    )
+  }
+}
+
+proof fn later_stage_is_over_budget(
+  progression: Progression,
+  unpacked: Unpacked,
+  budget: Size,
+  later: Size,
+) {
+  require progression.is_sound() and progression.has_stage(unpacked.mesh)
+  require progression.stage_with(unpacked.mesh.triangles.size) < later < progression.stages.size
+  require unpacked.faces() + 2 > budget or unpacked.is_full(progression, budget)
+  claim unpacked.two_sided.faces(progression.stages[later]) > budget
+
+  at = progression.stage_with(unpacked.mesh.triangles.size)
+  match_has_same_materials(unpacked.mesh, progression.stages[at])
+  faces_rise(progression, unpacked.two_sided, at, later)
+  faces_rise(progression, unpacked.two_sided, at + 1, later)
+}
+
+proof fn unpacks_best_stage(
+  packing: Packing,
+  file: Container,
+  index: Size,
+  budget: Size,
+  names: [Name],
+  other: Size,
+) {
+  require packing.is_in(file) and is_last_whole(file.levels, index, file.bytes.size)
+  claim if unpack(file, budget, names) returns found
+      and packing.progression.stages.get(other) is some(stage)
+      and found.mesh.triangles.size < stage.triangles.size <= file.levels[index].triangles {
+    found.two_sided.faces(stage) > budget
+  }
+
+  if unpack(file, budget, names) returns unpacked
+      and packing.progression.stages.get(other) is some(finer)
+      and unpacked.mesh.triangles.size < finer.triangles.size <= file.levels[index].triangles {
+    if unpacked.level < index {
+      levels_rise(packing, file, unpacked.level + 1, index)
+    } else {
+      levels_rise(packing, file, index, unpacked.level)
+    }
+
+    later_stage_is_over_budget(packing.progression, unpacked, budget, other)
+  }
 }

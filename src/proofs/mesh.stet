@@ -114,3 +114,22 @@ pub proof fn match_has_same_materials(mesh: Mesh, other: Mesh) {
   permutation_of_equal_maps(mesh.triangles, other.triangles)
   permutation_map(mesh.triangles.values(), other.triangles.values(), triangle => triangle.material)
 }
+
+pub proof fn collapse_drops_wing_materials(fine: Mesh, split: Split, coarse: Mesh) {
+  require is_collapse(fine, split, coarse)
+  claim coarse.triangles.get(split.moved[0]) is some(first)
+    and coarse.triangles.get(split.moved[split.moved.size - 1]) is some(last)
+    and is_permutation(coarse.materials() + [first.material, last.material], fine.materials())
+
+  ids = coarse.triangles.keys() + [split.first.id, split.last.id]
+  prove every id: TriangleId { ids.count_of(id) == Int(fine.triangles.has(id)) }
+  prove every id: TriangleId {
+    fine.triangles.keys().count_of(id) == Int(fine.triangles.has(id))
+  }
+
+  (one, other) =
+    (coarse.triangles[split.moved[0]], coarse.triangles[split.moved[split.moved.size - 1]])
+  listed = coarse.triangles.values() + [one, other]
+  listing_has_same_materials(fine, ids, listed)
+  prove materials_of(listed) == coarse.materials() + [one.material, other.material]
+}
