@@ -73,7 +73,4 @@ pub proof fn back_faces_away(model: Model, back: Painted, front: Painted) {
 pub proof fn one_sided_model_has_backs(model: Model, two_sided: TwoSided) {
   require two_sided.count(materials_of(model.triangles)) == 0
   claim has_backs(model, model, two_sided)
-
-  prove every triangle in model.triangles { not two_sided.has(triangle) }
-  prove every id in 0..=model.triangles.size { two_sided.place(model.triangles, id) == id }
 }

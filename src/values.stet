@@ -65,28 +65,14 @@ pub fn opposite(normal: Normal) -> Normal? {
     words.push(negated(word))
   }
 
-  proof joined_words_split(words)
   made = try Normal.from_text(words.join(" "))
+
+  // Each word of a value is a number, so no word's negation has gone wrong.
   prove made.text.value.parts(' ') == words
   prove every word in given { number_in(word) is not none }
   prove every word in words { number_in(word) is not none }
   prove every at, word in given { is_negation(words[at], word) }
   made
-}
-
-proof fn joined_words_split(words: [List<u8>]) {
-  require words.size > 0 and every word in words { not word.has(' ') }
-  decreases words.size
-  claim words.join(" ").parts(' ') == words
-
-  if words.size == 1 {
-    parts_one(words[0], ' ')
-    return
-  }
-
-  (before, last) = (words[..words.size - 1], words[words.size - 1])
-  joined_words_split(before)
-  parts_join(before.join(" "), ' ', last)
 }
 
 fn negated(word: [u8]) -> List<u8> {

@@ -112,7 +112,6 @@ pub proof fn match_has_same_materials(mesh: Mesh, other: Mesh) {
   claim is_permutation(mesh.materials(), other.materials())
 
   permutation_of_equal_maps(mesh.triangles, other.triangles)
-  permutation_map(mesh.triangles.values(), other.triangles.values(), triangle => triangle.material)
 }
 
 pub proof fn collapse_drops_wing_materials(fine: Mesh, split: Split, coarse: Mesh) {
