@@ -21,6 +21,10 @@ Build it with `stet build -o tmp/pmesh`. Then:
     $ tmp/pmesh export tmp/rock.pmesh tmp/small.obj --budget 200
     pmesh: exported 200 of 432 triangles from the first 2087 bytes
 
+    $ tmp/pmesh export tmp/rock.pmesh tmp/backed.obj --budget 200 --two-sided moss
+    pmesh: exported 160 of 432 triangles from the first 1740 bytes
+    pmesh: added 40 back faces
+
     $ head -c 1000 tmp/rock.pmesh | tmp/pmesh export - tmp/preview.obj
     pmesh: warning: the file is cut short after level 2
     pmesh: exported 82 of 432 triangles from the first 867 bytes
@@ -29,13 +33,14 @@ Build it with `stet build -o tmp/pmesh`. Then:
 - Texture seams stay in every export, so they limit how coarse a model can get. For a budget below that, `pack --shape-only` leaves out texture coordinates and normals too.
 - A level's `total` is how many of the file's first bytes it takes to export that level.
 - Without `--budget`, an export has all that the file holds. `-` is standard input or output.
-- The exit code is 1 if the input can't be used or the budget is below the coarse model's triangles, and 2 for a wrong command line or a file that can't be read or written. A pipe that closes early gives 141.
+- `--two-sided MATERIAL` follows each triangle of that material with its *back*: the same triangle seen from behind, with the same texture coordinates and the opposite normals. Give it once for each material, with `''` for faces that have none. **Backs count against the budget,** and `levels` doesn't list them.
+- The exit code is 1 if the input can't be used, the model has no such material, or the budget is below the coarse model's triangles and backs, and 2 for a wrong command line or a file that can't be read or written. A pipe that closes early gives 141.
 
-A million triangles take about 25 seconds and 400 MB to pack, into 10 MB, and a second to export. Smooth and textured, they take 800 MB to pack, into 22 MB, and 5 seconds to export. Such a file is about a quarter of its OBJ's size. [FORMAT.md](FORMAT.md) describes the file, and [NOTES.md](NOTES.md) has the finer rules.
+A million triangles take about 25 seconds and 400 MB to pack, into 10 MB, and a second to export. Smooth and textured, they take 800 MB to pack, into 22 MB, and 5 seconds to export, or 8 seconds and 800 MB with a back for each. Such a file is about a quarter of its OBJ's size. [FORMAT.md](FORMAT.md) describes the file, and [NOTES.md](NOTES.md) has the finer rules.
 
 ## What's proved
 
-The proofs start at the model that `pack` has read from OBJ, go through the file's bytes, and stop at the model that `export` writes as OBJ. [src/guarantees.stet](src/guarantees.stet) states these, by the numbers of the rules in NOTES.md. They hold for every model, textured or not, every cut of its file that leaves level 0 whole, and every budget that level 0 fits. No such export is refused.
+The proofs start at the model that `pack` has read from OBJ, go through the file's bytes, and stop at the model that `export` writes as OBJ. [src/guarantees.stet](src/guarantees.stet) states these, by the numbers of the rules in NOTES.md. They hold for every model, textured or not, every cut of its file that leaves level 0 whole, and every budget that level 0 fits. No such export is refused. These are exports without `--two-sided`.
 
 1. The whole file, with no budget, gives exactly the original model.
 2. If a triangle has a corner on an open border or a material boundary, or a side between two such corners, every export has a triangle of the same material with that corner or side, in the same place. An open border is a side that no triangle runs back along. An export has no vertex where the original had none.
@@ -50,9 +55,13 @@ The proofs start at the model that `pack` has read from OBJ, go through the file
    - A triangle is textured just if it was. If it had area in the texture, it still has, and isn't mirrored. The arithmetic is exact.
    - A corner that had no normal has none. Any other has its vertex's normal, if all of the original's corners there had the same one, and otherwise its own.
 
+With `--two-sided`, rules 2, 3 and 8 hold for the model's own triangles, and any more of the refinements in whole levels would take them and their backs over the budget. That's for every cut that leaves level 0 whole, any of the model's materials, and every budget that level 0 fits with its backs. Such an export is refused only if a back needs a normal that can't be reversed.
+
 These hold for any input, however damaged:
 
-- An export never has more triangles than the budget, and its triangles name only vertices and materials that it has.
+- Each exported triangle of a named material is followed by its back, which has the same vertices and material and faces exactly the other way. Nothing else is added or changed (rule 9).
+- A back has its front's texture coordinate at each vertex, and a normal whose numbers are exactly minus its front's. It has none where its front has none (rule 10).
+- An export never has more triangles than the budget, counting its backs, and its triangles name only vertices and materials that it has.
 - A model is made only from a header and levels that match their checksums, and `levels` calls no other level ok.
 - One changed byte in a level always fails its checksum. So does one in the header, unless it moves the header's end. Other damage is only very likely to be caught, and a checksum doesn't stop a deliberate forgery.
 - No file can crash `export` or `levels`, or keep them working forever, and no OBJ text can crash `pack`. That leaves out running out of memory, the stack that exact arithmetic takes, the command line, and `pack`'s and `export`'s loading and saving of files.
@@ -63,8 +72,10 @@ These hold for any input, however damaged:
 
 ## What's only tested
 
-- That OBJ text is read and written correctly, and that the command line's budget and files are the ones used.
+- That OBJ text is read and written correctly, and that the command line's budget, materials and files are the ones used.
 - That a texture coordinate's text is read as the right numbers, from which its triangle's area is worked out.
+- That a normal's text is read as the right numbers, that its opposite is spelled as NOTES.md says, and that only a number of over 32 characters stops it from being reversed.
+- What `export` reports of its backs and bytes, when it warns of a cut, and the budgets that its refusals suggest.
 - That no new seam appears between two vertices that are each on a seam already.
 - That normals never stop a collapse, and that a texture stops none but those at seams and those that would smear it.
 - That a level carries no values that only later levels need, that a textured rock packs to under a third of its OBJ, and that a model with no values is packed as version 1.
