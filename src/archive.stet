@@ -141,6 +141,7 @@ pub fn Unpacked.backed_model(self) -> Model {
   claim if @backs == 0 { succeeds and result == @model() }
   claim if succeeds { result.is_valid() and result.triangles.size == @faces() }
   claim if succeeds { has_backs(result, @model(), @two_sided) }
+  claim if with_backs(@model(), @two_sided) returns _ { succeeds }
 
   fronts = @model()
   if @backs > 0 { return with_backs(fronts, @two_sided) }
