@@ -40,22 +40,24 @@ A million triangles take about 25 seconds and 400 MB to pack, into 10 MB, and a 
 
 ## What's proved
 
-The proofs start at the model that `pack` has read from OBJ, go through the file's bytes, and stop at the model that `export` writes as OBJ. [src/guarantees.stet](src/guarantees.stet) states these, by the numbers of the rules in NOTES.md. They hold for every model, textured or not, every cut of its file that leaves level 0 whole, and every budget that level 0 fits. No such export is refused. These are exports without `--two-sided`.
+The proofs start at the model that `pack` has read from OBJ, go through the file's bytes, and stop at the model that `export` writes as OBJ. They don't say how coarse a model gets, or how much it still looks like the original.
+
+Without `--two-sided`, an export of a packed file is never refused if level 0, the coarse model, arrived whole and fits the budget. These rules hold for every such export, of any model. They have the same numbers in NOTES.md and [src/guarantees.stet](src/guarantees.stet).
 
 1. The whole file, with no budget, gives exactly the original model.
-2. If a triangle has a corner on an open border or a material boundary, or a side between two such corners, every export has a triangle of the same material with that corner or side, in the same place. An open border is a side that no triangle runs back along. An export has no vertex where the original had none.
+2. If a triangle has a corner on an open border or a material boundary, or a side between two such corners, every export has a triangle of the same material with that corner or side, in the same place. An export has no vertex where the original had none. An open border is a side that no triangle runs back along, so a sheet whose faces were copied and reversed on the same vertices has none, and may lose corners of its outline.
 3. Each exported triangle stands for a different one of the original's, and has its material. It's in the same place, or else has area and has turned by less than a right angle. No single collapse turns one that far either. The arithmetic is exact for all coordinates.
 4. An export is within the budget, and has as many of the refinements in whole levels as fit.
-5. A cut file gives the same model as the whole file does, when that's limited to the triangles of the cut file's last whole level.
-6. A level's `total` bytes give exactly its `triangles`. A cut between the header and there gives fewer, or no model. Its `bytes` are what it adds to the total before it, and the last total is the file's size. This proof stops at the cells of the levels' rows.
+5. A cut file gives every level that arrived whole. Up to there, each budget gives the same model as it does from the whole file.
+6. In the table of `levels`, a level's `total` bytes give exactly its `triangles`. Any earlier cut after the header gives fewer, or no model. Its `bytes` are what it adds to the total before it, and the last total is the file's size.
 7. The whole file, with no budget, gives every corner exactly the text of its texture coordinate and its normal.
 8. In every export:
    - If a triangle of the original has a corner on a texture seam, or a side between two such corners, some triangle has that corner or side, with the same texture coordinates. No vertex is on a seam unless it was in the original.
-   - Each corner has a texture coordinate that the original has at that vertex. Where seams cut the model into parts, it comes from the triangle's own part.
+   - Each corner has a texture coordinate that the original has at that vertex. Where seams cut the model into parts, it comes from the triangle's own part. Where one part lies on both sides of a seam, as around a column, taking it from the right side is only tested.
    - A triangle is textured just if it was. If it had area in the texture, it still has, and isn't mirrored. The arithmetic is exact.
    - A corner that had no normal has none. Any other has its vertex's normal, if all of the original's corners there had the same one, and otherwise its own.
 
-With `--two-sided`, rules 2, 3 and 8 hold for the model's own triangles, and any more of the refinements in whole levels would take them and their backs over the budget. That's for every cut that leaves level 0 whole, any of the model's materials, and every budget that level 0 fits with its backs. Such an export is refused only if a back needs a normal that can't be reversed.
+With `--two-sided`, the materials have to be the model's, and level 0 has to arrive whole and fit the budget with its backs. The export is then refused only if a back needs a normal that can't be reversed. Rules 2, 3 and 8 hold for the model's own triangles, and rule 4 holds with the backs counted.
 
 These hold for any input, however damaged:
 
@@ -84,6 +86,6 @@ These hold for any input, however damaged:
 - That a collapse opens no new border, closes none, doesn't pinch the surface, and doesn't flatten a solid or turn it inside out.
 - That short edges go first, and that collapsing goes on for as long as it safely can, and then ends.
 - That packing stays quick when tens of thousands of triangles meet at one vertex.
-- That an output which is the input is refused, and that a failure or a power cut leaves the old output file or the new one.
+- That an output which is the input, by name or by `< FILE`, is refused, and that a failure or a power cut leaves the old output file or the new one.
 
-Only a solid's total volume is checked, so nothing stops separate parts of a surface from passing through each other, which can happen to thin walls at the very coarsest levels.
+A solid is a connected piece with no open border, and only its total volume is checked. So a rock with an open base can go flat at its smallest budget. And nothing stops parts of a surface from passing through each other, which can happen to a thin, curved wall that still has half of its triangles.
