@@ -117,6 +117,22 @@ test "mistakes in the command line" with scenarios {
   })
 }
 
+const rock = "v 0 0 0\nv 9 0 0\nv 0 9 0\nf 1 2 3\n"
+
+test "pack doesn't replace a model, and export doesn't replace a packed file" with scenarios {
+  with_tent(() => {
+    write_file("rock.obj", rock)
+    expect run_command("pack rock.obj tent.obj")
+      == says("\"tent.obj\" isn't a pmesh file, so pack won't replace it", 2)
+    expect read_file("tent.obj") == tent
+
+    packed = packed_tent()
+    expect run_command("export - tent.pmesh", input: packed[..60])
+      == says("\"tent.pmesh\" is a pmesh file, so export won't replace it", 2)
+    expect packed_tent() == packed
+  })
+}
+
 test "whatever fails, the output is the old file or the new one" with scenarios {
   with_tent(() => {
     write_file("out", "an earlier delivery")
