@@ -133,6 +133,34 @@ test "pack doesn't replace a model, and export doesn't replace a packed file" wi
   })
 }
 
+type Start = Int where 0 <= it <= 4
+
+test "whatever the output holds, it's replaced just if that can't lose a model" (
+  start: Start,
+  rest: List<u8>?,
+  is_packing: Bool,
+  is_piped: Bool,
+) with scenarios {
+  held = concat(["PMSH"[..start], rest else []])
+  is_packed = held.starts_with("PMSH")
+  with_tent(() => {
+    (command, from, input, made) = if is_packing {
+      ("pack", "tent.obj", copy tent.bytes, packed_tent())
+    } else {
+      ("export", "tent.pmesh", packed_tent(), copy tent.bytes)
+    }
+
+    write_file("delivery", held)
+    result = run_command("{command} {if is_piped { "-" } else { from }} delivery", input)
+    if held.is_empty() or is_packed == is_packing {
+      expect result.exit_code == 0 and read_file_bytes("delivery") == made
+    } else {
+      expect result.exit_code == 2 and result.stderr.contains("delivery")
+      expect read_file_bytes("delivery") == held
+    }
+  })
+}
+
 test "whatever fails, the output is the old file or the new one" with scenarios {
   with_tent(() => {
     write_file("out", "an earlier delivery")
