@@ -14,6 +14,7 @@
 8. In every export, texture seams are where I put them, with their coordinates on both sides, and no triangle takes a coordinate from across a seam, or is mirrored or flattened in the texture. A back shows the picture from behind, which doesn't count as mirroring it.
 9. Every exported triangle of a material that I name with `--two-sided` has exactly one back, which lies on it and faces the other way, and no other triangle gets one.
 10. A back has its front's texture coordinate at each vertex, and the opposite normal.
+11. `pack` never replaces anything but an empty or packed file, and `export` never replaces a packed file.
 
 ## Other rules
 - A full export has the original order of vertices, triangles and corners, and keeps unused vertices. The same model always packs to the same bytes.
@@ -46,4 +47,6 @@
 - "exported N of M triangles" leaves out the backs, and "added K back faces" follows whenever `--two-sided` is given. A budget that a refusal suggests includes them.
 - `levels` lists missing levels too. It exits with 1 for a damaged level, and with 0 for a file that's only cut short after its header.
 - A file with extra bytes after its last level is refused.
-- An existing output is replaced, unless it's the input, given by any name or by `< FILE`. A file that the shell has opened for writing, as by `>>` or `<>`, or has partly read, isn't recognized.
+- An output that's the input, given by any name or by `< FILE`, is refused as that. An input that the shell has opened for writing, as by `<>`, or has partly read, isn't recognized.
+- Next, what the output holds is checked, before the input is judged and again just before saving. So swapped files give exit 2. A link is judged by the file that it leads to.
+- `/dev/stdout`, `/dev/stderr`, their names in `/dev/fd` and `/proc/self/fd`, and a link straight to one of those are streams, even if the shell has sent them to a file.

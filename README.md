@@ -34,7 +34,11 @@ Build it with `stet build -o tmp/pmesh`. Then:
 - A level's `total` is how many of the file's first bytes it takes to export that level.
 - Without `--budget`, an export has all that the file holds. `-` is standard input or output.
 - `--two-sided MATERIAL` follows each triangle of that material with its *back*: the same triangle seen from behind, with the same texture coordinates and the opposite normals. Give it once for each material, with `''` for faces that have none. **Backs count against the budget,** and `levels` doesn't list them.
-- The exit code is 1 if the input can't be used, the model has no such material, or the budget is below the coarse model's triangles and backs, and 2 for a wrong command line or a file that can't be read or written. A pipe that closes early gives 141.
+- The exit code is 1 if the input can't be used, the model has no such material, or the budget is below the coarse model's triangles and backs, and 2 for a wrong command line or a file that can't be read, written or replaced. A pipe that closes early gives 141.
+- `pack` replaces a file only if it's empty or begins with `PMSH`, as a packed one does, and `export` only if it doesn't begin with `PMSH`. Neither replaces its input, or a file that it can't read. **Still unprotected are:**
+  - an OBJ, or any other file that isn't packed, from `export`, and another model's packed file from `pack`
+  - a file that the shell opens, by `>` or `>>`, and pipes and devices
+  - a file that another program saves in the moment while `pmesh` is writing its own
 
 A million triangles take about 25 seconds and 400 MB to pack, into 10 MB, and a second to export. Smooth and textured, they take 800 MB to pack, into 22 MB, and 5 seconds to export, or 8 seconds and 800 MB with a back for each. Such a file is about a quarter of its OBJ's size. [FORMAT.md](FORMAT.md) describes the file, and [NOTES.md](NOTES.md) has the finer rules.
 
@@ -68,6 +72,8 @@ These hold for any input, however damaged:
 - One changed byte in a level always fails its checksum. So does one in the header, unless it moves the header's end. Other damage is only very likely to be caught, and a checksum doesn't stop a deliberate forgery.
 - No file can crash `export` or `levels`, or keep them working forever, and no OBJ text can crash `pack`. That leaves out running out of memory, the stack that exact arithmetic takes, the command line, and `pack`'s and `export`'s loading and saving of files.
 
+No file is written in any way but one, which comes only after the check of what the output holds has passed. That the check tells the right files apart is only tested (rule 11).
+
 ## What's checked on every run
 
 `pack` unpacks the file that it has made, and saves it only if that gives exactly the model that it read. This check is proved to pass, and stays as a last defense.
@@ -86,6 +92,6 @@ These hold for any input, however damaged:
 - That a collapse opens no new border, closes none, doesn't pinch the surface, and doesn't flatten a solid or turn it inside out.
 - That short edges go first, and that collapsing goes on for as long as it safely can, and then ends.
 - That packing stays quick when tens of thousands of triangles meet at one vertex.
-- That an output which is the input, by name or by `< FILE`, is refused, and that a failure or a power cut leaves the old output file or the new one.
+- That an output which is the input, by name or by `< FILE`, is refused, as is one that holds the wrong kind of file or can't be read, and that a failure or a power cut leaves the old output file or the new one.
 
 A solid is a connected piece with no open border, and only its total volume is checked. So a rock with an open base can go flat at its smallest budget. And nothing stops parts of a surface from passing through each other, which can happen to a thin, curved wall that still has half of its triangles.

@@ -6,7 +6,7 @@ import cursor { Cursor }
 import leb128
 import ./fields { Version, put_count, read_count }
 
-const magic = "PMSH"
+pub const magic = "PMSH"
 
 // A level's contents, and how many triangles the model has once they're applied.
 pub data Body { triangles: Size, bytes: List<u8> }

@@ -1,9 +1,10 @@
 // The pmesh command: its arguments, files, messages and exit codes.
 import cli
+import file_details
 import io
 import system
 import ./archive { Damage, NoModel, Unpacked, no_budget }
-import ./container { Container }
+import ./container { Container, magic }
 import ./model { Name }
 import ./obj
 import ./packing { is_packing_of }
@@ -34,6 +35,18 @@ Client is cli.Cli {
 // The input was read, but can't be used.
 data Refusal { message: Text }
 data OutputIsInput {}
+data OutputIsProtected { path: Path, writing: Format }
+
+// What a command writes, and why it would refuse to replace a file.
+table Format | objection: LogLine {
+  pmesh      | "isn't a pmesh file, so pack won't replace it"
+  obj        | "is a pmesh file, so export won't replace it"
+}
+
+// No file is written unless it has passed the check, and there's no other way to write one.
+claim before io.save_or_print(out, _) { last check_output(to: out) returned _ }
+
+claim never uses files except [files.read, io.save_or_print]
 
 fn main() -> u8 {
   command = cli.read<Command>("pmesh") catch e { return cli.report(e) }
@@ -41,6 +54,7 @@ fn main() -> u8 {
     return match failure {
       Refusal(refusal) => io.report(1, "pmesh: {system.unquoted_line(refusal.message)}")
       OutputIsInput(_) => io.report(2, "pmesh: the output would overwrite the input")
+      OutputIsProtected(e) => io.report(2, "pmesh: {e.path} {e.writing.objection}")
       io.Error(e) => io.report(2, "pmesh: {e}")
     }
   }
@@ -51,10 +65,15 @@ fn main() -> u8 {
 fn run(command: Command) {
   match command {
     :pack(model, out, keep) =>
-      convert(model.path(), out.path(), bytes => pack(bytes, keep.shape_only))
+      convert(model.path(), out.path(), :pmesh, bytes => pack(bytes, keep.shape_only))
     :export(file, out, client) => {
       names = client.two_sided.map(name => system.raw_name_bytes(name))
-      convert(file.path(), out.path(), bytes => export(bytes, client.budget else no_budget, names))
+      convert(
+        file.path(),
+        out.path(),
+        :obj,
+        bytes => export(bytes, client.budget else no_budget, names),
+      )
     }
     :levels(file) => print_levels(file.path())
   }
@@ -64,8 +83,18 @@ fn run(command: Command) {
 data Converted { bytes: List<u8>, messages: List<Text> }
 
 // A path of none means standard input or output.
-fn convert(from: Path?, to: Path?, conversion: fn([u8]) -> Converted fails Refusal) {
-  converted = conversion(read_input(from, to))
+fn convert(
+  from: Path?,
+  to: Path?,
+  writing: Format,
+  conversion: fn([u8]) -> Converted fails Refusal,
+) {
+  input = read_input(from, to)
+  check_output(to, writing)
+  converted = conversion(input)
+
+  // A large model takes long enough for someone to have saved a file there meanwhile.
+  check_output(to, writing)
   io.save_or_print(to, add => add(converted.bytes))
   for message in converted.messages { Log.line("pmesh: {system.unquoted_line(message)}") }
 }
@@ -82,6 +111,33 @@ fn read_input(from: Path?, to: Path?) -> List<u8> {
   }
 
   io.reader_or_stdin(from).read_all()
+}
+
+// Fails if the output is a file that mustn't be replaced, or that can't be read to find out.
+fn check_output(to: Path?, writing: Format) {
+  output = to else return
+  if io.stat(output)?.kind != :file or is_standard_stream(output) { return }
+
+  var start = List.filled(magic.size, u8(0))
+  size = io.open(output).read_at(0, edit start)
+  is_packed = start[..size] == magic.bytes
+  may_replace = match writing {
+    :pmesh => is_packed or size == 0
+    :obj => not is_packed
+  }
+
+  if not may_replace { fail OutputIsProtected { path: output, writing } }
+}
+
+const standard_streams = [
+  "/dev/stdout", "/dev/stderr", "/dev/fd/1", "/dev/fd/2", "/proc/self/fd/1", "/proc/self/fd/2",
+]
+
+// These, and links to them, are written as streams even if the shell has sent them to a file.
+fn is_standard_stream(path: Path) -> Bool {
+  if standard_streams.has(path.display()) { return true }
+  file_details.metadata(path, follow: false)?.kind == :link
+    and standard_streams.has(file_details.link_target(path).utf8_lossy())
 }
 
 fn pack(text: [u8], is_shape_only: Bool = false) -> Converted {

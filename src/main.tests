@@ -3,6 +3,7 @@ import server/scenarios {
   CommandResult, check_all_or_nothing, check_concurrent, read_file, read_file_bytes, run_command,
   write_file,
 }
+import system { FakeDisk }
 import ./model { Point }
 import ./shapes { ground, painted, torus }
 
@@ -111,7 +112,7 @@ test "mistakes in the command line" with scenarios {
     expect run_command("pack x out") == says("\"x\": no such file or folder", 2)
     expect run_command("pack tent.obj ./tent.obj")
       == says("the output would overwrite the input", 2)
-    expect run_command("export tent.obj tent.pmesh") == says("this isn't a pmesh file", 1)
+    expect run_command("export tent.obj out") == says("this isn't a pmesh file", 1)
     expect run_command("export tent.pmesh out --budget -1").exit_code == 2
     expect read_file("tent.obj") == tent
   })
@@ -123,12 +124,12 @@ test "pack doesn't replace a model, and export doesn't replace a packed file" wi
   with_tent(() => {
     write_file("rock.obj", rock)
     expect run_command("pack rock.obj tent.obj")
-      == says("\"tent.obj\" isn't a pmesh file, so pack won't replace it", 2)
+      == says("tent.obj isn't a pmesh file, so pack won't replace it", 2)
     expect read_file("tent.obj") == tent
 
     packed = packed_tent()
     expect run_command("export - tent.pmesh", input: packed[..60])
-      == says("\"tent.pmesh\" is a pmesh file, so export won't replace it", 2)
+      == says("tent.pmesh is a pmesh file, so export won't replace it", 2)
     expect packed_tent() == packed
   })
 }
@@ -161,9 +162,43 @@ test "whatever the output holds, it's replaced just if that can't lose a model" 
   })
 }
 
+test "with its files swapped, a command refuses the output before it judges the input"
+    with scenarios {
+  with_tent(() => {
+    expect run_command(each("pack tent.pmesh tent.obj", "export tent.obj tent.pmesh")).exit_code
+      == 2
+  })
+}
+
+test "an output that can't be read is left alone"
+    with Fs, Disk, FileInfo, FileControl = FakeDisk.new() {
+  held = each("", "PMSH", "notes")
+  io.save("tent.obj", tent)
+  io.save("out", held)
+  file_details.chmod("out", 0o200)
+  expect convert("tent.obj", "out", each(Format.all), bytes => pack(bytes)) fails io.Error {
+    path: "out",
+    reason: :denied,
+    ..,
+  }
+
+  expect Fs.files["out"] == held.bytes
+}
+
+test "a model that's saved there during a pack isn't replaced"
+    with Fs, Disk, FileInfo, FileControl = FakeDisk.new() {
+  io.save("tent.obj", tent)
+  expect convert("tent.obj", "out", :pmesh, bytes => {
+    Fs.files["out"] = copy rock.bytes
+    pack(bytes)
+  }) fails OutputIsProtected { .. }
+
+  expect io.read("out") == rock.bytes
+}
+
 test "whatever fails, the output is the old file or the new one" with scenarios {
   with_tent(() => {
-    write_file("out", "an earlier delivery")
+    write_file("out", "PMSH, an earlier delivery")
     check_all_or_nothing("pack tent.obj out")
   })
 }

@@ -29,7 +29,7 @@ test "$(grep -c '^f' coarse.obj)" = 1
 expect_exit 1 "$PROGRAM" export tent.pmesh none.obj --budget 0
 test ! -e none.obj
 
-# However a command reaches its input and its output, it refuses just when they're one file.
+# However a command reaches its input and its output, it sees just when they're one file.
 expect_input_kept() {
   command=$1 original=$2 converted=$3
   cp "$original" input
@@ -42,7 +42,13 @@ expect_input_kept() {
       cmp input "$original"
     done
 
+    # A copy of the input is refused only for what it holds.
     cp input twin
+    expect_exit 2 "$PROGRAM" "$command" "$from" twin < input
+    expect_text err "so $command won't replace it"
+    cmp twin "$original"
+
+    head -c 9 "$converted" > twin
     expect_exit 0 "$PROGRAM" "$command" "$from" twin < input
     cmp twin "$converted"
   done
@@ -50,6 +56,33 @@ expect_input_kept() {
 
 expect_input_kept pack tent.obj tent.pmesh
 expect_input_kept export tent.pmesh tent.obj
+
+# A link doesn't hide what a file holds, and nor does sending standard output there.
+cp tent.obj kept.obj
+ln -s kept.obj link
+expect_exit 2 "$PROGRAM" pack tent.obj link
+expect_text err "link isn't a pmesh file"
+expect_exit 2 sh -c '"$PROGRAM" pack tent.obj kept.obj >> kept.obj'
+expect_exit 2 sh -c '"$PROGRAM" pack tent.obj link 1< kept.obj'
+cmp kept.obj tent.obj
+
+# Streams, pipes and devices are written without a look at what they hold.
+ln -s /dev/stdout stream
+for to in - /dev/stdout /dev/fd/1 stream; do
+  cp tent.obj both
+  "$PROGRAM" pack tent.obj "$to" >> both
+  cat tent.obj tent.pmesh | cmp - both
+  "$PROGRAM" pack tent.obj "$to" | cmp - tent.pmesh
+done
+
+echo earlier > log
+"$PROGRAM" pack tent.obj /dev/stderr 2>> log
+expect_text log earlier
+expect_exit 0 "$PROGRAM" pack tent.obj /dev/null
+mkfifo pipe
+timeout 60 cmp pipe tent.pmesh &
+expect_exit 0 "$PROGRAM" pack tent.obj pipe
+wait $!
 
 # A material's name needn't be UTF-8.
 ivy=$(printf 'h\351dera')
