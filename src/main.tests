@@ -325,6 +325,20 @@ test "seams and smears stop collapses, unless only the shape is packed" with sce
   })
 }
 
+const slab_corners = "v 0 0 0\nv 2000 0 0\nv 2000 1000 0\nv 0 1000 0\n"
+  + "v 0 0 20\nv 2000 0 20\nv 2000 1000 20\nv 0 1000 20\n"
+
+const slab_sides = "f 1 3 2\nf 1 4 3\nf 1 2 6\nf 1 6 5\nf 2 3 7\nf 2 7 6\nf 3 4 8\nf 3 8 7\n"
+  + "f 4 1 5\nf 4 5 8\nf 5 7 8\n"
+
+test "a thin slab loses the vertex in its top before any corner" with scenarios {
+  slab = "{slab_corners}v 1300 300 20\n{slab_sides}f 5 6 9\nf 6 7 9\nf 7 5 9\n"
+  scenarios.run(main, autostart: false, files: [("slab.obj", slab), ("slab.pmesh", "")], () => {
+    expect run_command("pack slab.obj slab.pmesh").stderr.contains("to 14 triangles")
+    expect printed_by("export slab.pmesh - --budget 12") == "{slab_corners}{slab_sides}f 7 5 6\n"
+  })
+}
+
 const gate_points = "v 0 0 0\nv 10 0 0\nv 10 20 0\nv 0 20 0\nv 0 0 5\n"
 
 const gate_lists =

@@ -62,6 +62,33 @@ pub fn slate(cells: Size, roughness: Size, thickness: Size, seed: u64 = 1) -> Mo
   model
 }
 
+// A closed stone box, cut into cells at these coordinates along each axis.
+pub fn block(cuts: [List<Int>; 3], seed: u64 = 1) -> Model {
+  var rng = random.new(seed), ids = Map<Point, VertexId>(), triangles = List<Triangle>()
+  for axis in 0..3 {
+    (across, up) = ((axis + 1) % 3, (axis + 2) % 3)
+    for is_far in [false, true] {
+      for i in 1..cuts[across].size {
+        for j in 1..cuts[up].size {
+          var quad = [VertexId(0); 4]
+          for corner, (column, row) in [(i - 1, j - 1), (i, j - 1), (i, j), (i - 1, j)] {
+            var at = [0; 3]
+            at[axis] = cuts[axis][if is_far { cuts[axis].size - 1 } else { 0 }]
+            at[across] = cuts[across][column]
+            at[up] = cuts[up][row]
+            quad[corner] = ids.get_or_insert(Point { x: at[0], y: at[1], z: at[2] }, ids.size)
+          }
+
+          if not is_far { quad.reverse() }
+          add_quad(edit triangles, quad, 0, edit rng)
+        }
+      }
+    }
+  }
+
+  Model { palette: stone_and_moss(), vertices: ids.keys(), triangles }
+}
+
 // A closed stone ring, with `cells` cells each way around.
 pub fn torus(cells: Size, roughness: Size, seed: u64 = 1) -> Model {
   var rng = random.new(seed), vertices = List<Point>(), triangles = List<Triangle>()

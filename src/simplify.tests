@@ -1,5 +1,6 @@
+import arrays
 import ./obj
-import ./shapes { Scrap, ground, lens, painted, roof, slate, stone_and_moss, torus }
+import ./shapes { Scrap, block, ground, lens, painted, roof, slate, stone_and_moss, torus }
 
 // These helpers follow the spec's words, and share nothing with the code that they check.
 fn front(model: Model, triangle: Triangle) -> [Int; 3] {
@@ -194,6 +195,25 @@ test "a solid keeps its corners while a flat face has a vertex to spare" {
 // Six times what the triangles enclose, which is negative if they face inward.
 fn volume(model: Model, triangles: [Triangle]) -> Int {
   triangles.sum(t => front(model, t)[2] * t.corners().sum(vertex => model.vertices[vertex].z))
+}
+
+fn every_thousand(length: Size) -> List<Int> { List.filled_by(length / 1000 + 1, at => 1000 * at) }
+
+test "a thin wall or beam comes down to its exact box" {
+  (cuts, count) = each(
+    ([every_thousand(100_000), every_thousand(3000), [0, 300]], 1612),
+    ([every_thousand(30_000), [0, 200], [0, 200]], 244),
+    ([every_thousand(2000), [0, 1000], [0, 20]], 20),
+  )
+  model = block(cuts, u64(each(0..4)))
+  expect model.triangles.size == count
+
+  Progression { coarse, splits, .. } = simplify(model)
+  var mesh = copy coarse
+  for split in splits[..(12 - coarse.triangles.size) / 2] { expect mesh.refine(split) }
+  expect volume(model, mesh.triangles.values()) == volume(model, model.triangles)
+  expect Set.of(mesh.vertices.values())
+    == Set.of(block(arrays.map(cuts, along => [0, along[along.size - 1]])).vertices)
 }
 
 test "a low pyramid isn't flattened" {
