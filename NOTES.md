@@ -15,10 +15,12 @@
 9. Every exported triangle of a material that I name with `--two-sided` has exactly one back, which lies on it and faces the other way, and no other triangle gets one.
 10. A back has its front's texture coordinate at each vertex, and the opposite normal.
 11. `pack` never replaces anything but an empty or packed file, and `export` never replaces a packed file.
+12. No collapse moves the surface while one that leaves it in place is allowed.
 
 ## Other rules
 - A full export has the original order of vertices, triangles and corners, and keeps unused vertices. The same model always packs to the same bytes.
-- The shortest edge is collapsed first, into one of its ends. A collapse that would dent the shape waits behind longer edges, so walls keep their corners.
+- An edge is collapsed into one of its ends. Collapses that leave the surface in place go first, by the shortest edge. The others go by the shortest edge too, but one waits behind longer edges if its dent is large. Lengths are compared to about 15 digits.
+- A collapse leaves the surface in place if its vertex is on a flat face, slides along a straight crease, or is in the same place as the edge's other end. That's judged exactly, and by the shape alone. A fold where a sheet doubles back on itself is a crease.
 - Simplifying goes as far as the rules allow, often to 4 triangles, even if that leaves a sliver.
 - A flip is a turn of a right angle or more, either in one collapse or from the triangle's original facing.
 - Triangles are joined only where they name the same vertex. Vertices that merely share a position make an open border, so a model that's never been welded has just one level.

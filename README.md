@@ -31,6 +31,7 @@ Build it with `stet build -o tmp/pmesh`. Then:
 
 - Models are Wavefront OBJ, with triangles and whole-number coordinates of up to 64 bits. Materials, texture coordinates and normals are kept, at every budget and in cut files. Colors, groups and smoothing groups are left out, with a warning.
 - Texture seams stay in every export, so they limit how coarse a model can get. For a budget below that, `pack --shape-only` leaves out texture coordinates and normals too.
+- Vertices that add nothing to the shape go first, so a wall with flat faces comes down to its exact box before it loses a corner. **That takes faces that are exactly flat.** A vertex that's off its face by any amount, as when a wall was turned and its coordinates were rounded, has to wait its turn with the corners. So a thin wall that's only nearly flat can still lose corners and volume early.
 - A level's `total` is how many of the file's first bytes it takes to export that level.
 - Without `--budget`, an export has all that the file holds. `-` is standard input or output.
 - `--two-sided MATERIAL` follows each triangle of that material with its *back*: the same triangle seen from behind, with the same texture coordinates and the opposite normals. Give it once for each material, with `''` for faces that have none. **Backs count against the budget,** and `levels` doesn't list them.
@@ -90,7 +91,7 @@ No file is written in any way but one, which comes only after the check of what 
 - That the bytes are laid out as FORMAT.md says, and that a file cut inside its header is refused.
 - The printing of the table of levels, and its row for the header.
 - That a collapse opens no new border, closes none, doesn't pinch the surface, and doesn't flatten a solid or turn it inside out.
-- That short edges go first, and that collapsing goes on for as long as it safely can, and then ends.
+- That collapses which leave the surface in place go before all others (rule 12), that short edges go first, and that collapsing goes on for as long as it safely can, and then ends.
 - That packing stays quick when tens of thousands of triangles meet at one vertex.
 - That an output which is the input, by name or by `< FILE`, is refused, as is one that holds the wrong kind of file or can't be read, and that a failure or a power cut leaves the old output file or the new one.
 

@@ -1,6 +1,10 @@
 // The edges that are waiting to be collapsed, shortest first.
+//
+// An edge that may collapse with the surface in place is also *offered*: it gets an extra turn,
+// just for such a collapse, in a second line that goes first.
 import splitmix
 import ./geometry { distance }
+import ./mesh { Mesh }
 import ./model { Point, VertexId }
 
 pub data Edge { low: VertexId, high: VertexId }
@@ -14,7 +18,7 @@ pub fn Edge.between(one: VertexId, other: VertexId) -> Edge {
 fn Edge.scrambled(self) -> u64 { splitmix.mix(splitmix.mix(u64(@low)) ^ u64(@high)) }
 
 // An edge's turn is its length, unless it has been postponed.
-pub data Entry { edge: Edge, turn: F64 }
+pub data Entry { edge: Edge, turn: F64, is_offer: Bool = false }
 
 fn comes_first(one: Entry, other: Entry) -> Bool {
   if one.turn == other.turn { return one.edge.scrambled() < other.edge.scrambled() }
@@ -24,6 +28,8 @@ fn comes_first(one: Entry, other: Entry) -> Bool {
 pub type EdgeQueue {
   pub readonly vertices: [Point],
   ready: Heap<Entry> = Heap(),
+  offers: Heap<Entry> = Heap(),
+  offered: Set<Edge> = Set(),
   parked: Set<Edge> = Set(),
   parked_at: Map<VertexId, Set<Edge>> = Map(),  // may still have edges woken from their other end
   collapses_at_last_retry: Size = 0,
@@ -39,7 +45,27 @@ pub fn EdgeQueue.push(edit self, edge: Edge) {
   )
 }
 
-pub fn EdgeQueue.pop(edit self) -> Entry? { @ready.pop(comes_first) }
+pub fn EdgeQueue.offer(edit self, edge: Edge) {
+  if not @offered.add(edge) { return }
+  turn = distance(@vertices[edge.low], @vertices[edge.high])
+  @offers.push(Entry { edge, turn, is_offer: true }, comes_first)
+}
+
+pub fn EdgeQueue.pop(edit self) -> Entry? {
+  entry = @offers.pop(comes_first) else return @ready.pop(comes_first)
+  @offered.swap_remove(entry.edge)
+  entry
+}
+
+// Drops the edges that collapses have removed, once they far outnumber the mesh's triangles. That's
+// much quicker than letting each have its turn.
+pub fn EdgeQueue.sweep(edit self, mesh: Mesh) {
+  if @ready.size / 4 <= mesh.triangles.size { return }
+  @ready.retain(
+    entry => mesh.vertices.has(entry.edge.low) and mesh.vertices.has(entry.edge.high),
+    comes_first,
+  )
+}
 
 // A collapse that adds to a solid's volume can free an edge that's parked far away. So when the
 // line runs out, every parked edge gets another turn, if the count of `collapses` has changed since
@@ -48,7 +74,7 @@ pub fn EdgeQueue.pop_or_retry(edit self, collapses: Size) -> Entry? {
   claim never panics
   claim @vertices == old @vertices
 
-  if @ready.is_empty() and collapses != @collapses_at_last_retry {
+  if @offers.is_empty() and @ready.is_empty() and collapses != @collapses_at_last_retry {
     @collapses_at_last_retry = collapses
     for vertex in @parked_at.keys() { @wake(vertex) }
   }
@@ -98,6 +124,15 @@ test "short edges come first, a parked edge comes back once, and a postponed one
   expect queue.pop() == Entry { edge: Edge { low: 0, high: 1 }, turn: 10.0 }
   expect queue.pop() == Entry { edge: Edge { low: 1, high: 2 }, turn: 12.0 }
   expect queue.pop() is none
+}
+
+test "offers come first, shortest first and once each, and their edges keep their own turns" {
+  vertices = [0, 1, 20, 30].map(x => Point { x, y: 0, z: 0 })
+  var queue = EdgeQueue(vertices), turns = List<(F64, Bool)>()
+  for vertex in 0..3 { queue.push(Edge.between(vertex, vertex + 1)) }
+  for vertex in [1, 2, 1] { queue.offer(Edge.between(vertex, vertex + 1)) }
+  while queue.pop() is some(entry) { turns.push((entry.turn, entry.is_offer)) }
+  expect turns == [(10.0, true), (19.0, true), (1.0, false), (10.0, false), (19.0, false)]
 }
 
 test "when the line runs out, a parked edge is retried only if there's been a collapse" {

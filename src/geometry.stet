@@ -51,6 +51,20 @@ pub fn pyramid_volume(base: Face, tip: Point) -> Integer {
   big_normal(base).dot(big_side(tip, base.a))
 }
 
+// Whether the corners are all on one line.
+pub fn is_line(face: Face) -> Bool {
+  claim result == not has_area(face)
+
+  if small_normal(face) is some(n) { return n == SmallNormal { x: 0, y: 0, z: 0 } }
+  n = big_normal(face)
+  n.x.is_zero() and n.y.is_zero() and n.z.is_zero()
+}
+
+// Whether the next face around corner `a`, which ends at `tip`, goes on in this one's plane.
+pub fn is_flush(face: Face, tip: Point) -> Bool {
+  pyramid_volume(face, tip).is_zero() and face_same_way(face, Face { a: face.a, b: face.c, c: tip })
+}
+
 // Sides up to this long have normals whose dot product fits in an i128.
 const max_short = 1 << 30
 
@@ -102,11 +116,17 @@ fn BigVector.dot(self, other: BigVector) -> Integer {
   @x.mul(other.x).add(@y.mul(other.y)).add(@z.mul(other.z))
 }
 
-// The estimates below only put collapses in order, so rounding can't make a model wrong.
+// The estimates below only choose which collapses to try first, so rounding can't make a model
+// wrong.
 data Estimate { x: F64, y: F64, z: F64 }
 
-fn side(from: Point, to: Point) -> Estimate {
-  Estimate { x: F64(i128(to.x) - from.x), y: F64(i128(to.y) - from.y), z: F64(i128(to.z) - from.z) }
+inline fn side(from: Point, to: Point) -> Estimate {
+  Estimate { x: gap(from.x, to.x), y: gap(from.y, to.y), z: gap(from.z, to.z) }
+}
+
+// An Int converts much faster than an i128, and to the same float.
+fn gap(from: Int, to: Int) -> F64 {
+  if to.checked_sub(from) is some(near) { F64(near) } else { F64(i128(to) - from) }
 }
 
 pub fn distance(from: Point, to: Point) -> F64 {
@@ -120,4 +140,31 @@ pub fn swept_volume(face: Face, target: Point) -> F64 {
   (
     w.x * (u.y * v.z - u.z * v.y) + w.y * (u.z * v.x - u.x * v.z) + w.z * (u.x * v.y - u.y * v.x)
   ).abs()
+}
+
+// A face's plane, with a margin for the rounding in each part of its normal.
+pub type RoughPlane { origin: Point, normal: Estimate, margin: Estimate }
+
+// Returns none if the face has no area, or too little to tell.
+pub fn RoughPlane.of(face: Face) -> RoughPlane? {
+  (u, v) = (side(face.a, face.b), side(face.a, face.c))
+  (x, y, z) =
+    (minus(u.y * v.z, u.z * v.y), minus(u.z * v.x, u.x * v.z), minus(u.x * v.y, u.y * v.x))
+  if x.0 == 0.0 and y.0 == 0.0 and z.0 == 0.0 { return none }
+  RoughPlane {
+    origin: face.a,
+    normal: Estimate { x: x.0, y: y.0, z: z.0 },
+    margin: Estimate { x: x.1, y: y.1, z: z.1 },
+  }
+}
+
+// Returns a difference and its margin. A term of `may_have` is rounded eight times on its way, each
+// by 1.2e-16 of it at most.
+fn minus(left: F64, right: F64) -> (F64, F64) { (left - right, 2e-15 * (left.abs() + right.abs())) }
+
+// This is true of every point that's exactly in the plane.
+pub fn RoughPlane.may_have(self, point: Point) -> Bool {
+  w = side(@origin, point)
+  (@normal.x * w.x + @normal.y * w.y + @normal.z * w.z).abs()
+    <= @margin.x * w.x.abs() + @margin.y * w.y.abs() + @margin.z * w.z.abs()
 }

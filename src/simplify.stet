@@ -5,6 +5,7 @@ import ./arrivals { SmoothNormals, are_smooth_normals, arrivals_for, smooth_norm
 import ./edge_queue { Edge, EdgeQueue, Entry }
 import ./fans { Fans, Plan, has_one_material, is_clean }
 import ./geometry { Face, face_same_way, swept_volume }
+import ./in_place { Obstacles, stays_in_place }
 import ./mesh { Mesh, Split, describes, is_collapse, is_step }
 import ./model { MaterialId, Model, Point, Triangle, TriangleId, VertexId }
 import ./rules {
@@ -104,6 +105,8 @@ pub fn simplify(model: Model) -> Progression {
   smooth = smooth_normals(model)
   var mesh = Mesh.of(model), fans = Fans.of(model), queue = inner_edges(model)
   var solids = Solids.of(model, mesh, fans), splits = List<Split>()
+  var obstacles = Obstacles(pinned)
+  for vertex in 0..model.vertices.size { obstacles.survey(edit queue, mesh, fans, vertex) }
   spec var stages: List<Mesh> = [mesh]
   proof whole_keeps_rules(mesh, model)
   proof whole_keeps_skin(mesh, model)
@@ -122,11 +125,14 @@ pub fn simplify(model: Model) -> Progression {
 
     if not mesh.vertices.has(entry.edge.low) or not mesh.vertices.has(entry.edge.high) { continue }
     match collapse_edge(edit mesh, edit solids, fans, model, pinned, smooth, entry) {
+      :skipped if entry.is_offer => obstacles.decline(entry.edge)
       :skipped => queue.park(entry.edge)
       :postponed(turn) => queue.postpone(entry.edge, turn)
       :collapsed(plan) => {
         fans.apply(plan, proof_only(stages[0]))
         queue_changed_edges(edit queue, fans, plan, proof_only(mesh))
+        queue.sweep(mesh)
+        obstacles.review(edit queue, mesh, fans, plan)
         prove every vertex: VertexId {
           if not pinned.has(vertex) { has_one_material(mesh, vertex) }
         } by {
@@ -213,8 +219,9 @@ fn collapse_edge(
   for (turn, move) in moves {
     invariant identical(mesh, old mesh)
 
-    if turn > entry.turn { return :postponed(turn) }
+    if not entry.is_offer and turn > entry.turn { return :postponed(turn) }
     var plan = fans.plan(mesh, move.vertex, move.parent) else continue
+    if entry.is_offer and not stays_in_place(original.vertices, plan) { continue }
     gain = volume_gained(mesh, plan.split)
     if solids.is_spoiled_by(move.vertex, gain) { continue }
 

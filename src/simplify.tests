@@ -285,7 +285,7 @@ fn expect_in_place_first(model: Model, scale: Int = 1) {
   }
 }
 
-type Kind = block | ground | slate | doubled_sheet
+type Kind = block | ground | slate | doubled_sheet | flat_star
 type Few = Int where 0 <= it <= 2
 
 test "no collapse moves the surface while one that leaves it in place is allowed" (
@@ -304,6 +304,7 @@ test "no collapse moves the surface while one that leaves it in place is allowed
     :ground => ground(5, roughness, moss_from: 4, seed)
     :slate => slate(4, roughness, 1, seed)
     :doubled_sheet => slate(3, 0, 0, seed)
+    :flat_star => lens(13 + gaps[0] % 20, 0, -500, 30_000 * roughness, seed)
   }
 
   count = model.vertices.size
@@ -319,7 +320,11 @@ test "no collapse moves the surface while one that leaves it in place is allowed
     model = painted(model, id => Int(id < first), _ => :unshaded)
   }
 
-  expect_in_place_first(model, if is_huge { 1_234_567_890_123_457 } else { 1 })
+  expect_in_place_first(model, if is_huge { 12_345_678_901_237 } else { 1 })
+}
+
+test "a flat hub goes as soon as it has 256 triangles and somewhere to go" {
+  expect_in_place_first(lens(258, 0, -500, each(0, 300)))
 }
 
 test "a low pyramid isn't flattened" {

@@ -1,0 +1,163 @@
+// Finds the collapses that leave the surface exactly where it is.
+import ./edge_queue { Edge, EdgeQueue }
+import ./fans { Fans, Plan }
+import ./geometry { Face, RoughPlane, face_same_way, is_flush, is_line }
+import ./mesh { Mesh, Split }
+import ./model { Point, Triangle, TriangleId, VertexId }
+
+// The surface stays just if each crease at the vertex that goes is on the line that it moves along.
+// Sweeping no volume isn't enough, as a sheet that's folded flat could lose a corner that way.
+pub fn stays_in_place(points: [Point], plan: Plan) -> Bool {
+  proved require every vertex in plan.rim + [plan.split.vertex, plan.split.parent] {
+    vertex < points.size
+  }
+
+  claim never panics except ["deep recursion"]
+
+  (vertex, parent) = (points[plan.split.vertex], points[plan.split.parent])
+  var before = parent
+  for at, id in plan.rim {
+    (neighbor, after) = (points[id], points[plan.rim.get(at + 1) else plan.split.parent])
+    is_crease = not is_flush(Face { a: vertex, b: before, c: neighbor }, after)
+    if is_crease and not is_line(Face { a: vertex, b: parent, c: neighbor }) { return false }
+    before = neighbor
+  }
+
+  true
+}
+
+// Why a vertex can't go to `parent` in place. That holds until the triangle changes, or if there's
+// none to blame, until any of the vertex's triangles does.
+data Obstacle { parent: VertexId, triangle: TriangleId? }
+
+// Each way for a vertex to go is either on offer in the queue, or has an obstacle here. Only a
+// change to the vertex's own triangles can lift one, so no collapse in place is missed.
+pub type Obstacles {
+  pinned: read Set<VertexId>,
+  by_vertex: Map<VertexId, List<Obstacle>> = Map(),  // leaves out hubs and pinned vertices
+}
+
+pub fn Obstacles.new(pinned: Set<VertexId>) -> Obstacles { Obstacles { pinned } }
+
+// Looks at all of a vertex's edges afresh.
+pub fn Obstacles.survey(
+  edit self,
+  edit queue: EdgeQueue,
+  mesh: Mesh,
+  fans: Fans,
+  vertex: VertexId,
+) {
+  if @pinned.has(vertex) or fans.is_hub(vertex) { return }
+  var parents = fans.around(vertex).map(id => mesh.triangles[id].next(vertex))
+  var found = List<Obstacle>()
+  rule_out(edit parents, edit found, queue.vertices, mesh, fans, vertex)
+  for parent in parents { queue.offer(Edge.between(vertex, parent)) }
+  @by_vertex[vertex] = found
+}
+
+// Catches up with a collapse, by looking at the edges that it made, or whose obstacles it changed.
+pub fn Obstacles.review(edit self, edit queue: EdgeQueue, mesh: Mesh, fans: Fans, plan: Plan) {
+  split = plan.split
+  @by_vertex.swap_remove(split.vertex)
+  for vertex in plan.rim + [split.parent] {
+    if fans.is_hub(vertex) { @by_vertex.swap_remove(vertex) }
+    edit known = @by_vertex.get(vertex) else {
+      @survey(edit queue, mesh, fans, vertex)
+      continue
+    }
+
+    // A vertex with no obstacle is probably still on flat ground, where a search would find none.
+    is_worth_searching = not known.is_empty()
+    var parents = neighbors_gained(plan, vertex)
+    known.retain(obstacle => {
+      if obstacle.parent == split.vertex { return false }
+      holds = obstacle.triangle is some(id) and not changes(split, id)
+      if not holds { parents.push(obstacle.parent) }
+      holds
+    })
+
+    if is_worth_searching {
+      rule_out(edit parents, edit known, queue.vertices, mesh, fans, vertex)
+    }
+
+    for parent in parents { queue.offer(Edge.between(vertex, parent)) }
+  }
+}
+
+fn neighbors_gained(plan: Plan, vertex: VertexId) -> List<VertexId> {
+  if vertex == plan.split.parent { return plan.new_neighbors() }
+  if plan.new_neighbors().has(vertex) { [plan.split.parent] } else { [] }
+}
+
+fn changes(split: Split, id: TriangleId) -> Bool {
+  id == split.first.id or id == split.last.id or split.moved.has(id)
+}
+
+// Notes that an offer came to nothing.
+pub fn Obstacles.decline(edit self, edge: Edge) {
+  for (vertex, parent) in [(edge.low, edge.high), (edge.high, edge.low)] {
+    edit known = @by_vertex.get(vertex) else continue
+    if not known.any(obstacle => obstacle.parent == parent) {
+      known.push(Obstacle { parent, triangle: none })
+    }
+  }
+}
+
+// In a fan up to this size, it's quicker to offer an edge than to look for a flip first.
+const max_small_fan = 12
+
+// Takes out the parents that are plainly no use to the vertex, and adds an obstacle for each.
+fn rule_out(
+  edit parents: List<VertexId>,
+  edit obstacles: List<Obstacle>,
+  points: [Point],
+  mesh: Mesh,
+  fans: Fans,
+  vertex: VertexId,
+) {
+  fan = fans.around(vertex)
+  var latest: RoughPlane? = none
+  for id in fan {
+    if parents.is_empty() { return }
+    face = Face.of(points, mesh.triangles[id])
+
+    // Trying the same plane again would rule out nothing.
+    if latest is some(tried)
+        and tried.may_have(face.a)
+        and tried.may_have(face.b)
+        and tried.may_have(face.c) {
+      continue
+    }
+
+    plane = RoughPlane.of(face) else continue
+    blame(id, edit parents, edit obstacles, parent => not plane.may_have(points[parent]))
+    latest = plane
+  }
+
+  // The middle of a flat star has nowhere to go, and one triangle stops many of its spokes.
+  if fan.size <= max_small_fan { return }
+  while parents.first() is some(first) {
+    id = fan.first_where(other => would_flip(points, mesh.triangles[other], vertex, first))
+      else return
+    triangle = mesh.triangles[id]
+    blame(id, edit parents, edit obstacles, parent => would_flip(points, triangle, vertex, parent))
+  }
+}
+
+fn blame(
+  id: TriangleId,
+  edit parents: List<VertexId>,
+  edit obstacles: List<Obstacle>,
+  stops: fn(VertexId) -> Bool,
+) {
+  parents.retain(parent => {
+    is_stopped = stops(parent)
+    if is_stopped { obstacles.push(Obstacle { parent, triangle: id }) }
+    not is_stopped
+  })
+}
+
+fn would_flip(points: [Point], triangle: Triangle, vertex: VertexId, parent: VertexId) -> Bool {
+  moved = triangle.replacing(vertex, parent)
+  not triangle.has(parent) and not face_same_way(Face.of(points, triangle), Face.of(points, moved))
+}
