@@ -107,6 +107,18 @@ test "pack says what it refuses or leaves out" with scenarios {
   })
 }
 
+test "a non-number is refused with its line, unless it's left out" with scenarios {
+  scenarios.run(main, autostart: false, () => {
+    textured = "v 0 0 0\nv 9 0 0\nv 0 9 0\nvt 0 0\nvt 1 0\nvt 1.#QNAN0 0.75\nf 1/1 2/2 3/3\n"
+    expect run_command("pack - bad.pmesh", input: textured)
+      == says("line 6: {obj.Problem.bad_number.message}", 1)
+    shaded = "vn 0 0 -1.#IND00\nv 0 0 0 #origin\nv 9 0 0\nv 0 9 1.#INF00\nf 1//1 2//1 3//1\n"
+    expect run_command("pack - bad.pmesh --shape-only", input: shaded)
+      == says("line 4: {obj.Problem.bad_coordinate.message}", 1)
+    expect read_file("bad.pmesh") is none
+  })
+}
+
 test "mistakes in the command line" with scenarios {
   with_tent(() => {
     expect run_command("pack x out") == says("\"x\": no such file or folder", 2)

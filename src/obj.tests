@@ -104,3 +104,11 @@ test "a bad value or corner is refused with its line's number, unless only the s
   expect parse(text, is_shape_only: true).model.skin == Skin {}
   expect_refused(text.trim_prefix(three_vertices), problem)
 }
+
+test "what older Windows tools write for a non-number is refused" {
+  word = each("1.#QNAN0", "-1.#IND00", "1.#INF00")
+  expect_refused("vt {word} 0.75", :bad_number)
+  expect_refused("vn 0 0 {word}", :bad_number)
+  expect_refused("v 0 9 {word}", :bad_coordinate)
+  expect_refused("f 1 2 3#top", :no_such_vertex)
+}
