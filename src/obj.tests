@@ -112,3 +112,28 @@ test "what older Windows tools write for a non-number is refused" {
   expect_refused("v 0 9 {word}", :bad_coordinate)
   expect_refused("f 1 2 3#top", :no_such_vertex)
 }
+
+const suffix_characters = "#0.1eQN-;!%"
+
+test "whatever is stuck to a number, its line is refused or comes back with every number" (
+  kind: u8,
+  field: OneOfThree,
+  suffix: [u8?; 3],
+  comment: Bool,
+) {
+  keyword = ["v", "vt", "vn", "f"][kind % 4]
+  var words: List<Text> = ["1", "2", "3"]
+  for code in suffix.filter_map(code => code) {
+    words[field].push(suffix_characters[code % suffix_characters.size])
+  }
+
+  line = "{keyword} {words.join(" ")}{if comment { "\t#4 5" } else { "" }}"
+  text = "{line}\n{three_vertices}vt 0\nvn 0 0 1\nf 1/1/1 2/1/1 3/1/1\n"
+  again = rewritten(text) catch e {
+    expect e.line_number == 1 and words != ["1", "2", "3"]
+    return
+  }
+
+  kept = again.lines().first_where(other => other.starts_with("{keyword} ")) else panic("it's lost")
+  expect kept.words().list()[1..].map(word => word.to_float()) == words.map(word => word.to_float())
+}
