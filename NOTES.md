@@ -29,6 +29,7 @@
 - A vertex stays for as long as it has more than 256 triangles, so that a large fan doesn't stall `pack`.
 - A triangle that comes in without area is accepted. A collapse may remove it, but never changes it.
 - A position's coordinate may be written as 12.000, but a fraction is refused and never rounded. So are exponents, a vertex with a weight, faces that aren't triangles, lines, unknown statements and a model with no triangles. A backslash doesn't continue a line.
+- In a `v`, `vt`, `vn` or `f` line, `#` begins a comment only after white space, so `1.#INF00` and `f 1 2 3#top` are refused. Names keep their `#`. A vertex's three colors are counted but not read.
 - Texture coordinates and normals are *values*. Two are the same just when their numbers are written identically, so 0.5 beside 0.50 makes a seam.
 - A texture seam is an edge whose triangles have different texture coordinates at either end, where having none differs from having one. Both of its ends stay, and so does any other vertex whose corners differ that way.
 - A corner that a collapse moves takes the texture coordinate that its new vertex has on that side of any seam.

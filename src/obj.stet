@@ -202,7 +202,12 @@ fn Parser.read_line(edit self, untrimmed: [u8], totals: Totals) {
 
 fn Parser.leave_out(edit self, extra: Extra) { _ = @left_out.push_unique(extra) }
 
-fn fields(text: [u8]) -> List<[u8]> { text.cut('#').0.words().list() }
+// A comment begins only at the start of a word, since some tools write an infinity as 1.#INF00.
+fn fields(text: [u8]) -> List<[u8]> {
+  var words = text.words().list()
+  if words.find_where(word => word.starts_with("#")) is some(comment) { words.truncate(comment) }
+  words
+}
 
 fn Parser.read_vertex(edit self, numbers: [[u8]]) {
   match numbers.size {

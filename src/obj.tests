@@ -87,6 +87,7 @@ test "a bad value or corner is refused with its line's number, unless only the s
     ("vn 1 2 3 4", :bad_normal),
     ("vt 0 nan", :bad_number),
     ("vn 0 0 1e100", :bad_number),
+    ("vn 0 0 -1.#IND00", :bad_number),
     ("f 1/ 2/ 3/", :bad_corner),
     ("f 1// 2// 3//", :bad_corner),
     ("f 1/1/ 2/1/ 3/1/", :bad_corner),
@@ -98,6 +99,7 @@ test "a bad value or corner is refused with its line's number, unless only the s
     ("f 1/0 2/1 3/1", :no_such_texture),
     ("f 1/1 2/-1 3/1", :no_such_texture),
     ("f 1/1/1 2/1/1 3/2/2", :no_such_normal),
+    ("f 1/1#x 2/1 3/1", :no_such_texture),
     ("f 1//x 2//1 3//1", :no_such_normal),
   )
   text = "{three_vertices}{line}\nvt 0\nvt 1\nvn 0 0 1\n"
