@@ -337,6 +337,20 @@ test "seams and smears stop collapses, unless only the shape is packed" with sce
   })
 }
 
+const square_corners = "v 0 0 0\nv 100 0 0\nv 100 100 0\nv 0 100 0\n"
+
+const square = "{square_corners}v 80 90 0 # middle\n"
+  + "vt 0.75 0.5\nvt 0.5 0.5\nvt 0 1\nvt 0 0\nvt 0.25 0.5\n"
+  + "f 1/1 2/2 5/5\nf 2/2 3/3 5/5\nf 3/3 4/4 5/5\nf 4/4 1/1 5/5"
+
+test "a triangle that came with no area in the texture doesn't end up mirrored" with scenarios {
+  scenarios.run(main, autostart: false, files: [("square.obj", square)], () => {
+    expect printed_by("pack square.obj square.pmesh") == ""
+    expect printed_by("export square.pmesh - --budget 2")
+      == "{square_corners}vt 0 1\nvt 0 0\nvt 0.5 0.5\nvt 0.75 0.5\nf 3/1 4/2 2/3\nf 4/2 1/4 2/3\n"
+  })
+}
+
 const slab_corners = "v 0 0 0\nv 2000 0 0\nv 2000 1000 0\nv 0 1000 0\n"
   + "v 0 0 20\nv 2000 0 20\nv 2000 1000 20\nv 0 1000 20\n"
 
