@@ -53,7 +53,7 @@ fn expect_skin_rules_at_every_step(model: Model, charts: [Int?]) {
   for split in progression.splits {
     expect seam_sides(mesh) == seams
     for id, triangle in mesh.triangles {
-      if model.skin.textures.get(id) is some(before) and winding(before) != 0 {
+      if model.skin.textures.get(id) is some(before) {
         expect winding(mesh.skin.textures[id]) == winding(before)
       }
 

@@ -121,7 +121,7 @@ spec fn is_from(model: Model, region: [TriangleId], is_inside: Bool, found: Spot
   }
 }
 
-// A triangle is textured just if it was, and isn't mirrored or flattened in the texture.
+// A triangle is textured just if it was, and isn't mirrored, flattened or given area there.
 spec fn has_no_smears(mesh: Mesh, model: Model) -> Bool {
   opaque
   every id: TriangleId {

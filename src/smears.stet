@@ -4,10 +4,10 @@ import ./model { Corner }
 import ./skin { Trio }
 import ./values { Number, Texture }
 
-// Whether a triangle still runs the way that it did in the texture, unless it had no area there.
+// Whether a triangle is mirrored, unmirrored or without area in the texture, just as it came.
 pub spec fn is_unsmeared(original: Trio<Texture>, changed: Trio<Texture>) -> Bool {
   (before, after) = (texture_area(original), texture_area(changed))
-  before == 0 or (before > 0 and after > 0) or (before < 0 and after < 0)
+  (before == 0 and after == 0) or (before > 0 and after > 0) or (before < 0 and after < 0)
 }
 
 pub fn keeps_winding(original: Trio<Texture>, changed: Trio<Texture>) -> Bool {
