@@ -11,7 +11,7 @@
 5. A file that's cut short still gives every level that arrived whole, and damaged bytes never become a model.
 6. The bytes reported for a level are exactly the bytes I have to send for it.
 7. With every refinement applied, every corner has exactly the texture coordinate and normal that I gave it.
-8. In every export, texture seams are where I put them, with their coordinates on both sides, and no triangle takes a coordinate from across a seam, or is mirrored or flattened in the texture. A back shows the picture from behind, which doesn't count as mirroring it.
+8. In every export, texture seams are where I put them, with their coordinates on both sides, and no triangle takes a coordinate from across a seam. Each textured triangle is mirrored, unmirrored or without area in the texture just as it came. A back shows the picture from behind, which doesn't count as mirroring it.
 9. Every exported triangle of a material that I name with `--two-sided` has exactly one back, which lies on it and faces the other way, and no other triangle gets one.
 10. A back has its front's texture coordinate at each vertex, and the opposite normal.
 11. `pack` never replaces anything but an empty or packed file, and `export` never replaces a packed file.
@@ -33,7 +33,7 @@
 - Texture coordinates and normals are *values*. Two are the same just when their numbers are written identically, so 0.5 beside 0.50 makes a seam.
 - A texture seam is an edge whose triangles have different texture coordinates at either end, where having none differs from having one. Both of its ends stay, and so does any other vertex whose corners differ that way.
 - A corner that a collapse moves takes the texture coordinate that its new vertex has on that side of any seam.
-- A collapse that would mirror a triangle in the texture, or leave it without area there, is skipped. That's judged exactly, by the first two numbers, with a missing second as 0. A triangle that came with no area there is exempt, even once a collapse has given it some.
+- A collapse that would mirror a triangle in the texture, leave it without area there, or give it area there when it came with none, is skipped. That's judged exactly, by the first two numbers, with a missing second as 0. A triangle with no area there may still be removed, or changed if it gains none.
 - Normals never hold a vertex or stop a collapse. At a vertex whose original corners all had the same normal, every exported corner has that one. At any other, which includes one where some corner had none, each corner keeps its original normal. A face without normals never gains any.
 - A `vt` line has one to three numbers, and a `vn` line three. Each is a decimal of up to 32 characters, counting its optional sign and its optional exponent from -99 to 99. A bad one is refused even if no face uses it.
 - A corner is V, V/T, V//N or V/T/N, and one face's corners all have the same form. T and N count as vertices do, so they may be negative, or name a later line.

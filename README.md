@@ -45,7 +45,7 @@ A million triangles take about 25 seconds and 400 MB to pack, into 10 MB, and a 
 
 ## What's proved
 
-The proofs start at the model that `pack` has read from OBJ, go through the file's bytes, and stop at the model that `export` writes as OBJ. They don't say how coarse a model gets, or how much it still looks like the original.
+The proofs start at the model that `pack` has read from OBJ, go through the file's bytes, and stop at the model that `export` writes as OBJ. They don't say how coarse a model gets, or how much it still looks like the original. A file from an earlier `pmesh` exports as it always did, so pack it again to get all of today's rules.
 
 Without `--two-sided`, an export of a packed file is never refused if level 0, the coarse model, arrived whole and fits the budget. These rules hold for every such export, of any model. They have the same numbers in NOTES.md and [src/guarantees.stet](src/guarantees.stet).
 
@@ -59,7 +59,7 @@ Without `--two-sided`, an export of a packed file is never refused if level 0, t
 8. In every export:
    - If a triangle of the original has a corner on a texture seam, or a side between two such corners, some triangle has that corner or side, with the same texture coordinates. No vertex is on a seam unless it was in the original.
    - Each corner has a texture coordinate that the original has at that vertex. Where seams cut the model into parts, it comes from the triangle's own part. Where one part lies on both sides of a seam, as around a column, taking it from the right side is only tested.
-   - A triangle is textured just if it was. If it had area in the texture, it still has, and isn't mirrored. The arithmetic is exact.
+   - A triangle is textured just if it was. It's mirrored, unmirrored or without area in the texture just as it came. The arithmetic is exact.
    - A corner that had no normal has none. Any other has its vertex's normal, if all of the original's corners there had the same one, and otherwise its own.
 
 With `--two-sided`, the materials have to be the model's, and level 0 has to arrive whole and fit the budget with its backs. The export is then refused only if a back needs a normal that can't be reversed. Rules 2, 3 and 8 hold for the model's own triangles, and rule 4 holds with the backs counted.

@@ -134,7 +134,7 @@ pub spec fn smears_nothing(mesh: Mesh, original: Model, split: Split) -> Bool {
   }
 }
 
-// Whether the collapse would mirror a triangle in the texture, or leave it without area there.
+// Whether the collapse would mirror a triangle in the texture, flatten it there, or give it area.
 pub fn would_smear(mesh: Mesh, original: Model, split: Split) -> Bool {
   proved require describes(split, mesh)
   claim never panics except ["deep recursion"]

@@ -1,4 +1,5 @@
 import random
+import ./model { Point }
 import ./shapes { Scrap, Shading, ground, normal, painted, texture, torus }
 import ./simplify { simplify }
 import ./skin { Skin, Trio }
@@ -117,6 +118,13 @@ test "the rules hold when the texture is crumpled" (cells: Cells, spread: u8, se
 test "corners keep their own normals at a vertex that had none" {
   model = painted(ground(3, 5, 3, 0), _ => none, id => if id / 6 == 1 { :flat } else { :unshaded })
   expect_skin_rules_at_every_step(model, List.filled_by(18, _ => none))
+}
+
+test "a texture with no area anywhere stops no collapse" (seed: u64) {
+  shape = torus(5, 100, seed)
+  on_a_line = Model { ..shape, vertices: shape.vertices.map(point => Point { ..point, y: 0 }) }
+  model = Model { ..shape, skin: painted(on_a_line, _ => 0, _ => :unshaded).skin }
+  expect Mesh { ..simplify(model).coarse, skin: Skin {} } == simplify(shape).coarse
 }
 
 test "normals make no difference to the shape" (shadings: [Shading; 3], seed: u64) {

@@ -14,8 +14,7 @@ pub fn keeps_winding(original: Trio<Texture>, changed: Trio<Texture>) -> Bool {
   claim never panics except ["deep recursion"]
   claim result == is_unsmeared(original, changed)
 
-  before = area_of(original)
-  before.is_zero() or area_of(changed).sign() == before.sign()
+  area_of(changed).sign() == area_of(original).sign()
 }
 
 // Twice the area, which is negative if the corners run clockwise. Each axis is measured in the

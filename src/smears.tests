@@ -11,8 +11,9 @@ test "a triangle may change its shape in the texture, but not be mirrored or fla
   expect keeps_winding(corners("1", "0", "0 1"), corners("1", "0", last)) == is_allowed
 }
 
-test "a triangle that came with no area is exempt" {
-  expect keeps_winding(corners("0", "1", "2"), corners("0", "1", each("0 1", "0 -1", "3")))
+test "a triangle that came with no area may change, but not gain any" {
+  (last, is_allowed) = each(("0 1", false), ("0 -1", false), ("3", true))
+  expect keeps_winding(corners("0", "1", "2"), corners("0", "1", last)) == is_allowed
 }
 
 test "nothing is rounded" {
