@@ -107,6 +107,21 @@ test "pack says what it refuses or leaves out" with scenarios {
   })
 }
 
+const cut_warning = "warning: the last line has no line break, so the model may be cut short"
+
+test "an OBJ that's cut inside its last line is packed with a warning" with scenarios {
+  with_tent(() => {
+    packed = says("{cut_warning}\npmesh: packed 2 levels, from 2 to 4 triangles, in 68 bytes")
+    expect run_command("pack - out", input: tent.trim_end()) == packed
+    expect read_file_bytes("out") == packed_tent()
+
+    cut = obj.format(torus(4, 0)) + "f 1 2 16\n".bytes
+    expect run_command("pack - out", input: cut[..cut.size - 2]).stderr.contains(cut_warning)
+    expect run_command("pack - out", input: "{tent}f 1 2")
+      == says("line 11: {obj.Problem.not_a_triangle.message}", 1)
+  })
+}
+
 test "a non-number is refused with its line, unless it's left out" with scenarios {
   scenarios.run(main, autostart: false, () => {
     textured = "v 0 0 0\nv 9 0 0\nv 0 9 0\nvt 0 0\nvt 1 0\nvt 1.#QNAN0 0.75\nf 1/1 2/2 3/3\n"
