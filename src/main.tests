@@ -122,6 +122,21 @@ test "an OBJ that's cut inside its last line is packed with a warning" with scen
   })
 }
 
+test "an OBJ that's cut at any byte is refused, or gets a warning just if the cut is inside a line" {
+  model =
+    each(ground(3, 5, moss_from: 2), painted(ground(2, 5, moss_from: 2), _ => 0, _ => :smooth))
+  text = concat([obj.format(model), "\n# The end\n"]).replace("\n", each("\n", "\r\n"))
+  is_shape_only = each(false, true)
+  for size in 1..=text.size {
+    packed = pack(text[..size], is_shape_only) catch _ {
+      expect size < text.size
+      continue
+    }
+
+    expect packed.messages.has(cut_warning) == (text[size - 1] != '\n')
+  }
+}
+
 test "a non-number is refused with its line, unless it's left out" with scenarios {
   scenarios.run(main, autostart: false, () => {
     textured = "v 0 0 0\nv 9 0 0\nv 0 9 0\nvt 0 0\nvt 1 0\nvt 1.#QNAN0 0.75\nf 1/1 2/2 3/3\n"
