@@ -30,6 +30,7 @@ Build it with `stet build -o tmp/pmesh`. Then:
     pmesh: exported 82 of 432 triangles from the first 867 bytes
 
 - Models are Wavefront OBJ, with triangles and whole-number coordinates of up to 64 bits. Materials, texture coordinates and normals are kept, at every budget and in cut files. Colors, groups and smoothing groups are left out, with a warning.
+- An OBJ whose last line has no line break is packed with a warning, since it may have been cut short. **A cut between two lines can't be seen.**
 - Texture seams stay in every export, so they limit how coarse a model can get. For a budget below that, `pack --shape-only` leaves out texture coordinates and normals too.
 - Vertices that add nothing to the shape go first, so a wall with flat faces comes down to its exact box before it loses a corner. **That takes faces that are exactly flat.** A vertex that's off its face by any amount, as when a wall was turned and its coordinates were rounded, has to wait its turn with the corners. So a thin wall that's only nearly flat can still lose corners and volume early.
 - A level's `total` is how many of the file's first bytes it takes to export that level.
@@ -81,7 +82,7 @@ No file is written in any way but one, which comes only after the check of what 
 
 ## What's only tested
 
-- That OBJ text is read and written correctly, and that the command line's budget, materials and files are the ones used.
+- That OBJ text is read and written correctly, that a cut inside a line is refused or gets a warning, and that the command line's budget, materials and files are the ones used.
 - That a texture coordinate's text is read as the right numbers, from which its triangle's area is worked out.
 - That a normal's text is read as the right numbers, that its opposite is spelled as NOTES.md says, and that only a number of over 32 characters stops it from being reversed.
 - What `export` reports of its backs and bytes, when it warns of a cut, and the budgets that its refusals suggest.

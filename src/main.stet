@@ -157,6 +157,10 @@ fn pack(text: [u8], is_shape_only: Bool = false) -> Converted {
   bytes = archive.pack(parsed.model)
   levels = open(bytes).levels
   var messages = List<Text>()
+  if not text.ends_with("\n") {
+    messages.push("warning: the last line has no line break, so the model may be cut short")
+  }
+
   if not parsed.left_out.is_empty() {
     messages.push("warning: left out {parsed.left_out.map(extra => extra.label).join(", ")}")
   }
