@@ -1,7 +1,8 @@
 # Notes
 
 ## Open questions
-- Do the backs that `--two-sided` adds count against `--budget`? The ticket doesn't say. They do here, since a client has to draw them, and rule 4 would otherwise break. So the same budget gives a coarser model with the option than without it.
+- Should a non-number among a vertex's colors be refused, as in `v 0 0 0 1 1 1.#INF00`? Colors are left out unread, so it's accepted, with the usual warning.
+- Which refusal comes first if the input can't be used and the output mustn't be replaced, as when the two are swapped? The output's does here, with exit 2, so that nobody waits for a pack that can't be saved.
 
 ## Rules that must always hold
 1. With every refinement applied, I get back exactly my triangles and coordinates.
@@ -29,7 +30,7 @@
 - A vertex stays for as long as it has more than 256 triangles, so that a large fan doesn't stall `pack`.
 - A triangle that comes in without area is accepted. A collapse may remove it, but never changes it.
 - A position's coordinate may be written as 12.000, but a fraction is refused and never rounded. So are exponents, a vertex with a weight, faces that aren't triangles, lines, unknown statements and a model with no triangles. A backslash doesn't continue a line.
-- In a `v`, `vt`, `vn` or `f` line, `#` begins a comment only after white space, so `1.#INF00` and `f 1 2 3#top` are refused. Names keep their `#`. A vertex's three colors are counted but not read.
+- In a `v`, `vt`, `vn` or `f` line, `#` begins a comment only after white space, so `1.#INF00` and `f 1 2 3#top` are refused. Names keep their `#`.
 - Texture coordinates and normals are *values*. Two are the same just when their numbers are written identically, so 0.5 beside 0.50 makes a seam.
 - A texture seam is an edge whose triangles have different texture coordinates at either end, where having none differs from having one. Both of its ends stay, and so does any other vertex whose corners differ that way.
 - A corner that a collapse moves takes the texture coordinate that its new vertex has on that side of any seam.
@@ -51,5 +52,5 @@
 - `levels` lists missing levels too. It exits with 1 for a damaged level, and with 0 for a file that's only cut short after its header.
 - A file with extra bytes after its last level is refused.
 - An output that's the input, given by any name or by `< FILE`, is refused as that. An input that the shell has opened for writing, as by `<>`, or has partly read, isn't recognized.
-- Next, what the output holds is checked, before the input is judged and again just before saving. So swapped files give exit 2. A link is judged by the file that it leads to.
+- Next, what the output holds is checked, before the input is judged and again just before saving. A link is judged by the file that it leads to.
 - `/dev/stdout`, `/dev/stderr`, their names in `/dev/fd` and `/proc/self/fd`, and a link straight to one of those are streams, even if the shell has sent them to a file.
