@@ -46,6 +46,10 @@ pub fn EdgeQueue.push(edit self, edge: Edge) {
 }
 
 pub fn EdgeQueue.offer(edit self, edge: Edge) {
+  proved require edge.low < @vertices.size and edge.high < @vertices.size
+  claim never panics
+  claim @vertices == old @vertices
+
   if not @offered.add(edge) { return }
   turn = distance(@vertices[edge.low], @vertices[edge.high])
   @offers.push(Entry { edge, turn, is_offer: true }, comes_first)

@@ -33,11 +33,25 @@ data Obstacle { parent: VertexId, triangle: TriangleId? }
 // Each way for a vertex to go is either on offer in the queue, or has an obstacle here. Only a
 // change to the vertex's own triangles can lift one, so no collapse in place is missed.
 pub type Obstacles {
+  pub readonly points: [Point],
   pinned: read Set<VertexId>,
   by_vertex: Map<VertexId, List<Obstacle>> = Map(),  // leaves out hubs and pinned vertices
 }
+  claim every _, known in @by_vertex { are_within(known, @points.size) }
 
-pub fn Obstacles.new(pinned: Set<VertexId>) -> Obstacles { Obstacles { pinned } }
+spec fn are_within(obstacles: [Obstacle], vertex_count: Int) -> Bool {
+  every obstacle in obstacles { obstacle.parent < vertex_count }
+}
+
+spec fn has_points(points: [Point], mesh: Mesh) -> Bool {
+  every id: VertexId {
+    if mesh.vertices.has(id) { id < points.size }
+  }
+}
+
+pub fn Obstacles.new(points: [Point], pinned: Set<VertexId>) -> Obstacles {
+  Obstacles { points, pinned }
+}
 
 // Looks at all of a vertex's edges afresh.
 pub fn Obstacles.survey(
@@ -47,16 +61,29 @@ pub fn Obstacles.survey(
   fans: Fans,
   vertex: VertexId,
 ) {
+  proved require fans.agree_with(mesh) and mesh.vertices.has(vertex)
+  proved require has_points(@points, mesh) and queue.vertices.size == @points.size
+  claim never panics except ["deep recursion"]
+  claim @points == old @points and queue.vertices == old queue.vertices
+
   if @pinned.has(vertex) or fans.is_hub(vertex) { return }
-  var parents = fans.around(vertex).map(id => mesh.triangles[id].next(vertex))
+  fan = fans.around(vertex)
+  prove every id in fan { mesh.joins(id, vertex) }
+  var parents = fan.map(id => mesh.triangles[id].next(vertex))
   var found = List<Obstacle>()
-  rule_out(edit parents, edit found, queue.vertices, mesh, fans, vertex)
+  rule_out(edit parents, edit found, @points, mesh, fans, vertex)
   for parent in parents { queue.offer(Edge.between(vertex, parent)) }
   @by_vertex[vertex] = found
 }
 
 // Catches up with a collapse, by looking at the edges that it made, or whose obstacles it changed.
 pub fn Obstacles.review(edit self, edit queue: EdgeQueue, mesh: Mesh, fans: Fans, plan: Plan) {
+  proved require fans.agree_with(mesh)
+  proved require every vertex in plan.rim + [plan.split.parent] { mesh.vertices.has(vertex) }
+  proved require has_points(@points, mesh) and queue.vertices.size == @points.size
+  claim never panics except ["deep recursion"]
+  claim @points == old @points and queue.vertices == old queue.vertices
+
   split = plan.split
   @by_vertex.swap_remove(split.vertex)
   for vertex in plan.rim + [split.parent] {
@@ -77,7 +104,7 @@ pub fn Obstacles.review(edit self, edit queue: EdgeQueue, mesh: Mesh, fans: Fans
     })
 
     if is_worth_searching {
-      rule_out(edit parents, edit known, queue.vertices, mesh, fans, vertex)
+      rule_out(edit parents, edit known, @points, mesh, fans, vertex)
     }
 
     for parent in parents { queue.offer(Edge.between(vertex, parent)) }
@@ -85,6 +112,8 @@ pub fn Obstacles.review(edit self, edit queue: EdgeQueue, mesh: Mesh, fans: Fans
 }
 
 fn neighbors_gained(plan: Plan, vertex: VertexId) -> List<VertexId> {
+  claim every other in result { (plan.rim + [plan.split.parent]).has(other) }
+
   if vertex == plan.split.parent { return plan.new_neighbors() }
   if plan.new_neighbors().has(vertex) { [plan.split.parent] } else { [] }
 }
@@ -95,6 +124,10 @@ fn changes(split: Split, id: TriangleId) -> Bool {
 
 // Notes that an offer came to nothing.
 pub fn Obstacles.decline(edit self, edge: Edge) {
+  proved require edge.low < @points.size and edge.high < @points.size
+  claim never panics
+  claim @points == old @points
+
   for (vertex, parent) in [(edge.low, edge.high), (edge.high, edge.low)] {
     edit known = @by_vertex.get(vertex) else continue
     if not known.any(obstacle => obstacle.parent == parent) {
@@ -115,9 +148,19 @@ fn rule_out(
   fans: Fans,
   vertex: VertexId,
 ) {
+  proved require fans.agree_with(mesh) and mesh.vertices.has(vertex) and has_points(points, mesh)
+  proved require are_within(obstacles, points.size)
+    and every parent in parents { parent < points.size }
+  claim never panics except ["deep recursion"]
+  claim are_within(obstacles, points.size) and every parent in parents { parent < points.size }
+
   fan = fans.around(vertex)
   var latest: RoughPlane? = none
+  prove every id in fan { mesh.joins(id, vertex) }
   for id in fan {
+    invariant are_within(obstacles, points.size)
+      and every parent in parents { parent < points.size }
+
     if parents.is_empty() { return }
     face = Face.of(points, mesh.triangles[id])
 
@@ -137,6 +180,9 @@ fn rule_out(
   // The middle of a flat star has nowhere to go, and one triangle stops many of its spokes.
   if fan.size <= max_small_fan { return }
   while parents.first() is some(first) {
+    invariant are_within(obstacles, points.size)
+      and every parent in parents { parent < points.size }
+
     id = fan.first_where(other => would_flip(points, mesh.triangles[other], vertex, first))
       else return
     triangle = mesh.triangles[id]
@@ -150,6 +196,11 @@ fn blame(
   edit obstacles: List<Obstacle>,
   stops: fn(VertexId) -> Bool,
 ) {
+  claim every parent in parents { (old parents).has(parent) }
+  claim every obstacle in obstacles {
+    (old obstacles).has(obstacle) or (old parents).has(obstacle.parent)
+  }
+
   parents.retain(parent => {
     is_stopped = stops(parent)
     if is_stopped { obstacles.push(Obstacle { parent, triangle: id }) }

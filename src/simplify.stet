@@ -105,7 +105,7 @@ pub fn simplify(model: Model) -> Progression {
   smooth = smooth_normals(model)
   var mesh = Mesh.of(model), fans = Fans.of(model), queue = inner_edges(model)
   var solids = Solids.of(model, mesh, fans), splits = List<Split>()
-  var obstacles = Obstacles(pinned)
+  var obstacles = Obstacles(model.vertices, pinned)
   for vertex in 0..model.vertices.size { obstacles.survey(edit queue, mesh, fans, vertex) }
   spec var stages: List<Mesh> = [mesh]
   proof whole_keeps_rules(mesh, model)
