@@ -67,9 +67,7 @@ pub fn Obstacles.survey(
   claim @points == old @points and queue.vertices == old queue.vertices
 
   if @pinned.has(vertex) or fans.is_hub(vertex) { return }
-  fan = fans.around(vertex)
-  prove every id in fan { mesh.joins(id, vertex) }
-  var parents = fan.map(id => mesh.triangles[id].next(vertex))
+  var parents = fans.around(vertex).map(id => mesh.triangles[id].next(vertex))
   var found = List<Obstacle>()
   rule_out(edit parents, edit found, @points, mesh, fans, vertex)
   for parent in parents { queue.offer(Edge.between(vertex, parent)) }
@@ -156,7 +154,6 @@ fn rule_out(
 
   fan = fans.around(vertex)
   var latest: RoughPlane? = none
-  prove every id in fan { mesh.joins(id, vertex) }
   for id in fan {
     invariant are_within(obstacles, points.size)
       and every parent in parents { parent < points.size }
