@@ -42,7 +42,7 @@ Build it with `stet build -o tmp/pmesh`. Then:
   - a file that the shell opens, by `>` or `>>`, and pipes and devices
   - a file that another program saves in the moment while `pmesh` is writing its own
 
-A million triangles take about 25 seconds and 400 MB to pack, into 10 MB, and a second to export. Smooth and textured, they take 800 MB to pack, into 22 MB, and 5 seconds to export, or 8 seconds and 800 MB with a back for each. Such a file is about a quarter of its OBJ's size. [FORMAT.md](FORMAT.md) describes the file, and [NOTES.md](NOTES.md) has the finer rules.
+A million triangles take about 20 seconds and 500 MB to pack, into 10 MB, and a second to export. Smooth and textured, they take 900 MB to pack, into 22 MB, and 5 seconds to export, or 8 seconds and 800 MB with a back for each. Such a file is about a quarter of its OBJ's size. [FORMAT.md](FORMAT.md) describes the file, and [NOTES.md](NOTES.md) has the finer rules.
 
 ## What's proved
 
@@ -74,7 +74,7 @@ These hold for any input, however damaged:
 - One changed byte in a level always fails its checksum. So does one in the header, unless it moves the header's end. Other damage is only very likely to be caught, and a checksum doesn't stop a deliberate forgery.
 - No file can crash `export` or `levels`, or keep them working forever, and no OBJ text can crash `pack`. That leaves out running out of memory, the stack that exact arithmetic takes, the command line, and `pack`'s and `export`'s loading and saving of files.
 
-No file is written in any way but one, which comes only after the check of what the output holds has passed. That the check tells the right files apart is only tested (rule 11).
+`pmesh` never writes a file without first passing its check of what that file holds. That the check refuses the right files is only tested (rule 11).
 
 ## What's checked on every run
 

@@ -17,7 +17,8 @@ import ./solids { Solids, volume_gained }
 import ./texture_seams { texture_seam_vertices }
 
 // A collapse that dents the shape waits as if its edge were this many times the size of the dent.
-// By length alone, a wall's corners get chipped while its flat faces still have triangles to spare.
+// By length alone, a wall's corners get chipped while its rough faces still have triangles to
+// spare.
 const dent_weight = 2.5
 
 // `stages` has each mesh that the collapses went through, from the coarse one to the original.
@@ -185,7 +186,8 @@ fn queue_changed_edges(edit queue: EdgeQueue, fans: Fans, plan: Plan, mesh: Proo
   }
 }
 
-// Tries both directions, starting with the one that makes the smaller dent.
+// Tries both directions, starting with the one that makes the smaller dent. An offer is only taken
+// if the surface stays in place.
 fn collapse_edge(
   edit mesh: Mesh,
   edit solids: Solids,
