@@ -1,4 +1,3 @@
-import arrays
 import ./obj
 import ./shapes { Scrap, block, ground, lens, painted, roof, slate, stone_and_moss, torus }
 
@@ -212,13 +211,13 @@ test "a thin wall or beam comes down to its exact box" {
   var mesh = copy coarse
   for split in splits[..(12 - coarse.triangles.size) / 2] { expect mesh.refine(split) }
   expect volume(model, mesh.triangles.values()) == volume(model, model.triangles)
-  expect Set.of(mesh.vertices.values())
-    == Set.of(block(arrays.map(cuts, along => [0, along[along.size - 1]])).vertices)
+  ends: List<List<Int>> = cuts.map(along => [0, along[along.size - 1]])
+  expect Set.of(mesh.vertices.values()) == Set.of(block([ends[0], ends[1], ends[2]]).vertices)
 }
 
 fn reduced(vector: [Int; 3]) -> [Int; 3] {
   divisor = vector[0].gcd(vector[1]).gcd(vector[2])
-  arrays.map(vector, part => part / divisor)
+  [vector[0] / divisor, vector[1] / divisor, vector[2] / divisor]
 }
 
 // A point at which the outline of a flat region starts or stops running along a line.
@@ -233,7 +232,7 @@ fn surface(model: Model, triangles: [Triangle]) -> Map<Bend, Int> {
     for vertex in t.corners() {
       (p, q) = (model.vertices[vertex], model.vertices[t.next(vertex)])
       along = reduced([q.x - p.x, q.y - p.y, q.z - p.z])
-      line = if along[..] > [0, 0, 0][..] { along } else { arrays.map(along, part => -part) }
+      line = if along[..] > [0, 0, 0][..] { along } else { [-along[0], -along[1], -along[2]] }
       bends.get_or_insert(Bend { facing: reduced(front(model, t)), line, at: p }, 0) += 1
       bends.get_or_insert(Bend { facing: reduced(front(model, t)), line, at: q }, 0) -= 1
     }
@@ -298,7 +297,7 @@ test "no collapse moves the surface while one that leaves it in place is allowed
   is_huge: Bool,
   seed: u64,
 ) {
-  cut = arrays.map(gaps, gap => Int(gap) + 1)
+  cut = gaps.map(gap => Int(gap) + 1)
   var model = match kind {
     :block => block([[0, cut[0], 300, 300 + cut[1]], [-cut[2], 0, cut[3]], [0, cut[4]]], seed)
     :ground => ground(5, roughness, moss_from: 4, seed)
