@@ -1,4 +1,5 @@
 // These tests run the real main on a simulated machine.
+import codec
 import server/scenarios {
   CommandResult, check_all_or_nothing, check_concurrent, read_file, read_file_bytes, run_command,
   write_file,
@@ -487,5 +488,65 @@ test "a cut or damaged file still gives its sound levels with backs" with scenar
     expect run_command(command, input: damaged_at(60))
       == says("level 1 is damaged, but --budget 4 still exports", 1)
     expect run_command("{command} -b 4", input: damaged_at(60)).stdout == backed_flat_tent
+  })
+}
+
+// A mat with an unused vertex, and a color that isn't a number.
+const mat = "o mat\nv 30 10 0\nv 3 -4 0 1 1 1.#INF00\nv 40 0 0\nv 0 50 0\nv -60 0 0\nv 0 -55 0\n"
+  + "s 1\nusemtl cloth\nf 2 3 4\nf 5 2 4\nf 5 6 2\nf 2 6 3\n"
+
+const mat_header = "504d53480102022817633b6c040a377967036f617c15"
+
+const mat_levels = [
+  "000105636c6f746805003c140004141300024f64000277630002786d000202040301000204020300",
+  "01024907000900020202",
+]
+
+test "a mat packs to known bytes, and each command reads them whole, cut or damaged"
+    with scenarios {
+  packed = codec.from_hex(mat_header + mat_levels.join("")) else panic("it isn't hex")
+  coarse = "v 30 10 0\nv 40 0 0\nv 0 50 0\nv -60 0 0\nv 0 -55 0\nusemtl cloth\n"
+  table = """
+     level  triangles  bytes  total  status
+    header                22     22  ok
+         0          2     40     62  ok
+         1          4     10     72
+    """
+  scenarios.run(main, autostart: false, files: [("mat.obj", mat)], () => {
+    warning = "warning: left out object and group names, vertex colors, smoothing groups"
+    expect run_command("pack mat.obj mat.pmesh")
+      == says("{warning}\npmesh: packed 2 levels, from 2 to 4 triangles, in 72 bytes")
+    expect read_file_bytes("mat.pmesh") == packed
+    expect printed_by("levels mat.pmesh") == "{table}  ok\n"
+    expect run_command("pack mat.pmesh mat.obj")
+      == says("mat.obj isn't a pmesh file, so pack won't replace it", 2)
+
+    exported = "exported 2 of 4 triangles from the first 62 bytes"
+    expect run_command("export mat.pmesh - --budget 3 --two-sided cloth")
+      == says("the coarse model needs a budget of 4", 1)
+    expect run_command("export mat.pmesh - --budget 7 --two-sided cloth") == CommandResult {
+      ..says("{exported}\npmesh: added 2 back faces"),
+      stdout: "{coarse}f 4 2 3\nf 4 3 2\nf 4 5 2\nf 4 2 5\n",
+    }
+
+    expect run_command("export - -", input: packed[..71]) == CommandResult {
+      ..says("warning: the file is cut short after level 0\npmesh: {exported}"),
+      stdout: "{coarse}f 4 2 3\nf 4 5 2\n",
+    }
+
+    var damaged = copy packed
+    damaged[64] ^= 2
+    expect run_command("levels -", input: damaged) == CommandResult {
+      ..says("level 1 is damaged, but --budget 2 still exports", 1),
+      stdout: "{table}  damaged\n",
+    }
+  })
+}
+
+test "a face with four corners is refused with its line" with scenarios {
+  scenarios.run(main, autostart: false, () => {
+    quad = "v 0 0 0\nv 9 0 0\nv 9 9 0\nv 0 9 0\nf 1 2 3 4\n"
+    expect run_command("pack - quad.pmesh", input: quad)
+      == says("line 5: {obj.Problem.not_a_triangle.message}", 1)
   })
 }
