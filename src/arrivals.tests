@@ -133,7 +133,7 @@ test "normals make no difference to the shape" (shadings: [Shading; 3], seed: u6
   expect Mesh { ..simplify(shaded).coarse, skin: Skin {} } == simplify(shape).coarse
 }
 
-test "a seam holds just what a material boundary in its place would" (seed: u64) {
+test "a seam pins just what a material boundary in its place would" (seed: u64) {
   mossy = ground(6, 0, moss_from: 3, seed: seed)
   seamed =
     painted(ground(6, 0, moss_from: 6, seed: seed), id => mossy.triangles[id].material, _ => :flat)

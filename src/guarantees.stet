@@ -20,7 +20,7 @@ pub proof fn whole_file_gives_original(packing: Packing, file: [u8]) {
   unpacks_whole(packing, open(file))
 }
 
-// Rules 2 and 3: an export has the original's seams, and no triangle that's flipped or flattened.
+// Rules 2 and 3: an export has the original's boundaries, and no flipped or flattened triangle.
 pub proof fn export_is_faithful(packing: Packing, file: [u8], size: Size, budget: Size) {
   require packing.makes(file) and size <= file.size
 

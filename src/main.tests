@@ -254,7 +254,7 @@ test "an export during a pack sees the old file or the new one" with scenarios {
 }
 
 // The sides in an OBJ file that have no triangle of the same material across them.
-fn seams_in(text: [u8]) -> Set<(Point, Point, List<u8>)> {
+fn boundary_in(text: [u8]) -> Set<(Point, Point, List<u8>)> {
   model = obj.parse(text).model
   var sides = Set<(Point, Point, List<u8>)>()
   for triangle in model.triangles {
@@ -266,7 +266,7 @@ fn seams_in(text: [u8]) -> Set<(Point, Point, List<u8>)> {
   sides.filter(((from, to, material)) => not sides.has((to, from, material)))
 }
 
-test "every exported OBJ has the original's seams, and no new ones" (
+test "every exported OBJ has the original's boundaries, and no new ones" (
   has_skin: Bool,
   hole: u8,
   roughness: u8,
@@ -276,11 +276,11 @@ test "every exported OBJ has the original's seams, and no new ones" (
   model.triangles.remove(hole % model.triangles.size)
   if has_skin { model = painted(model, id => Int(id >= 36), _ => :flat) }
   text = obj.format(model)
-  (file, seams) = (pack(text).bytes, seams_in(text))
+  (file, boundary) = (pack(text).bytes, boundary_in(text))
   coarse = open(file).levels[0].triangles
   expect coarse < model.triangles.size
   for budget in coarse..=model.triangles.size by 2 {
-    expect seams_in(export(file, budget).bytes) == seams
+    expect boundary_in(export(file, budget).bytes) == boundary
   }
 
   expect export(file, no_budget).bytes == text

@@ -4,14 +4,14 @@ part proofs/rules
 import ./geometry { Face, is_unflipped }
 import ./mesh { Mesh, are_rising }
 import ./model { MaterialId, Model, Point, Triangle, TriangleId, VertexId }
-import ./seams { has_edge, is_on_seam }
+import ./boundaries { has_edge, is_on_boundary }
 
 pub spec fn keeps_rules(mesh: Mesh, model: Model) -> Bool {
   opaque
   mesh.is_valid(model.palette)
     and is_within(mesh, model)
     and keeps_facing(mesh, model)
-    and keeps_seams(mesh, model)
+    and keeps_boundaries(mesh, model)
 }
 
 // Each vertex is one of the model's, in its place, and each triangle has the material that it had.
@@ -49,15 +49,15 @@ pub spec fn face_in(model: Model, triangle: Triangle) -> Face? {
   }
 }
 
-// If a triangle has a corner on a seam, or a side with both ends on one, some triangle of its
+// If a triangle has a corner on a boundary, or a side with both ends on one, some triangle of its
 // material still has that corner or side.
-pub spec fn keeps_seams(mesh: Mesh, model: Model) -> Bool {
+pub spec fn keeps_boundaries(mesh: Mesh, model: Model) -> Bool {
   every triangle in model.triangles {
     every from: VertexId {
       every to: VertexId {
         if spans(triangle, from, to)
-            and is_on_seam(model.triangles, from)
-            and is_on_seam(model.triangles, to) {
+            and is_on_boundary(model.triangles, from)
+            and is_on_boundary(model.triangles, to) {
           is_spanned(mesh, from, to, triangle.material)
         }
       }
@@ -80,17 +80,17 @@ pub spec fn is_spanned(mesh: Mesh, from: VertexId, to: VertexId, material: Mater
 // The same rules for an exported model, whose vertices and triangles have been renumbered.
 pub spec fn is_faithful(exported: Model, original: Model) -> Bool {
   (every point in exported.vertices { original.vertices.has(point) })
-    and has_seams_of(exported, original)
+    and has_boundaries_of(exported, original)
     and any ids: List<TriangleId> { has_triangles_of(exported, original, ids) }
 }
 
-spec fn has_seams_of(exported: Model, original: Model) -> Bool {
+spec fn has_boundaries_of(exported: Model, original: Model) -> Bool {
   every triangle in original.triangles {
     every from: VertexId {
       every to: VertexId {
         if spans(triangle, from, to)
-            and is_on_seam(original.triangles, from)
-            and is_on_seam(original.triangles, to) {
+            and is_on_boundary(original.triangles, from)
+            and is_on_boundary(original.triangles, to) {
           has_span_at(
             exported,
             original.vertices.get(from),

@@ -9,10 +9,10 @@ import ./in_place { Obstacles, stays_in_place }
 import ./mesh { Mesh, Split, describes, is_collapse, is_step }
 import ./model { MaterialId, Model, Point, Triangle, TriangleId, VertexId }
 import ./rules {
-  faces_as_before, is_spanned, is_within, keeps_facing, keeps_rules, keeps_seams, spans,
+  faces_as_before, is_spanned, is_within, keeps_facing, keeps_rules, keeps_boundaries, spans,
 }
-import ./seams { is_on_seam, seam_vertices }
-import ./skin_rules { collapse_keeps_skin, is_held, keeps_skin, whole_keeps_skin }
+import ./boundaries { is_on_boundary, boundary_vertices }
+import ./skin_rules { collapse_keeps_skin, is_seam_vertex, keeps_skin, whole_keeps_skin }
 import ./solids { Solids, volume_gained }
 import ./texture_seams { texture_seam_vertices }
 
@@ -76,14 +76,14 @@ spec fn flips_nothing(mesh: Mesh, original: Model, vertex: VertexId, parent: Ver
   }
 }
 
-spec fn pins_seams(pinned: Set<VertexId>, model: Model) -> Bool {
+spec fn pins_boundaries(pinned: Set<VertexId>, model: Model) -> Bool {
   every vertex: VertexId {
-    pinned.has(vertex) or not is_on_seam(model.triangles, vertex)
+    pinned.has(vertex) or not is_on_boundary(model.triangles, vertex)
   }
 }
 
 spec fn pins_texture_seams(pinned: Set<VertexId>, model: Model) -> Bool {
-  every vertex: VertexId { pinned.has(vertex) or not is_held(model, vertex) }
+  every vertex: VertexId { pinned.has(vertex) or not is_seam_vertex(model, vertex) }
 }
 
 spec fn pins_material_boundaries(pinned: Set<VertexId>, mesh: Mesh) -> Bool {
@@ -97,12 +97,13 @@ pub fn simplify(model: Model) -> Progression {
   // The splits, in order, lead from the coarse mesh back to the whole model.
   claim result.is_sound() and result.stages[result.splits.size].is_whole(model)
 
-  // Every mesh on the way has the seams, and no flipped triangle.
+  // Every mesh on the way has the boundaries, and no flipped triangle.
   claim every stage in result.stages { keeps_rules(stage, model) }
   claim every stage in result.stages { keeps_skin(stage, model) }
 
+  // A vertex that has to stay is *pinned*.
   on_texture_seams = texture_seam_vertices(model.triangles, model.skin.textures)
-  pinned = seam_vertices(model.triangles).union(on_texture_seams)
+  pinned = boundary_vertices(model.triangles).union(on_texture_seams)
   smooth = smooth_normals(model)
   var mesh = Mesh.of(model), fans = Fans.of(model), queue = inner_edges(model)
   var solids = Solids.of(model, mesh, fans), splits = List<Split>()
@@ -111,7 +112,7 @@ pub fn simplify(model: Model) -> Progression {
   spec var stages: List<Mesh> = [mesh]
   proof whole_keeps_rules(mesh, model)
   proof whole_keeps_skin(mesh, model)
-  proof seams_hold_material_boundaries(mesh, model, pinned)
+  proof pins_cover_material_boundaries(mesh, model, pinned)
   while queue.pop_or_retry(splits.size) is some(entry) {
     invariant is_series(stages, splits.reversed())
       and identical(stages[0], mesh)
@@ -244,7 +245,7 @@ fn collapse_unless_spoiled(
   smooth: SmoothNormals,
 ) -> Bool {
   proved require mesh.has_corners() and describes(split, mesh) and is_clean(mesh, split)
-  proved require keeps_skin(mesh, original) and not is_held(original, split.vertex)
+  proved require keeps_skin(mesh, original) and not is_seam_vertex(original, split.vertex)
   proved require are_smooth_normals(smooth, original)
   claim never panics except ["deep recursion"]
   claim split.without_patches() == (old split).without_patches()

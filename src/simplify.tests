@@ -22,7 +22,7 @@ fn is_unflipped(model: Model, before: Triangle, after: Triangle) -> Bool {
 }
 
 // The sides of triangles that have no triangle of the same material across them.
-fn seam_edges(triangles: [Triangle]) -> Set<(Size, Size, Size)> {
+fn boundary_sides(triangles: [Triangle]) -> Set<(Size, Size, Size)> {
   var sides = Set<(Size, Size, Size)>()
   for t in triangles {
     sides.extend([(t.a, t.b, t.material), (t.b, t.c, t.material), (t.c, t.a, t.material)])
@@ -40,10 +40,10 @@ fn pinches(triangles: [Triangle]) -> Int {
 
 fn expect_rules_at_every_step(model: Model) {
   Progression { coarse, splits, .. } = simplify(model)
-  seams = seam_edges(model.triangles)
+  boundary = boundary_sides(model.triangles)
   var mesh = copy coarse
   for split in splits {
-    expect seam_edges(mesh.triangles.values()) == seams
+    expect boundary_sides(mesh.triangles.values()) == boundary
     expect pinches(mesh.triangles.values()) == pinches(model.triangles)
     expect mesh.vertices.all((id, point) => point == model.vertices[id])
     expect mesh.triangles.all((_, t) => t.corners().all(vertex => mesh.vertices.has(vertex)))
@@ -94,16 +94,16 @@ test "the rules hold for any jumble of triangles" (scraps: List<Scrap>, seed: u6
 
 test "a border stays even if triangles without area run back along it" {
   var model = ground(3, 5, moss_from: 3)
-  border = seam_edges(model.triangles)
+  border = boundary_sides(model.triangles)
   for (from, to, _) in border { model.triangles.push(Triangle { a: from, b: to, c: from }) }
   coarse = simplify(model).coarse
   expect coarse.triangles.size < model.triangles.size
-  expect seam_edges(coarse.triangles.values().filter(t => t.a != t.c)) == border
+  expect boundary_sides(coarse.triangles.values().filter(t => t.a != t.c)) == border
 }
 
 fn expect_nothing_left_to_collapse(model: Model) {
   coarse = simplify(model).coarse
-  pinned = Set.of(seam_edges(model.triangles).map(edge => edge.0))
+  pinned = Set.of(boundary_sides(model.triangles).map(edge => edge.0))
     .union(texture_seam_vertices(model.triangles, model.skin.textures))
 
   // A removed triangle is stood in for by one on a spare vertex, so that the others keep their ids.
@@ -164,9 +164,9 @@ test "a collapse wakes the edges that wait at its parent or its rim, and no othe
 test "flat ground keeps an inner vertex only if each of its collapses would spoil a triangle" {
   model = ground(8, 0, moss_from: each(4, 8), seed: u64(each(0..8)))
   coarse = simplify(model).coarse
-  seams = seam_edges(model.triangles)
+  boundary = boundary_sides(model.triangles)
   for vertex, _ in coarse.vertices {
-    if seams.any(edge => edge.0 == vertex) { continue }
+    if boundary.any(edge => edge.0 == vertex) { continue }
     fan = coarse.triangles.values().filter(t => t.has(vertex))
     for parent in fan.map(t => t.next(vertex)) {
       expect fan.any(t => not t.has(parent) and front(model, t.replacing(vertex, parent))[2] <= 0)
@@ -255,7 +255,7 @@ fn squared_length(model: Model, move: Move) -> Int {
 // Simplifies the model at `scale` times its size, and tries every other move before each collapse.
 fn expect_in_place_first(model: Model, scale: Int = 1) {
   vertices = model.vertices.map(p => Point { x: scale * p.x, y: scale * p.y, z: scale * p.z })
-  pinned = seam_vertices(model.triangles)
+  pinned = boundary_vertices(model.triangles)
     .union(texture_seam_vertices(model.triangles, model.skin.textures))
   var mesh = Mesh.of(model), fans = Fans.of(model)
   for split in simplify(Model { ..model, vertices }).splits.reversed() {

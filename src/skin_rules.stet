@@ -36,7 +36,8 @@ spec fn original_spot(model: Model, corner: CornerId) -> Spot? {
   }
 }
 
-pub spec fn is_held(model: Model, vertex: VertexId) -> Bool {
+// This is `is_on_texture_seam`, for a whole model.
+pub spec fn is_seam_vertex(model: Model, vertex: VertexId) -> Bool {
   opaque
   is_on_texture_seam(model.triangles, model.skin.textures, vertex)
 }
@@ -46,11 +47,12 @@ pub spec fn is_held(model: Model, vertex: VertexId) -> Bool {
 spec fn keeps_texture_seams(mesh: Mesh, model: Model) -> Bool {
   opaque
   every corner: CornerId {
-    if original_spot(model, corner) is some(from) and is_held(model, from.vertex) {
+    if original_spot(model, corner) is some(from) and is_seam_vertex(model, from.vertex) {
       has_spot(mesh, from)
-        and if original_spot(model, corner.next()) is some(to) and is_held(model, to.vertex) {
-          has_side(mesh, from, to)
-        }
+        and if original_spot(model, corner.next()) is some(to)
+            and is_seam_vertex(model, to.vertex) {
+              has_side(mesh, from, to)
+            }
     }
   }
 }
@@ -68,7 +70,7 @@ spec fn has_side(mesh: Mesh, from: Spot, to: Spot) -> Bool {
 }
 
 spec fn adds_no_seams(mesh: Mesh, model: Model) -> Bool {
-  every vertex: VertexId { is_held(model, vertex) or is_seamless(mesh, vertex) }
+  every vertex: VertexId { is_seam_vertex(model, vertex) or is_seamless(mesh, vertex) }
 }
 
 // Whether the vertex's triangles agree about the texture coordinate at each vertex that they share.
@@ -101,7 +103,7 @@ spec fn is_cut_off(model: Model, region: [TriangleId]) -> Bool {
       if region.has(inside.id)
           and not region.has(outside.id)
           and vertex_at(model.triangles, inside) is some(vertex) {
-        vertex_at(model.triangles, outside) != vertex or is_held(model, vertex)
+        vertex_at(model.triangles, outside) != vertex or is_seam_vertex(model, vertex)
       }
     }
   }

@@ -7,7 +7,7 @@ import ./fans { Fans }
 import ./geometry { Face, pyramid_volume }
 import ./mesh { Mesh, Split, describes }
 import ./model { Model, VertexId }
-import ./seams { border_vertices }
+import ./boundaries { border_vertices }
 
 // A piece goes by its lowest vertex. `volumes` leaves out those that are open, or came in flat.
 pub type Solids { pub readonly piece_of: List<VertexId>, volumes: Map<VertexId, Integer> }

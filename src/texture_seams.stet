@@ -94,11 +94,11 @@ pub fn texture_seam_vertices(triangles: [Triangle], textures: Layer<Texture>) ->
     sides.see(textures, this, vertex, triangle.c)
   }
 
-  sides.held
+  sides.on_seam
 }
 
 // `first` has a corner at each vertex, for each vertex that's in one of its triangles.
-data Sides { first: Map<(VertexId, VertexId), CornerId> = Map(), held: Set<VertexId> = Set() }
+data Sides { first: Map<(VertexId, VertexId), CornerId> = Map(), on_seam: Set<VertexId> = Set() }
 
 spec fn Sides.have_seen(
   self,
@@ -108,10 +108,10 @@ spec fn Sides.have_seen(
   end: VertexId,
 ) -> Bool {
   @first.get((vertex, end)) is some(sample)
-    and (@held.has(end) or value_at(textures, sample) == value_at(textures, corner))
+    and (@on_seam.has(end) or value_at(textures, sample) == value_at(textures, corner))
 }
 
-// Holds `end` if this corner at `vertex` differs from one in another of the triangles with both.
+// `end` is on a seam if this corner at `vertex` differs from one in another triangle with both.
 fn Sides.see(
   edit self,
   textures: Layer<Texture>,
@@ -120,5 +120,5 @@ fn Sides.see(
   end: VertexId,
 ) {
   earlier = @first.get_or_insert((vertex, end), corner)
-  if value_at(textures, earlier) != value_at(textures, corner) { @held.add(end) }
+  if value_at(textures, earlier) != value_at(textures, corner) { @on_seam.add(end) }
 }

@@ -23,7 +23,7 @@ test "having no texture coordinate differs from having one" {
   expect seam_in_tent("1 2 5") == [1, 2, 5]
 }
 
-test "a vertex whose corners differ is held even if no edge is a seam" {
+test "a vertex whose corners differ counts as on a seam, even if no edge is one" {
   expect seam_in_tent("6/2 7/2 5/2") == [5]
 }
 

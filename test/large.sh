@@ -18,7 +18,7 @@ awk 'BEGIN {
 }' > hill.obj
 
 triangles() { grep -c '^f' "$1"; }
-seams() { awk '$1 == "v" && ($2 % 30000 == 0 || $3 % 30000 == 0 || $3 == 10000)' "$1"; }
+boundaries() { awk '$1 == "v" && ($2 % 30000 == 0 || $3 % 30000 == 0 || $3 == 10000)' "$1"; }
 
 "$PROGRAM" pack hill.obj hill.pmesh
 "$PROGRAM" export hill.pmesh whole.obj
@@ -37,12 +37,12 @@ awk '{ print } $2 == "moss" { is_moss = 1 } is_moss && $1 == "f" { print "f", $2
 test "$(triangles backed.obj)" -le 9001
 test "$(triangles backed.obj)" -gt 8997
 
-# Each level's reported total is enough to export it, with the seams as they were.
-seams hill.obj > seams.txt
+# Each level's reported total is enough to export it, with the boundaries as they were.
+boundaries hill.obj > boundaries.txt
 "$PROGRAM" levels hill.pmesh > levels.txt
 test "$(wc -l < levels.txt)" -gt 10
 tail -n +3 levels.txt | while read -r _ count _ total _; do
   head -c "$total" hill.pmesh | "$PROGRAM" export - level.obj
   test "$(triangles level.obj)" = "$count"
-  seams level.obj | cmp - seams.txt
+  boundaries level.obj | cmp - boundaries.txt
 done

@@ -23,7 +23,7 @@ pub proof fn listing_is_faithful(mesh: Mesh, original: Model, exported: Model) {
       span_is_listed(mesh, original, exported, vertex_ids, triangle_ids, from, to, material)
     }
 
-    prove has_seams_of(exported, original)
+    prove has_boundaries_of(exported, original)
     triangles_are_listed(mesh, original, exported, vertex_ids, triangle_ids)
   }
 }

@@ -16,8 +16,8 @@ proof fn collapse_mixes_no_materials(fine: Mesh, split: Split, coarse: Mesh, ver
   claim has_one_material(coarse, vertex)
 }
 
-proof fn seams_hold_material_boundaries(mesh: Mesh, model: Model, pinned: Set<VertexId>) {
-  require mesh.is_whole(model) and pins_seams(pinned, model)
+proof fn pins_cover_material_boundaries(mesh: Mesh, model: Model, pinned: Set<VertexId>) {
+  require mesh.is_whole(model) and pins_boundaries(pinned, model)
   claim pins_material_boundaries(pinned, mesh)
 }
 
@@ -64,7 +64,7 @@ proof fn collapse_keeps_span(
 
 proof fn collapse_keeps_rules(fine: Mesh, split: Split, coarse: Mesh, model: Model) {
   require is_collapse(fine, split, coarse) and coarse.has_corners() and keeps_rules(fine, model)
-  require not is_on_seam(model.triangles, split.vertex)
+  require not is_on_boundary(model.triangles, split.vertex)
   require flips_nothing(fine, model, split.vertex, split.parent)
   claim keeps_rules(coarse, model)
 
@@ -80,6 +80,6 @@ proof fn collapse_keeps_rules(fine: Mesh, split: Split, coarse: Mesh, model: Mod
     collapse_keeps_span(fine, split, coarse, from, to, material)
   }
 
-  prove keeps_seams(coarse, model)
+  prove keeps_boundaries(coarse, model)
   prove keeps_facing(coarse, model)
 }

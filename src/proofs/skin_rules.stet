@@ -17,7 +17,7 @@ pub proof fn collapse_keeps_skin(
   arrivals: Arrivals,
 ) {
   require is_collapse(fine, split, coarse) and is_clean(fine, split) and keeps_skin(fine, model)
-  require not is_held(model, split.vertex) and smears_nothing(fine, model, split)
+  require not is_seam_vertex(model, split.vertex) and smears_nothing(fine, model, split)
   require are_smooth_normals(smooth, model) and arrivals.are_in(fine, split, coarse.skin)
   require every id in split.moved { has_arrival(arrivals, fine, model, smooth, split, id) }
   claim keeps_skin(coarse, model)
@@ -152,7 +152,7 @@ proof fn collapse_moves_spots(fine: Mesh, split: Split, coarse: Mesh, arrivals: 
 
 proof fn collapse_keeps_texture_seams(fine: Mesh, split: Split, coarse: Mesh, model: Model) {
   require moves_spots(fine, split, coarse) and has_matching_wings(fine, split)
-  require keeps_texture_seams(fine, model) and not is_held(model, split.vertex)
+  require keeps_texture_seams(fine, model) and not is_seam_vertex(model, split.vertex)
   claim keeps_texture_seams(coarse, model)
 
   prove every corner: CornerId { is_kept(fine, split, coarse, corner) } by {
@@ -331,7 +331,7 @@ proof fn collapse_stays_in(
   require moves_spots(fine, split, coarse) and has_matching_wings(fine, split)
   require is_cut_off(model, region)
     and stays_in(fine, model, region)
-    and not is_held(model, split.vertex)
+    and not is_seam_vertex(model, split.vertex)
   claim stays_in(coarse, model, region)
 
   prove every corner: CornerId {
@@ -351,7 +351,9 @@ proof fn on_one_side(
   one: CornerId,
   other: CornerId,
 ) {
-  require is_cut_off(model, region) and stays_in(mesh, model, region) and not is_held(model, vertex)
+  require is_cut_off(model, region)
+    and stays_in(mesh, model, region)
+    and not is_seam_vertex(model, vertex)
   require mesh.vertex_at(one) == vertex and mesh.vertex_at(other) == vertex
   claim region.has(one.id) == region.has(other.id)
 }

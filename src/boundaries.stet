@@ -1,4 +1,5 @@
-// Finds the vertices where a model meets its neighbors, or one material meets another.
+// Finds the vertices on a *boundary*: an open border, where a model meets its neighbors, or a
+// material boundary, where one material meets another.
 import ./model { MaterialId, Triangle, VertexId }
 
 pub spec fn has_edge(triangle: Triangle, from: VertexId, to: VertexId) -> Bool {
@@ -21,17 +22,17 @@ pub spec fn joins_materials(triangles: [Triangle], vertex: VertexId) -> Bool {
   }
 }
 
-pub spec fn is_on_seam(triangles: [Triangle], vertex: VertexId) -> Bool {
+pub spec fn is_on_boundary(triangles: [Triangle], vertex: VertexId) -> Bool {
   opaque
   joins_materials(triangles, vertex) or any other: VertexId {
     is_open_edge(triangles, vertex, other) or is_open_edge(triangles, other, vertex)
   }
 }
 
-pub fn seam_vertices(triangles: [Triangle]) -> Set<VertexId> {
+pub fn boundary_vertices(triangles: [Triangle]) -> Set<VertexId> {
   claim never panics
   claim every vertex: VertexId {
-    if is_on_seam(triangles, vertex) { result.has(vertex) }
+    if is_on_boundary(triangles, vertex) { result.has(vertex) }
   }
 
   border_vertices(triangles).union(material_boundary_vertices(triangles))

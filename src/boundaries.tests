@@ -15,7 +15,7 @@ test "a material boundary is the vertices that both materials use" {
   expect material_boundary_vertices(ground(3, 5, moss_from: 1).triangles) == Set.of([1, 5, 9, 13])
 }
 
-test "a closed shape of one material has no seams" {
+test "a closed shape of one material has no boundaries" {
   triangles = torus(5, 0).triangles
   expect border_vertices(triangles).is_empty() and material_boundary_vertices(triangles).is_empty()
 }
