@@ -13,7 +13,7 @@ import ./mesh {
 import ./model { Model, Name, Palette }
 import ./packing { Packing, are_bodies_of, is_group_of, is_packing_of }
 import ./records
-import ./rules { is_faithful, listing_is_faithful }
+import ./shape_rules { is_faithful, listing_is_faithful }
 import ./simplify { Progression, simplify }
 import ./skin_rules { has_faithful_skin }
 

@@ -1,9 +1,9 @@
 // Decides which texture coordinate and normal a corner has once a collapse has moved it.
+import ./corners { mixed_vertices, vertex_at }
 import ./mesh { Arrivals, Mesh, Split, corner_at, describes }
 import ./model { CornerId, Model, TriangleId, VertexId }
 import ./skin { value_at }
 import ./smears { is_unsmeared, keeps_winding }
-import ./texture_seams { mixed_vertices, vertex_at }
 import ./values { Normal, Texture }
 
 // The vertex that goes isn't on a seam, so its wings and its moved triangles are all on one side of

@@ -4,7 +4,7 @@ part back_rules
 import ./geometry { Exact }
 import ./mesh { Mesh, Split, adds_wing_materials }
 import ./model { MaterialId, Model, Name, Palette, Triangle, TriangleId, VertexId, materials_of }
-import ./rules { face_in }
+import ./shape_rules { face_in }
 import ./skin { Skin, Trio }
 import ./values { Normal, Texture, are_opposite, opposite }
 

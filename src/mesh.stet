@@ -281,7 +281,7 @@ fn Mesh.is_described_by(self, split: Split) -> Bool {
     and @triangles.get(split.last.id) == @wings(split).1
 }
 
-fn Mesh.keeps_facing(self, triangle: Triangle, split: Split) -> Bool {
+fn Mesh.can_move_unflipped(self, triangle: Triangle, split: Split) -> Bool {
   face_same_way(@face(triangle), @face(triangle.replacing(split.vertex, split.parent)))
 }
 
@@ -301,7 +301,7 @@ fn Mesh.collapse_shape(edit self, split: Split) -> Bool {
       and (after == before or is_unflipped((old self).face(before), (old self).face(after)))
   }
 
-  if not split.moved.all(id => @keeps_facing(@triangles[id], split)) { return false }
+  if not split.moved.all(id => @can_move_unflipped(@triangles[id], split)) { return false }
 
   @triangles.swap_remove(split.first.id)
   @triangles.swap_remove(split.last.id)

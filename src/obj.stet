@@ -323,8 +323,8 @@ pub fn format(model: Model) -> List<u8> {
   var out = List<u8>()
   for library in model.palette.libraries { put_named(edit out, "mtllib", library) }
   for point in model.vertices { out.extend("v {point.x} {point.y} {point.z}\n") }
-  textures = put_values(edit out, "vt", model.skin.textures, model.triangles.size)
-  normals = put_values(edit out, "vn", model.skin.normals, model.triangles.size)
+  textures = put_value_lines(edit out, "vt", model.skin.textures, model.triangles.size)
+  normals = put_value_lines(edit out, "vn", model.skin.normals, model.triangles.size)
 
   var current_material: [u8] = []
   for id, triangle in model.triangles {
@@ -338,7 +338,7 @@ pub fn format(model: Model) -> List<u8> {
 }
 
 // Lists each value once, in order of first use. Returns where each corner's value is in the list.
-fn put_values<fewest>(
+fn put_value_lines<fewest>(
   edit out: List<u8>,
   keyword: Str,
   layer: Layer<Value<fewest>>,

@@ -3,7 +3,7 @@ import ./container { Body, Container, file_bytes }
 import ./fields { Version }
 import ./model { Model, Palette }
 import ./records { can_hold, spells_coarse, splits_bytes }
-import ./rules { keeps_rules }
+import ./shape_rules { keeps_shape_rules }
 import ./simplify { Progression }
 import ./skin_rules { keeps_skin }
 
@@ -29,7 +29,7 @@ pub spec fn Packing.is_sound(self) -> Bool {
   @model.is_valid()
     and @progression.is_sound()
     and @progression.stages[last].is_whole(@model)
-    and (every stage in @progression.stages { keeps_rules(stage, @model) })
+    and (every stage in @progression.stages { keeps_shape_rules(stage, @model) })
     and (every stage in @progression.stages { keeps_skin(stage, @model) })
     and are_bodies_of(@version, @bodies, @model.palette, @progression)
     and @bodies[@bodies.size - 1].triangles == @progression.triangles_at(last)

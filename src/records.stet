@@ -1,7 +1,7 @@
 // The bytes of one level: the coarse model, or a group of splits. FORMAT.md has the layout.
 //
 // Lists grow as their items are read, so a false count can't make a reader allocate much.
-part coarse_record, skin_record, patch_record
+part shape_record, skin_record, patch_record
 
 import cursor { Cursor }
 import leb128

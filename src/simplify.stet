@@ -2,16 +2,16 @@
 part proofs/simplify
 
 import ./arrivals { SmoothNormals, are_smooth_normals, arrivals_for, smooth_normals, would_smear }
+import ./boundaries { is_on_boundary, boundary_vertices }
 import ./edge_queue { Edge, EdgeQueue, Entry }
 import ./fans { Fans, Plan, has_one_material, is_clean }
 import ./geometry { Face, face_same_way, swept_volume }
 import ./in_place { Obstacles, stays_in_place }
 import ./mesh { Mesh, Split, describes, is_collapse, is_step }
 import ./model { MaterialId, Model, Point, Triangle, TriangleId, VertexId }
-import ./rules {
-  faces_as_before, is_spanned, is_within, keeps_facing, keeps_rules, keeps_boundaries, spans,
+import ./shape_rules {
+  faces_as_before, is_spanned, is_within, keeps_facing, keeps_shape_rules, keeps_boundaries, spans,
 }
-import ./boundaries { is_on_boundary, boundary_vertices }
 import ./skin_rules { collapse_keeps_skin, is_seam_vertex, keeps_skin, whole_keeps_skin }
 import ./solids { Solids, volume_gained }
 import ./texture_seams { texture_seam_vertices }
@@ -98,7 +98,7 @@ pub fn simplify(model: Model) -> Progression {
   claim result.is_sound() and result.stages[result.splits.size].is_whole(model)
 
   // Every mesh on the way has the boundaries, and no flipped triangle.
-  claim every stage in result.stages { keeps_rules(stage, model) }
+  claim every stage in result.stages { keeps_shape_rules(stage, model) }
   claim every stage in result.stages { keeps_skin(stage, model) }
 
   // A vertex that has to stay is *pinned*.
@@ -110,7 +110,7 @@ pub fn simplify(model: Model) -> Progression {
   var obstacles = Obstacles(model.vertices, pinned)
   for vertex in 0..model.vertices.size { obstacles.survey(edit queue, mesh, fans, vertex) }
   spec var stages: List<Mesh> = [mesh]
-  proof whole_keeps_rules(mesh, model)
+  proof whole_keeps_shape_rules(mesh, model)
   proof whole_keeps_skin(mesh, model)
   proof pins_cover_material_boundaries(mesh, model, pinned)
   while queue.pop_or_retry(splits.size) is some(entry) {
@@ -122,7 +122,7 @@ pub fn simplify(model: Model) -> Progression {
       and pins_material_boundaries(pinned, mesh)
 
     // An export can stop at any stage, so it isn't enough for the last one to keep the rules.
-    invariant every stage in stages { keeps_rules(stage, model) }
+    invariant every stage in stages { keeps_shape_rules(stage, model) }
     invariant fans.have_edges_of(mesh) and every stage in stages { keeps_skin(stage, model) }
 
     if not mesh.vertices.has(entry.edge.low) or not mesh.vertices.has(entry.edge.high) { continue }
@@ -141,7 +141,7 @@ pub fn simplify(model: Model) -> Progression {
           collapse_mixes_no_materials(stages[0], plan.split, mesh, vertex)
         }
 
-        proof collapse_keeps_rules(stages[0], plan.split, mesh, model)
+        proof collapse_keeps_shape_rules(stages[0], plan.split, mesh, model)
         proof series_grows(stages, splits, plan.split, mesh)
         splits.push(plan.split)
         spec stages = [mesh] + stages

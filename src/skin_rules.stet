@@ -1,16 +1,17 @@
-// What a mesh has to keep of its original's texture and normals, at every level of detail.
+// What a mesh has to keep of its original's texture and normals, at every level of detail: rule 8.
 part proofs/skin_rules
 
 import ./arrivals {
   SmoothNormals, are_smooth_normals, has_arrival, is_smooth, smears_nothing, texture_at_parent,
 }
+import ./corners { vertex_at }
 import ./fans { is_clean }
 import ./mesh { Arrivals, Mesh, Split, corner_at, describes, is_collapse, ring_in }
 import ./model { CornerId, Model, TriangleId, VertexId }
-import ./rules { keeps_rules }
+import ./shape_rules { keeps_shape_rules }
 import ./skin { Skin, value_at }
 import ./smears { is_unsmeared }
-import ./texture_seams { is_on_texture_seam, vertex_at }
+import ./texture_seams { is_on_texture_seam }
 import ./values { Normal, Texture }
 
 pub spec fn keeps_skin(mesh: Mesh, model: Model) -> Bool {
@@ -162,6 +163,6 @@ spec fn is_right_normal(model: Model, vertex: VertexId, own: Normal?, kept: Norm
 pub spec fn has_faithful_skin(exported: Model, original: Model) -> Bool {
   opaque
   any mesh: Mesh {
-    mesh.is_listed_in(exported) and keeps_rules(mesh, original) and keeps_skin(mesh, original)
+    mesh.is_listed_in(exported) and keeps_shape_rules(mesh, original) and keeps_skin(mesh, original)
   }
 }

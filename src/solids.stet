@@ -3,11 +3,11 @@
 // A low roof can sink onto its floor, or a bowl's outside pass through its inside, without any
 // triangle turning far enough to count as flipped.
 import big { Integer }
+import ./boundaries { border_vertices }
 import ./fans { Fans }
 import ./geometry { Face, pyramid_volume }
 import ./mesh { Mesh, Split, describes }
 import ./model { Model, VertexId }
-import ./boundaries { border_vertices }
 
 // A piece goes by its lowest vertex. `volumes` leaves out those that are open, or came in flat.
 pub type Solids { pub readonly piece_of: List<VertexId>, volumes: Map<VertexId, Integer> }

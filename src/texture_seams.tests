@@ -1,3 +1,4 @@
+import ./corners
 import ./obj
 import ./shapes { ground, painted }
 
@@ -30,5 +31,5 @@ test "a vertex whose corners differ counts as on a seam, even if no edge is one"
 test "the vertices on seams are those that two patches of the texture use" {
   model = painted(ground(3, 5, moss_from: 3), id => Int(id >= 6), _ => :smooth)
   expect texture_seam_vertices(model.triangles, model.skin.textures) == Set.of([4, 5, 6, 7])
-  expect mixed_vertices(model.triangles, model.skin.normals).is_empty()
+  expect corners.mixed_vertices(model.triangles, model.skin.normals).is_empty()
 }

@@ -27,9 +27,9 @@ proof fn spanned_by(mesh: Mesh, id: TriangleId, from: VertexId, to: VertexId) {
   }
 }
 
-proof fn whole_keeps_rules(mesh: Mesh, model: Model) {
+proof fn whole_keeps_shape_rules(mesh: Mesh, model: Model) {
   require mesh.is_whole(model) and model.is_valid()
-  claim keeps_rules(mesh, model)
+  claim keeps_shape_rules(mesh, model)
 }
 
 // A wing's far side and its corners pass to the moved triangle next to it.
@@ -62,11 +62,13 @@ proof fn collapse_keeps_span(
   }
 }
 
-proof fn collapse_keeps_rules(fine: Mesh, split: Split, coarse: Mesh, model: Model) {
-  require is_collapse(fine, split, coarse) and coarse.has_corners() and keeps_rules(fine, model)
+proof fn collapse_keeps_shape_rules(fine: Mesh, split: Split, coarse: Mesh, model: Model) {
+  require is_collapse(fine, split, coarse)
+    and coarse.has_corners()
+    and keeps_shape_rules(fine, model)
   require not is_on_boundary(model.triangles, split.vertex)
   require flips_nothing(fine, model, split.vertex, split.parent)
-  claim keeps_rules(coarse, model)
+  claim keeps_shape_rules(coarse, model)
 
   prove every from: VertexId {
     every to: VertexId {

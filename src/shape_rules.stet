@@ -1,12 +1,12 @@
-// What a mesh has to keep of its original model, at every level of detail.
-part proofs/rules
+// What a mesh has to keep of its original's shape, at every level of detail: rules 2 and 3.
+part proofs/shape_rules
 
+import ./boundaries { has_edge, is_on_boundary }
 import ./geometry { Face, is_unflipped }
 import ./mesh { Mesh, are_rising }
 import ./model { MaterialId, Model, Point, Triangle, TriangleId, VertexId }
-import ./boundaries { has_edge, is_on_boundary }
 
-pub spec fn keeps_rules(mesh: Mesh, model: Model) -> Bool {
+pub spec fn keeps_shape_rules(mesh: Mesh, model: Model) -> Bool {
   opaque
   mesh.is_valid(model.palette)
     and is_within(mesh, model)

@@ -13,12 +13,12 @@ pub spec fn spells_shape(bytes: [u8], palette: Palette, mesh: Mesh) -> Bool {
     any triangles: List<TriangleEntry> {
       lists(vertices, mesh.vertices)
         and lists(triangles, mesh.triangles)
-        and bytes == coarse_bytes(palette, vertices, triangles)
+        and bytes == shape_bytes(palette, vertices, triangles)
     }
   }
 }
 
-spec fn coarse_bytes(
+spec fn shape_bytes(
   palette: Palette,
   vertices: [VertexEntry],
   triangles: [TriangleEntry],
@@ -56,7 +56,7 @@ pub fn decode_shape(bytes: [u8]) -> (Palette, Mesh) {
     }
   }
 
-  (palette, mesh) = read_coarse(bytes)
+  (palette, mesh) = read_shape(bytes)
   is_valid = mesh.triangles.all((_, triangle) => {
     triangle.material < palette.materials.size
       and triangle.corners().all(corner => mesh.vertices.has(corner))
@@ -67,12 +67,12 @@ pub fn decode_shape(bytes: [u8]) -> (Palette, Mesh) {
   (palette, mesh)
 }
 
-fn read_coarse(bytes: [u8]) -> (Palette, Mesh) {
+fn read_shape(bytes: [u8]) -> (Palette, Mesh) {
   claim if succeeds { result.0.is_valid() and result.1.skin.is_empty() }
   claim every palette: Palette {
     every vertices: List<VertexEntry> {
       every triangles: List<TriangleEntry> {
-        if bytes == coarse_bytes(palette, vertices, triangles)
+        if bytes == shape_bytes(palette, vertices, triangles)
             and palette.is_valid()
             and ids_differ(vertices)
             and ids_differ(triangles) {

@@ -1,8 +1,8 @@
 // Why renumbering a mesh for export keeps the rules.
-part of rules
+part of shape_rules
 
 pub proof fn listing_is_faithful(mesh: Mesh, original: Model, exported: Model) {
-  require keeps_rules(mesh, original) and mesh.is_listed_in(exported)
+  require keeps_shape_rules(mesh, original) and mesh.is_listed_in(exported)
   claim is_faithful(exported, original)
 
   prove every vertex_ids: List<VertexId> {
@@ -10,7 +10,7 @@ pub proof fn listing_is_faithful(mesh: Mesh, original: Model, exported: Model) {
       if mesh.is_listed_by(exported, vertex_ids, triangle_ids) { is_faithful(exported, original) }
     }
   } by {
-    unfold keeps_rules(mesh, original)
+    unfold keeps_shape_rules(mesh, original)
     prove every from: VertexId {
       every to: VertexId {
         every material: MaterialId {
