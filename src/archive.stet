@@ -12,9 +12,10 @@ import ./mesh {
 }
 import ./model { Model, Name, Palette }
 import ./packing { Packing, are_bodies_of, is_group_of, is_packing_of }
+import ./progression { Progression }
 import ./records
 import ./shape_rules { is_faithful, listing_is_faithful }
-import ./simplify { Progression, simplify }
+import ./simplify { simplify }
 import ./skin_rules { has_faithful_skin }
 
 // Each level adds a quarter to the triangles. So a large model has few levels, and yet a cut wastes

@@ -2,9 +2,9 @@
 import ./container { Body, Container, file_bytes }
 import ./fields { Version }
 import ./model { Model, Palette }
+import ./progression { Progression }
 import ./records { can_hold, spells_coarse, splits_bytes }
 import ./shape_rules { keeps_shape_rules }
-import ./simplify { Progression }
 import ./skin_rules { keeps_skin }
 
 // A model, and all that `pack` makes of it on the way to a file.
