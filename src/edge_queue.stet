@@ -1,7 +1,4 @@
-// The edges that are waiting to be collapsed, shortest first.
-//
-// An edge that may collapse with the surface in place is also *offered*: it gets an extra turn,
-// just for such a collapse, in a second line that goes first.
+// The edges that are waiting to be collapsed. The top of simplify.stet says how they come and go.
 import splitmix
 import ./geometry { distance }
 import ./mesh { Mesh }
@@ -17,8 +14,17 @@ pub fn Edge.between(one: VertexId, other: VertexId) -> Edge {
 // all of its detail on one side before any on the other.
 fn Edge.scrambled(self) -> u64 { splitmix.mix(splitmix.mix(u64(@low)) ^ u64(@high)) }
 
-// An edge's turn is its length, unless it has been postponed.
-pub data Entry { edge: Edge, turn: F64, is_offer: Bool = false }
+// An edge that has come to the front of one of the two lines.
+pub type Chance = offer(Edge) | turn(Edge, F64)
+
+pub fn Chance.edge(self) -> Edge {
+  match self {
+    :offer(edge) | :turn(edge, _) => edge
+  }
+}
+
+// A place in either line. An edge's turn is its length, unless it has been postponed.
+data Entry { edge: Edge, turn: F64 }
 
 fn comes_first(one: Entry, other: Entry) -> Bool {
   if one.turn == other.turn { return one.edge.scrambled() < other.edge.scrambled() }
@@ -27,7 +33,7 @@ fn comes_first(one: Entry, other: Entry) -> Bool {
 
 pub type EdgeQueue {
   pub readonly vertices: [Point],
-  ready: Heap<Entry> = Heap(),
+  turns: Heap<Entry> = Heap(),
   offers: Heap<Entry> = Heap(),
   offered: Set<Edge> = Set(),
   parked: Set<Edge> = Set(),
@@ -39,7 +45,7 @@ pub type EdgeQueue {
 pub fn EdgeQueue.new(vertices: [Point]) -> EdgeQueue { EdgeQueue { vertices } }
 
 pub fn EdgeQueue.push(edit self, edge: Edge) {
-  @ready.push(
+  @turns.push(
     Entry { edge, turn: distance(@vertices[edge.low], @vertices[edge.high]) },
     comes_first,
   )
@@ -52,20 +58,24 @@ pub fn EdgeQueue.offer(edit self, edge: Edge) {
 
   if not @offered.add(edge) { return }
   turn = distance(@vertices[edge.low], @vertices[edge.high])
-  @offers.push(Entry { edge, turn, is_offer: true }, comes_first)
+  @offers.push(Entry { edge, turn }, comes_first)
 }
 
-pub fn EdgeQueue.pop(edit self) -> Entry? {
-  entry = @offers.pop(comes_first) else return @ready.pop(comes_first)
-  @offered.swap_remove(entry.edge)
-  entry
+pub fn EdgeQueue.pop(edit self) -> Chance? {
+  if @offers.pop(comes_first) is some(offer) {
+    @offered.swap_remove(offer.edge)
+    return :offer(offer.edge)
+  }
+
+  entry = try @turns.pop(comes_first)
+  :turn(entry.edge, entry.turn)
 }
 
 // Drops the edges that collapses have removed, once they far outnumber the mesh's triangles. That's
 // much quicker than letting each have its turn.
 pub fn EdgeQueue.sweep(edit self, mesh: Mesh) {
-  if @ready.size / 4 <= mesh.triangles.size { return }
-  @ready.retain(
+  if @turns.size / 4 <= mesh.triangles.size { return }
+  @turns.retain(
     entry => mesh.vertices.has(entry.edge.low) and mesh.vertices.has(entry.edge.high),
     comes_first,
   )
@@ -74,11 +84,11 @@ pub fn EdgeQueue.sweep(edit self, mesh: Mesh) {
 // A collapse that adds to a solid's volume can free an edge that's parked far away. So when the
 // line runs out, every parked edge gets another turn, if the count of `collapses` has changed since
 // the last time.
-pub fn EdgeQueue.pop_or_retry(edit self, collapses: Size) -> Entry? {
+pub fn EdgeQueue.pop_or_retry(edit self, collapses: Size) -> Chance? {
   claim never panics
   claim @vertices == old @vertices
 
-  if @offers.is_empty() and @ready.is_empty() and collapses != @collapses_at_last_retry {
+  if @offers.is_empty() and @turns.is_empty() and collapses != @collapses_at_last_retry {
     @collapses_at_last_retry = collapses
     for vertex in @parked_at.keys() { @wake(vertex) }
   }
@@ -88,7 +98,7 @@ pub fn EdgeQueue.pop_or_retry(edit self, collapses: Size) -> Entry? {
 
 // Puts an edge back, behind all that are shorter than `turn`.
 pub fn EdgeQueue.postpone(edit self, edge: Edge, turn: F64) {
-  @ready.push(Entry { edge, turn }, comes_first)
+  @turns.push(Entry { edge, turn }, comes_first)
 }
 
 // Sets aside an edge that can't be collapsed as the mesh is now.
@@ -114,29 +124,36 @@ test "short edges come first, a parked edge comes back once, and a postponed one
   vertices = [0, 10, 11, 15].map(x => Point { x, y: 0, z: 0 })
   var queue = EdgeQueue(vertices)
   for vertex in 0..3 { queue.push(Edge.between(vertex + 1, vertex)) }
-  expect queue.pop()?.edge == Edge { low: 1, high: 2 }
+  expect queue.pop()?.edge() == Edge { low: 1, high: 2 }
 
   queue.park(Edge { low: 1, high: 2 })
   queue.wake(3)
-  expect queue.pop()?.edge == Edge { low: 2, high: 3 }
+  expect queue.pop()?.edge() == Edge { low: 2, high: 3 }
 
   queue.wake(2)
   queue.wake(1)
-  expect queue.pop()?.edge == Edge { low: 1, high: 2 }
+  expect queue.pop()?.edge() == Edge { low: 1, high: 2 }
 
   queue.postpone(Edge { low: 1, high: 2 }, 12.0)
-  expect queue.pop() == Entry { edge: Edge { low: 0, high: 1 }, turn: 10.0 }
-  expect queue.pop() == Entry { edge: Edge { low: 1, high: 2 }, turn: 12.0 }
+  expect queue.pop() == :turn(Edge { low: 0, high: 1 }, 10.0)
+  expect queue.pop() == :turn(Edge { low: 1, high: 2 }, 12.0)
   expect queue.pop() is none
 }
 
 test "offers come first, shortest first and once each, and their edges keep their own turns" {
   vertices = [0, 1, 20, 30].map(x => Point { x, y: 0, z: 0 })
-  var queue = EdgeQueue(vertices), turns = List<(F64, Bool)>()
-  for vertex in 0..3 { queue.push(Edge.between(vertex, vertex + 1)) }
-  for vertex in [1, 2, 1] { queue.offer(Edge.between(vertex, vertex + 1)) }
-  while queue.pop() is some(entry) { turns.push((entry.turn, entry.is_offer)) }
-  expect turns == [(10.0, true), (19.0, true), (1.0, false), (10.0, false), (19.0, false)]
+  edges = [0, 1, 2].map(vertex => Edge.between(vertex, vertex + 1))
+  var queue = EdgeQueue(vertices), chances = List<Chance>()
+  for edge in edges { queue.push(edge) }
+  for at in [1, 2, 1] { queue.offer(edges[at]) }
+  while queue.pop() is some(chance) { chances.push(chance) }
+  expect chances == [
+    :offer(edges[2]),
+    :offer(edges[1]),
+    :turn(edges[0], 1.0),
+    :turn(edges[2], 10.0),
+    :turn(edges[1], 19.0),
+  ]
 }
 
 test "when the line runs out, a parked edge is retried only if there's been a collapse" {
@@ -146,7 +163,7 @@ test "when the line runs out, a parked edge is retried only if there's been a co
   queue.park(edge)
   for collapses in 0..3 {
     expect queue.pop_or_retry(collapses) is none
-    expect queue.pop_or_retry(collapses + 1)?.edge == edge
+    expect queue.pop_or_retry(collapses + 1)?.edge() == edge
     queue.park(edge)
   }
 }

@@ -1,5 +1,9 @@
+import ./arrivals { would_smear }
+import ./collapses { Move, assess, collapse_unless_spoiled }
+import ./model { Point, Triangle }
 import ./obj
 import ./shapes { Scrap, block, ground, lens, painted, roof, slate, stone_and_moss, torus }
+import ./texture_seams { texture_seam_vertices }
 
 // These helpers follow the spec's words, and share nothing with the code that they check.
 fn front(model: Model, triangle: Triangle) -> [Int; 3] {
@@ -117,11 +121,13 @@ fn expect_nothing_left_to_collapse(model: Model) {
   }
 
   fans = Fans.of(left)
+  original = Original { model, pinned, smooth: Map() }
   var mesh = copy coarse, solids = Solids.of(left, Mesh.of(left), fans)
   for _, triangle in coarse.triangles {
     for vertex in triangle.corners() {
-      entry = Entry { edge: Edge.between(vertex, triangle.next(vertex)), turn: F64.infinity() }
-      expect collapse_edge(edit mesh, edit solids, fans, model, pinned, Map(), entry) is :skipped
+      edge = Edge.between(vertex, triangle.next(vertex))
+      outcome = collapse_in_turn(edit mesh, edit solids, fans, original, edge, F64.infinity())
+      expect outcome is :blocked
     }
   }
 }
@@ -157,7 +163,7 @@ test "a collapse wakes the edges that wait at its parent or its rim, and no othe
   var queue = EdgeQueue(model.vertices), queued = List<Edge>()
   queue.park(waiting)
   queue_changed_edges(edit queue, Fans.of(model), plan, proof_only(Mesh.of(model)))
-  while queue.pop() is some(entry) { queued.push(entry.edge) }
+  while queue.pop() is some(chance) { queued.push(chance.edge()) }
   expect queued.has(waiting) == is_woken
 }
 
@@ -255,13 +261,12 @@ fn squared_length(model: Model, move: Move) -> Int {
 // Simplifies the model at `scale` times its size, and tries every other move before each collapse.
 fn expect_in_place_first(model: Model, scale: Int = 1) {
   vertices = model.vertices.map(p => Point { x: scale * p.x, y: scale * p.y, z: scale * p.z })
-  pinned = boundary_vertices(model.triangles)
-    .union(texture_seam_vertices(model.triangles, model.skin.textures))
-  var mesh = Mesh.of(model), fans = Fans.of(model)
+  original = Original.of(model)
+  var mesh = Mesh.of(model), fans = Fans.of(model), solids = Solids.of(model, mesh, fans)
   for split in simplify(Model { ..model, vertices }).splits.reversed() {
     var allowed = List<Move>()
     for vertex, _ in mesh.vertices {
-      if pinned.has(vertex) or fans.is_hub(vertex) { continue }
+      if original.pinned.has(vertex) or fans.is_hub(vertex) { continue }
       fan = fans.around(vertex).map(id => mesh.triangles[id])
       for move in fan.map(t => Move { vertex, parent: t.next(vertex) }) {
         if assess(mesh, fans, model, move) is none { continue }
@@ -279,7 +284,7 @@ fn expect_in_place_first(model: Model, scale: Int = 1) {
 
     var plan = fans.plan(mesh, made.vertex, made.parent) else panic("it was collapsed before")
     spec fine = mesh
-    expect collapse_unless_spoiled(edit mesh, edit plan.split, model, Map())
+    expect collapse_unless_spoiled(edit mesh, edit solids, edit plan.split, original)
     fans.apply(plan, proof_only(fine))
   }
 }
