@@ -1,4 +1,5 @@
-// Works out exactly how a triangle faces and what it encloses, and estimates lengths and dents.
+// Works out exactly how a triangle faces and what it encloses, and estimates lengths, dents and
+// planes.
 import big { Integer }
 import ./model { Point, Triangle }
 
@@ -116,8 +117,8 @@ fn BigVector.dot(self, other: BigVector) -> Integer {
   @x.mul(other.x).add(@y.mul(other.y)).add(@z.mul(other.z))
 }
 
-// The estimates below only choose which collapses to try first, so rounding can't make a model
-// wrong.
+// All that's below is in floats. Lengths and dents only order the collapses within a line of the
+// queue, so their rounding breaks no rule. `RoughPlane` has to allow for it.
 data Estimate { x: F64, y: F64, z: F64 }
 
 inline fn side(from: Point, to: Point) -> Estimate {
@@ -143,6 +144,10 @@ pub fn swept_volume(face: Face, target: Point) -> F64 {
 }
 
 // A face's plane, with a margin for the rounding in each part of its normal.
+//
+// Rule 12 rests on that margin, since a vertex is never offered a parent that this puts off a
+// plane. If it were too narrow, a collapse in place would be missed. If it's too wide, that only
+// costs time, as each offer is then judged exactly.
 pub type RoughPlane { origin: Point, normal: Estimate, margin: Estimate }
 
 // Returns none if the face has no area, or too little to tell.

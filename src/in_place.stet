@@ -1,4 +1,5 @@
-// Finds the collapses that leave the surface exactly where it is.
+// Finds the collapses that leave the surface exactly where it is. The top of simplify.stet says how
+// they come to go first.
 import ./edge_queue { Edge, EdgeQueue }
 import ./fans { Fans, Plan }
 import ./geometry { Face, RoughPlane, face_same_way, is_flush, is_line }
@@ -26,9 +27,20 @@ pub fn stays_in_place(points: [Point], plan: Plan) -> Bool {
   true
 }
 
-// Why a vertex can't go to `parent` in place. That holds until the triangle changes, or if there's
-// none to blame, until any of the vertex's triangles does.
-data Obstacle { parent: VertexId, triangle: TriangleId? }
+// Why a vertex can't go to `parent` in place.
+data Obstacle { parent: VertexId, cause: Cause }
+
+type Cause =
+  | triangle(TriangleId)  // one of the vertex's, which would leave its plane or be flipped
+  | declined_offer  // the collapse was tried, and any of the vertex's triangles may be to blame
+
+// Whether it still stands after a collapse that has changed some of the vertex's triangles.
+fn Cause.outlasts(self, split: Split) -> Bool {
+  match self {
+    :triangle(id) => id != split.first.id and id != split.last.id and not split.moved.has(id)
+    :declined_offer => false
+  }
+}
 
 // Each way for a vertex to go is either on offer in the queue, or has an obstacle here. Only a
 // change to the vertex's own triangles can lift one, so no collapse in place is missed.
@@ -41,6 +53,10 @@ pub type Obstacles {
 
 spec fn are_within(obstacles: [Obstacle], vertex_count: Int) -> Bool {
   every obstacle in obstacles { obstacle.parent < vertex_count }
+}
+
+spec fn are_all_within(parents: [VertexId], obstacles: [Obstacle], vertex_count: Int) -> Bool {
+  are_within(obstacles, vertex_count) and every parent in parents { parent < vertex_count }
 }
 
 spec fn has_points(points: [Point], mesh: Mesh) -> Bool {
@@ -82,42 +98,18 @@ pub fn Obstacles.review(edit self, edit queue: EdgeQueue, mesh: Mesh, fans: Fans
   claim never panics except ["deep recursion"]
   claim @points == old @points and queue.vertices == old queue.vertices
 
-  split = plan.split
-  @by_vertex.swap_remove(split.vertex)
-  for vertex in plan.rim + [split.parent] {
-    if fans.is_hub(vertex) { @by_vertex.swap_remove(vertex) }
-    edit known = @by_vertex.get(vertex) else {
+  @by_vertex.swap_remove(plan.split.vertex)
+  for vertex in plan.rim + [plan.split.parent] {
+    if fans.is_hub(vertex) {
+      @by_vertex.swap_remove(vertex)
+    } else if edit @by_vertex.get(vertex) is some(known) {
+      parents = reconsider(edit known, @points, mesh, fans, plan, vertex)
+      for parent in parents { queue.offer(Edge.between(vertex, parent)) }
+    } else {
+      // It may have just stopped being a hub.
       @survey(edit queue, mesh, fans, vertex)
-      continue
     }
-
-    // A vertex with no obstacle is probably still on flat ground, where a search would find none.
-    is_worth_searching = not known.is_empty()
-    var parents = neighbors_gained(plan, vertex)
-    known.retain(obstacle => {
-      if obstacle.parent == split.vertex { return false }
-      holds = obstacle.triangle is some(id) and not changes(split, id)
-      if not holds { parents.push(obstacle.parent) }
-      holds
-    })
-
-    if is_worth_searching {
-      rule_out(edit parents, edit known, @points, mesh, fans, vertex)
-    }
-
-    for parent in parents { queue.offer(Edge.between(vertex, parent)) }
   }
-}
-
-fn neighbors_gained(plan: Plan, vertex: VertexId) -> List<VertexId> {
-  claim every other in result { (plan.rim + [plan.split.parent]).has(other) }
-
-  if vertex == plan.split.parent { return plan.new_neighbors() }
-  if plan.new_neighbors().has(vertex) { [plan.split.parent] } else { [] }
-}
-
-fn changes(split: Split, id: TriangleId) -> Bool {
-  id == split.first.id or id == split.last.id or split.moved.has(id)
 }
 
 // Notes that an offer came to nothing.
@@ -129,9 +121,55 @@ pub fn Obstacles.decline(edit self, edge: Edge) {
   for (vertex, parent) in [(edge.low, edge.high), (edge.high, edge.low)] {
     edit known = @by_vertex.get(vertex) else continue
     if not known.any(obstacle => obstacle.parent == parent) {
-      known.push(Obstacle { parent, triangle: none })
+      known.push(Obstacle { parent, cause: :declined_offer })
     }
   }
+}
+
+// Brings one vertex's obstacles up to date with a collapse next to it, and returns the parents that
+// it may now be able to go to.
+fn reconsider(
+  edit obstacles: List<Obstacle>,
+  points: [Point],
+  mesh: Mesh,
+  fans: Fans,
+  plan: Plan,
+  vertex: VertexId,
+) -> List<VertexId> {
+  proved require fans.agree_with(mesh) and mesh.vertices.has(vertex) and has_points(points, mesh)
+  proved require are_all_within(plan.rim + [plan.split.parent], obstacles, points.size)
+  claim never panics except ["deep recursion"]
+  claim are_all_within(result, obstacles, points.size)
+
+  var parents = neighbors_gained(plan, vertex)
+
+  // A vertex with no obstacle is probably still on flat ground, where a search would find none.
+  if obstacles.is_empty() { return parents }
+  lift(edit parents, edit obstacles, plan.split)
+  rule_out(edit parents, edit obstacles, points, mesh, fans, vertex)
+  parents
+}
+
+fn neighbors_gained(plan: Plan, vertex: VertexId) -> List<VertexId> {
+  claim every other in result { (plan.rim + [plan.split.parent]).has(other) }
+
+  if vertex == plan.split.parent { return plan.new_neighbors() }
+  if plan.new_neighbors().has(vertex) { [plan.split.parent] } else { [] }
+}
+
+// Takes out the obstacles that a collapse has ended, and adds the parents that they stood before.
+fn lift(edit parents: List<VertexId>, edit obstacles: List<Obstacle>, split: Split) {
+  claim every obstacle in obstacles { (old obstacles).has(obstacle) }
+  claim every parent in parents {
+    (old parents).has(parent) or any obstacle in old obstacles { obstacle.parent == parent }
+  }
+
+  obstacles.retain(obstacle => {
+    if obstacle.parent == split.vertex { return false }
+    stands = obstacle.cause.outlasts(split)
+    if not stands { parents.push(obstacle.parent) }
+    stands
+  })
 }
 
 // In a fan up to this size, it's quicker to offer an edge than to look for a flip first.
@@ -147,16 +185,33 @@ fn rule_out(
   vertex: VertexId,
 ) {
   proved require fans.agree_with(mesh) and mesh.vertices.has(vertex) and has_points(points, mesh)
-  proved require are_within(obstacles, points.size)
-    and every parent in parents { parent < points.size }
+  proved require are_all_within(parents, obstacles, points.size)
   claim never panics except ["deep recursion"]
-  claim are_within(obstacles, points.size) and every parent in parents { parent < points.size }
+  claim are_all_within(parents, obstacles, points.size)
 
-  fan = fans.around(vertex)
+  rule_out_off_plane(edit parents, edit obstacles, points, mesh, fans, vertex)
+  if fans.around(vertex).size > max_small_fan {
+    rule_out_flips(edit parents, edit obstacles, points, mesh, fans, vertex)
+  }
+}
+
+// A vertex can only go in place to a parent that's in the plane of each of its triangles.
+fn rule_out_off_plane(
+  edit parents: List<VertexId>,
+  edit obstacles: List<Obstacle>,
+  points: [Point],
+  mesh: Mesh,
+  fans: Fans,
+  vertex: VertexId,
+) {
+  proved require fans.agree_with(mesh) and mesh.vertices.has(vertex) and has_points(points, mesh)
+  proved require are_all_within(parents, obstacles, points.size)
+  claim never panics
+  claim are_all_within(parents, obstacles, points.size)
+
   var latest: RoughPlane? = none
-  for id in fan {
-    invariant are_within(obstacles, points.size)
-      and every parent in parents { parent < points.size }
+  for id in fans.around(vertex) {
+    invariant are_all_within(parents, obstacles, points.size)
 
     if parents.is_empty() { return }
     face = Face.of(points, mesh.triangles[id])
@@ -173,12 +228,25 @@ fn rule_out(
     blame(id, edit parents, edit obstacles, parent => not plane.may_have(points[parent]))
     latest = plane
   }
+}
 
-  // The middle of a flat star has nowhere to go, and one triangle stops many of its spokes.
-  if fan.size <= max_small_fan { return }
+// The middle of a flat star has nowhere to go, and one triangle stops many of its spokes.
+fn rule_out_flips(
+  edit parents: List<VertexId>,
+  edit obstacles: List<Obstacle>,
+  points: [Point],
+  mesh: Mesh,
+  fans: Fans,
+  vertex: VertexId,
+) {
+  proved require fans.agree_with(mesh) and mesh.vertices.has(vertex) and has_points(points, mesh)
+  proved require are_all_within(parents, obstacles, points.size)
+  claim never panics except ["deep recursion"]
+  claim are_all_within(parents, obstacles, points.size)
+
+  fan = fans.around(vertex)
   while parents.first() is some(first) {
-    invariant are_within(obstacles, points.size)
-      and every parent in parents { parent < points.size }
+    invariant are_all_within(parents, obstacles, points.size)
 
     id = fan.first_where(other => would_flip(points, mesh.triangles[other], vertex, first))
       else return
@@ -187,6 +255,7 @@ fn rule_out(
   }
 }
 
+// Takes out the parents that this triangle stops, and adds an obstacle for each.
 fn blame(
   id: TriangleId,
   edit parents: List<VertexId>,
@@ -200,7 +269,7 @@ fn blame(
 
   parents.retain(parent => {
     is_stopped = stops(parent)
-    if is_stopped { obstacles.push(Obstacle { parent, triangle: id }) }
+    if is_stopped { obstacles.push(Obstacle { parent, cause: :triangle(id) }) }
     not is_stopped
   })
 }
