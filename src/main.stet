@@ -215,10 +215,7 @@ fn print_levels(from: Path?) {
   file = open(bytes)
   table = report(file)
   io.with_stdout(add => add(table.text))
-  if table.first_damaged is some(level) {
-    sound_budget = if level == 0 { 0 } else { file.levels[level - 1].triangles }
-    fail Refusal { message: describe(Damage { level, sound_budget }) }
-  }
+  if table.first_damage is some(damage) { fail Refusal { message: describe(damage) } }
 }
 
 fn open(bytes: [u8]) -> Container {

@@ -3,7 +3,7 @@ import unicode
 import ./archive { Damage, NoModel, no_budget, unpack }
 import ./container { Container }
 
-pub data Report { text: Text, first_damaged: Size? }
+pub data Report { text: Text, first_damage: Damage? }
 
 // A level is unusable if it's all there, but builds on a damaged one.
 type Status = ok | missing | damaged | unusable
@@ -11,20 +11,17 @@ type Status = ok | missing | damaged | unusable
 pub fn report(file: Container) -> Report {
   claim never panics
   claim terminates
-  claim if result.first_damaged is some(level) { level < file.levels.size }
+  claim if result.first_damage is some(damage) { damage.level < file.levels.size }
 
-  first_damaged = find_damage(file)
+  first_damage = find_damage(file)
   header_size = "{file.levels[0].start}"
   heading: List<List<Text>> = [
     ["level", "triangles", "bytes", "total", "status"],
     ["header", "", header_size, header_size, Status.ok.name],
   ]
 
-  rows = heading + level_rows(file, first_damaged)
-  Report {
-    text: unicode.format_table(rows, [:right, :right, :right, :right, :left]),
-    first_damaged,
-  }
+  rows = heading + level_rows(file, first_damage?.level)
+  Report { text: unicode.format_table(rows, [:right, :right, :right, :right, :left]), first_damage }
 }
 
 // A level's bytes are what it adds to the total of the row above.
@@ -63,8 +60,8 @@ spec fn is_sound_before(file: Container, first_damaged: Size?) -> Bool {
 }
 
 // This applies every refinement, so that a level is only called ok if it can be exported.
-fn find_damage(file: Container) -> Size? {
-  claim is_sound_before(file, result)
+fn find_damage(file: Container) -> Damage? {
+  claim is_sound_before(file, result?.level)
 
   prove every later in 0..file.levels.size {
     every earlier in 0..later { file.levels[earlier].end <= file.levels[later].end }
@@ -72,7 +69,7 @@ fn find_damage(file: Container) -> Size? {
 
   _ = unpack(file, no_budget) catch failure {
     return match failure {
-      Damage(damage) => damage.level
+      Damage(damage) => damage
       NoModel(_) => none
     }
   }

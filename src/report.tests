@@ -35,5 +35,5 @@ test "each level has its own status" {
 test "a header alone lists every level's cost, and isn't called damaged" {
   header = ring[..container.open(ring).levels[0].start]
   expect printed_rows(header) == printed_rows(ring).map(row => row[..4] + ["missing"])
-  expect report(container.open(header)).first_damaged is none
+  expect report(container.open(header)).first_damage is none
 }
