@@ -6,6 +6,7 @@ import server/scenarios {
 }
 import system { FakeDisk }
 import ./model { Point }
+import ./obj
 import ./shapes { ground, painted, torus }
 
 const tent = "v 0 0 1\nv 4 0 0\nv 0 5 0\nv -6 0 0\nv 0 -7 0\n"
@@ -129,7 +130,7 @@ test "an OBJ that's cut at any byte is refused, or gets a warning just if the cu
   text = concat([obj.format(model), "\n# The end\n"]).replace("\n", each("\n", "\r\n"))
   is_shape_only = each(false, true)
   for size in 1..=text.size {
-    packed = pack(text[..size], is_shape_only) catch _ {
+    packed = pack_obj(text[..size], is_shape_only) catch _ {
       expect size < text.size
       continue
     }
@@ -219,7 +220,7 @@ test "an output that can't be read is left alone"
   io.save("tent.obj", tent)
   io.save("out", held)
   file_details.chmod("out", 0o200)
-  expect convert("tent.obj", "out", each(Format.all), bytes => pack(bytes)) fails io.Error {
+  expect convert("tent.obj", "out", each(Format.all), bytes => pack_obj(bytes)) fails io.Error {
     path: "out",
     reason: :denied,
     ..,
@@ -233,7 +234,7 @@ test "a model that's saved there during a pack isn't replaced"
   io.save("tent.obj", tent)
   expect convert("tent.obj", "out", :pmesh, bytes => {
     Fs.files["out"] = copy rock.bytes
-    pack(bytes)
+    pack_obj(bytes)
   }) fails OutputIsProtected { .. }
 
   expect io.read("out") == rock.bytes
@@ -276,26 +277,26 @@ test "every exported OBJ has the original's boundaries, and no new ones" (
   model.triangles.remove(hole % model.triangles.size)
   if has_skin { model = painted(model, id => Int(id >= 36), _ => :flat) }
   text = obj.format(model)
-  (file, boundary) = (pack(text).bytes, boundary_in(text))
-  coarse = open(file).levels[0].triangles
+  (file, boundary) = (pack_obj(text).bytes, boundary_in(text))
+  coarse = open_or_refuse(file).levels[0].triangles
   expect coarse < model.triangles.size
   for budget in coarse..=model.triangles.size by 2 {
-    expect boundary_in(export(file, budget).bytes) == boundary
+    expect boundary_in(export_obj(file, budget).bytes) == boundary
   }
 
-  expect export(file, no_budget).bytes == text
+  expect export_obj(file, no_budget).bytes == text
 }
 
 test "a file that's cut at any byte exports what the whole one does at its last whole level" {
   model = each(torus(5, 50), painted(ground(5, 5, moss_from: 5), _ => 0, _ => :smooth))
-  file = pack(obj.format(model)).bytes
-  levels = open(file).levels
-  models = levels.map(level => export(file, level.triangles).bytes)
+  file = pack_obj(obj.format(model)).bytes
+  levels = open_or_refuse(file).levels
+  models = levels.map(level => export_obj(file, level.triangles).bytes)
   expect levels.size >= 3
   for size in 0..=file.size {
     match levels.find_last_where(level => level.end <= size) {
-      some(index) => expect export(file[..size], no_budget).bytes == models[index]
-      none => expect export(file[..size], no_budget) fails Refusal { .. }
+      some(index) => expect export_obj(file[..size], no_budget).bytes == models[index]
+      none => expect export_obj(file[..size], no_budget) fails Refusal { .. }
     }
   }
 }
