@@ -5,6 +5,7 @@ import crc { crc32, crc32_of, crc32_shows_change }
 import cursor { Cursor }
 import leb128
 import ./fields { Version, put_count, read_count }
+import ./list_limit { max_list_size }
 
 pub const magic = "PMSH"
 

@@ -4,11 +4,18 @@ part of records
 // Nearly every patch of a smooth model is one run over the ring, so that has a short form.
 spec fn patch_bytes<fewest>(patch: [Run<Value<fewest>>], moved: Int) -> List<u8> {
   opaque
-  if patch is [run] and run.start == 2 and run.end == moved + 4 {
+  if patch is [run] and is_over_ring(run, moved) {
     leb128.encoding(0) + value_bytes(run.value)
   } else {
     leb128.encoding(patch.size + 1) + runs_bytes(patch)
   }
+}
+
+// Whether the run has just the corners at the new vertex. These are FORMAT.md's numbers, and aren't
+// taken from `run_over_ring`, which is checked against them.
+spec fn is_over_ring<fewest>(run: Run<Value<fewest>>, moved: Int) -> Bool {
+  (first_wing_slot, last_wing_slot) = (2, moved + 3)
+  run.start == first_wing_slot and run.end == last_wing_slot + 1
 }
 
 spec fn runs_bytes<fewest>(runs: [Run<Value<fewest>>]) -> List<u8> {

@@ -6,6 +6,7 @@
 // smooth surface, that takes a single run with the new vertex's value.
 part proofs/patches
 
+import ./list_limit { max_list_size }
 import ./model { CornerId, TriangleId }
 import ./skin { Layer, Trio, corners_settle_trio, put, value_at }
 
@@ -14,35 +15,50 @@ pub data Run<T> { start: Size, end: Size, value: T? }
 
 pub type Patch<T> = List<Run<T>>
 
-// The first wing's other two corners come before the ring, and the last wing's after it.
-fn slot_corner(ring: [CornerId], slot: Size) -> CornerId {
-  require ring.size >= 3
+// A wing has this many corners that aren't in the ring. The first wing's have the slots before the
+// ring's, and the last wing's have those after it. FORMAT.md has a table of them all.
+const outer_corners = 2
 
-  if slot < 2 {
-    return if slot == 0 { ring[0].next() } else { ring[0].previous() }
-  }
+// The slot of the ring's corner at this position.
+fn ring_slot(at: Size) -> Int { outer_corners + at }
 
-  if slot < ring.size + 2 { return ring[slot - 2] }
-  last = ring[ring.size - 1]
-  if slot == ring.size + 2 { last.next() } else { last.previous() }
-}
+fn slot_after_ring(ring_size: Size) -> Int { ring_slot(ring_size) }
+fn slot_count(ring_size: Size) -> Int { slot_after_ring(ring_size) + outer_corners }
+
+// Claims count the slots for themselves, so that a slip in `slot_count` can't change them too.
+spec fn slots_around(ring_size: Int) -> Int { 2 + ring_size + 2 }
+
+// A ring has a corner of each moved triangle, and of the two wings.
+pub fn ring_size_for(moved: [TriangleId]) -> Size { moved.size + 2 }
 
 // The run that gives a value to every corner at the split's vertex.
 pub fn run_over_ring<T>(moved: [TriangleId], take value: T?) -> Run<T> {
-  Run { start: 2, end: moved.size + 4, value }
+  Run { start: ring_slot(0), end: slot_after_ring(ring_size_for(moved)), value }
+}
+
+fn slot_corner(ring: [CornerId], slot: Size) -> CornerId {
+  require ring.size >= 3
+
+  if slot < ring_slot(0) {
+    return if slot == 0 { ring[0].next() } else { ring[0].previous() }
+  }
+
+  if slot < slot_after_ring(ring.size) { return ring[slot - ring_slot(0)] }
+  last = ring[ring.size - 1]
+  if slot == slot_after_ring(ring.size) { last.next() } else { last.previous() }
 }
 
 // A wing's guesses come from the moved triangle next to it.
 fn guess_corner(ring: [CornerId], slot: Size) -> CornerId {
   require ring.size >= 3
 
-  if slot < 3 {
+  if slot <= ring_slot(0) {
     return if slot == 1 { ring[1].next() } else { ring[1] }
   }
 
-  if slot <= ring.size { return ring[slot - 2] }
+  if slot < ring_slot(ring.size - 1) { return ring[slot - ring_slot(0)] }
   last_moved = ring[ring.size - 2]
-  if slot == ring.size + 2 { last_moved.previous() } else { last_moved }
+  if slot == slot_after_ring(ring.size) { last_moved.previous() } else { last_moved }
 }
 
 // Whether the runs are in order, don't overlap, and stay within this many slots.
@@ -54,10 +70,10 @@ pub spec fn is_in_order<T>(patch: [Run<T>], slots: Int) -> Bool {
 pub fn fits<T>(patch: [Run<T>], ring_size: Size) -> Bool {
   claim never panics
   claim terminates
-  claim result == is_in_order(patch, ring_size + 4)
+  claim result == is_in_order(patch, slots_around(ring_size))
 
   for at, run in patch {
-    if run.end <= run.start or run.end > ring_size + 4 { return false }
+    if run.end <= run.start or run.end > slot_count(ring_size) { return false }
     if at > 0 and run.start < patch[at - 1].end { return false }
   }
 
@@ -81,9 +97,9 @@ pub spec fn undoes<T: Equal + Copy>(
   fine: Layer<T>,
 ) -> Bool {
   opaque
-  3 <= ring.size <= 1 << 48
-    and is_in_order(patch, ring.size + 4)
-    and (every slot in 0..ring.size + 4 {
+  3 <= ring.size <= max_list_size
+    and is_in_order(patch, slots_around(ring.size))
+    and (every slot in 0..slots_around(ring.size) {
       value_at(fine, slot_corner(ring, slot))
         == patched(patch, slot, value_at(coarse, guess_corner(ring, slot)))
     })
@@ -137,7 +153,7 @@ pub fn collapse_layer<T: Equal + Copy + Owned>(
   claim undoes(result, ring, layer, old layer)
 
   if layer.is_empty() { return [] }
-  wanted = List.filled_by(ring.size + 4, slot => value_at(layer, slot_corner(ring, slot)))
+  wanted = List.filled_by(slot_count(ring.size), slot => value_at(layer, slot_corner(ring, slot)))
   move_values(edit layer, ring, arrivals)
   prove every id: TriangleId {
     (old layer).get(id) == layer.get(id) or any corner in ring { corner.id == id }
@@ -176,7 +192,7 @@ fn move_values<T: Equal + Copy + Owned>(
 fn guesses<T: Copy + Owned>(layer: Layer<T>, ring: [CornerId]) -> List<T?> {
   proved require ring.size >= 3
 
-  List.filled_by(ring.size + 4, slot => value_at(layer, guess_corner(ring, slot)))
+  List.filled_by(slot_count(ring.size), slot => value_at(layer, guess_corner(ring, slot)))
 }
 
 fn corrections<T: Equal + Copy + Owned>(guessed: [T?], wanted: [T?]) -> Patch<T> {
@@ -208,7 +224,7 @@ pub fn refine_layer<T: Equal + Copy + Owned>(
   ring: [CornerId],
   patch: [Run<T>],
 ) {
-  proved require ring.size >= 3 and is_in_order(patch, ring.size + 4)
+  proved require ring.size >= 3 and is_in_order(patch, slots_around(ring.size))
   claim never panics
   claim terminates
   claim every fine: Layer<T> {
@@ -253,16 +269,16 @@ fn correct<T: Equal + Copy + Owned>(edit slots: [T?], patch: [Run<T>]) {
 
 // The values of one of the ring's triangles. It has none unless all three of its corners have one.
 fn restored<T: Copy + Owned>(layer: Layer<T>, ring: [CornerId], slots: [T?], at: Size) -> Trio<T>? {
-  require at < ring.size and slots.size == ring.size + 4
+  require at < ring.size and slots.size == slot_count(ring.size)
 
   corner = ring[at]
   (next, previous) = if at == 0 {
     (slots[0], slots[1])
   } else if at == ring.size - 1 {
-    (slots[at + 3], slots[at + 4])
+    (slots[slot_after_ring(ring.size)], slots[slot_after_ring(ring.size) + 1])
   } else {
     (value_at(layer, corner.next()), value_at(layer, corner.previous()))
   }
 
-  Trio.starting_at(corner.corner, try slots[at + 2], try next, try previous)
+  Trio.starting_at(corner.corner, try slots[ring_slot(at)], try next, try previous)
 }

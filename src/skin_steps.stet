@@ -74,7 +74,7 @@ pub fn Mesh.refine(edit self, split: Split) -> Bool {
     if is_step(fine, split, old self) { result and @matches(fine) }
   }
 
-  ring_size = split.moved.size + triangles_per_split
+  ring_size = ring_size_for(split.moved)
   fits = patches.fits(split.textures, ring_size) and patches.fits(split.normals, ring_size)
   if not fits or not @refine_shape(split) { return false }
   if @skin.is_empty() and not split.has_patches() {
@@ -129,7 +129,7 @@ fn Mesh.ring(self, split: Split) -> List<CornerId> {
   claim result == ring_in(self, split)
 
   var ring = List<CornerId>()
-  ring.reserve(split.moved.size + triangles_per_split)
+  ring.reserve(ring_size_for(split.moved))
   ring.push(split.first.at_vertex())
   for id in split.moved {
     ring.push(CornerId { id, corner: @triangles[id].corner_of(split.vertex) })

@@ -21,7 +21,7 @@ proof fn cut_file_stores_bodies(file: Container, bodies: [Body]) {
 }
 
 proof fn header_opens(version: Version, bodies: [Body], bytes: [u8]) {
-  require bodies.size <= 1 << 48
+  require bodies.size <= max_list_size
     and has_header(bytes, version, bodies)
     and bytes.is_prefix_of(file_bytes(version, bodies))
   claim are_levels_of(open(bytes).levels, bodies) and open(bytes).stores(bodies)
@@ -31,7 +31,7 @@ proof fn header_opens(version: Version, bodies: [Body], bytes: [u8]) {
 }
 
 pub proof fn written_file_opens(version: Version, bodies: [Body], file: [u8]) {
-  require 0 < bodies.size <= 1 << 48 and file == file_bytes(version, bodies)
+  require 0 < bodies.size <= max_list_size and file == file_bytes(version, bodies)
 
   spec levels = open(file).levels
   claim open(file).stores(bodies) and are_levels_of(levels, bodies)
@@ -42,7 +42,7 @@ pub proof fn written_file_opens(version: Version, bodies: [Body], file: [u8]) {
 
 // A written file can be opened wherever it's cut after its header, and lists the same levels.
 pub proof fn cut_file_opens(version: Version, bodies: [Body], levels: [Level], cut: [u8]) {
-  require 0 < bodies.size <= 1 << 48 and file_bytes(version, bodies).size <= Size.largest()
+  require 0 < bodies.size <= max_list_size and file_bytes(version, bodies).size <= Size.largest()
   require are_levels_of(levels, bodies) and levels[0].start <= cut.size
   require cut.is_prefix_of(file_bytes(version, bodies))
   claim open(cut).stores(bodies) and open(cut).levels == levels and open(cut).version == version

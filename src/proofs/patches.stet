@@ -11,8 +11,8 @@ proof fn restores_trio<T: Equal + Copy + Owned>(
 ) {
   require undoes(patch, ring, coarse, fine)
     and at < ring.size
-    and slots.size == ring.size + 4
-    and slots.size <= 1 << 48
+    and slots.size == slots_around(ring.size)
+    and slots.size <= max_list_size
   require every slot in 0..slots.size {
     slots[slot] == patched(patch, slot, value_at(coarse, guess_corner(ring, slot)))
   }
