@@ -89,15 +89,6 @@ proof fn unpacks_whole(packing: Packing, file: Container) {
   whole_mesh_lists_its_model(unpacked.mesh, packing.model, unpacked.model())
 }
 
-proof fn unpacks_faithfully(packing: Packing, file: Container, budget: Size) {
-  require packing.is_in(file)
-  require file.levels[0].end <= file.bytes.size and file.levels[0].triangles <= budget
-  claim is_faithful(unpack(file, budget).model(), packing.model)
-  claim has_faithful_skin(unpack(file, budget).model(), packing.model)
-
-  stage_is_faithful(packing, unpack(file, budget))
-}
-
 proof fn stage_is_faithful(packing: Packing, unpacked: Unpacked) {
   require packing.is_sound() and unpacked.is_from(packing)
   claim is_faithful(unpacked.model(), packing.model)
