@@ -69,9 +69,6 @@ pub fn opposite(normal: Normal) -> Normal? {
 
   // Each word of a value is a number, so no word's negation has gone wrong.
   prove made.text.value.parts(' ') == words
-  prove every word in given { number_in(word) is not none }
-  prove every word in words { number_in(word) is not none }
-  prove every at, word in given { is_negation(words[at], word) }
   made
 }
 

@@ -17,7 +17,6 @@ proof fn cut_opens(packing: Packing, file: [u8], size: Size) {
   claim packing.is_in(open(file[..size]))
     and identical(open(file[..size]).levels, open(file).levels)
 
-  written_file_opens(packing.version, packing.bodies, file)
   cut_file_opens(packing.version, packing.bodies, open(file).levels, file[..size])
 }
 

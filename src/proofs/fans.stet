@@ -2,18 +2,6 @@
 // and why the fans and their edges keep up with a collapse.
 part of fans
 
-proof fn walk_never_repeats(blades: [Blade], ring: [Blade], earlier: Int, later: Int) {
-  require 0 <= earlier < later < ring.size and is_walk(blades, ring)
-  require ring[ring.size - 1].to == ring[0].from
-  require every at in 1..ring.size { ring[at].from != ring[0].from }
-  decreases ring.size - later
-  claim ring[earlier].from != ring[later].from
-
-  prove ring[earlier + 1].from == ring[earlier].to
-
-  if later + 1 < ring.size { walk_never_repeats(blades, ring, earlier + 1, later + 1) }
-}
-
 spec fn are_distinct(ids: [TriangleId]) -> Bool {
   every later in 0..ids.size {
     every earlier in 0..later { ids[earlier] != ids[later] }
@@ -44,8 +32,6 @@ proof fn walk_is_ring(fans: Fans, mesh: Mesh, vertex: VertexId, blades: [Blade],
   // be back at its start too soon.
   prove every later in 0..ring.size {
     every earlier in 0..later { ring[earlier].from != ring[later].from }
-  } by {
-    walk_never_repeats(blades, ring, earlier, later)
   }
 
   ids = ring.map(blade => blade.id)

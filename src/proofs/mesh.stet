@@ -87,7 +87,6 @@ proof fn bare_step_adds_no_skin(fine: Mesh, split: Split, coarse: Skin) {
 
   ring = ring_in(fine, split)
   empty_patch_adds_nothing(split.textures, ring, coarse.textures, fine.skin.textures)
-  empty_patch_adds_nothing(split.normals, ring, coarse.normals, fine.skin.normals)
 }
 
 proof fn listing_has_same_materials(mesh: Mesh, ids: [TriangleId], listed: [Triangle]) {

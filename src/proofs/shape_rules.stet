@@ -10,7 +10,6 @@ pub proof fn listing_is_faithful(mesh: Mesh, original: Model, exported: Model) {
       if mesh.is_listed_by(exported, vertex_ids, triangle_ids) { is_faithful(exported, original) }
     }
   } by {
-    unfold keeps_shape_rules(mesh, original)
     prove every from: VertexId {
       every to: VertexId {
         every material: MaterialId {

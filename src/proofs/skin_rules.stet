@@ -269,7 +269,6 @@ proof fn corners_still_agree(
   spot_after(fine, split, coarse, other)
   joined_before(fine, split, coarse, one.id, vertex)
   joined_before(fine, split, coarse, other.id, vertex)
-  prove fine.vertex_at(split.first.at_vertex().next()) == split.parent
 
   // Two corners that shared no edge before the collapse agree by way of a wing.
   if fine.vertex_at(one) == split.vertex {
@@ -302,8 +301,6 @@ proof fn agrees_with_arrival(
   claim spot(fine, corner) == spot(fine, split.first.at_vertex().next())
 
   if vertex != split.parent { shared_by_wing(fine, split, moved, corner.id, vertex) }
-  corners_agree(fine, vertex, corner, split.first.at_vertex().next())
-  corners_agree(fine, vertex, corner, split.last.at_vertex().previous())
 }
 
 // A moved triangle and one of the parent's both agree with the wing that lay between them.
