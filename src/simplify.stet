@@ -79,8 +79,7 @@ pub fn simplify(model: Model) -> Progression {
       :postponed(turn) => queue.postpone(edge, turn)
       :blocked => queue.park(edge)
       :collapsed(plan) => {
-        // Without this step, the prover takes a long search to find that the neighbors are left.
-        prove every vertex in plan.rim + [plan.split.parent] { mesh.vertices.has(vertex) }
+        proof collapse_leaves_neighbors(stages[0], plan, mesh)
         fans.apply(plan, proof_only(stages[0]))
         queue_changed_edges(edit queue, fans, plan, proof_only(mesh))
         queue.sweep(mesh)

@@ -9,6 +9,12 @@ proof fn series_grows(stages: [Mesh], splits: [Split], split: Split, coarse: Mes
   claim is_series([coarse] + stages, (splits + [split]).reversed())
 }
 
+// Only the plan's own vertex goes. In `simplify` itself, this takes the prover a long search.
+proof fn collapse_leaves_neighbors(fine: Mesh, plan: Plan, coarse: Mesh) {
+  require is_collapse(fine, plan.split, coarse) and plan.fits(fine)
+  claim every vertex in plan.rim + [plan.split.parent] { coarse.vertices.has(vertex) }
+}
+
 // The parent gains triangles, but they have the material of the wings, which it had already.
 proof fn collapse_mixes_no_materials(fine: Mesh, split: Split, coarse: Mesh, vertex: VertexId) {
   require is_collapse(fine, split, coarse) and has_one_material(fine, split.vertex)
