@@ -2,19 +2,7 @@ import ./mesh { Wing }
 import ./model { Corner, Point }
 import ./obj
 import ./shapes { Shading, ground, names, painted, torus }
-
-// Every model from the coarse one to the original, made without going through a file.
-fn every_step(model: Model) -> List<Mesh> {
-  progression = simplify(model)
-  var mesh = copy progression.coarse
-  var steps: List<Mesh> = [mesh]
-  for split in progression.splits {
-    expect mesh.refine(split)
-    steps.push(mesh)
-  }
-
-  steps
-}
+import ./steps { every_step }
 
 // Two charts, with every kind of shading.
 fn patchwork(shape: Model) -> Model {

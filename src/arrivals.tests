@@ -1,10 +1,11 @@
 import random
 import ./model { Point }
-import ./shapes { Scrap, Shading, ground, normal, painted, texture, torus }
+import ./shapes { Cells, Scrap, Shading, ground, normal, painted, texture, torus }
 import ./simplify { simplify }
 import ./skin { Skin, Trio }
+import ./steps { every_step }
 
-// These helpers follow the ticket's words, and share nothing with the code that they check.
+// These helpers follow NOTES.md, and share nothing with the code that they check.
 data Side { from: VertexId, to: VertexId, ends: (Texture?, Texture?) }
 
 fn sides_of(mesh: Mesh, id: TriangleId) -> List<Side> {
@@ -49,9 +50,8 @@ fn expect_skin_rules_at_every_step(model: Model, charts: [Int?]) {
     }
   }
 
-  (progression, seams) = (simplify(model), seam_sides(Mesh.of(model)))
-  var mesh = copy progression.coarse
-  for split in progression.splits {
+  seams = seam_sides(Mesh.of(model))
+  for mesh in every_step(model) {
     expect seam_sides(mesh) == seams
     for id, triangle in mesh.triangles {
       if model.skin.textures.get(id) is some(before) {
@@ -65,14 +65,9 @@ fn expect_skin_rules_at_every_step(model: Model, charts: [Int?]) {
         expect listed(mesh.skin.normals.get(id))[at] == expected
       }
     }
-
-    expect mesh.refine(split)
   }
-
-  expect mesh.to_model(model.palette) == model
 }
 
-type Cells = Int where 3 <= it <= 6
 type Chart = Int where 0 <= it <= 2
 
 // A third of a model's triangles.

@@ -5,6 +5,7 @@ import server/scenarios {
   write_file,
 }
 import system { FakeDisk }
+import ./measures { boundary_sides }
 import ./model { Point }
 import ./obj
 import ./shapes { ground, painted, torus }
@@ -254,17 +255,12 @@ test "an export during a pack sees the old file or the new one" with scenarios {
   })
 }
 
-// The sides in an OBJ file that have no triangle of the same material across them.
+// An export renumbers vertices and materials, so this gives the boundary by positions and names.
 fn boundary_in(text: [u8]) -> Set<(Point, Point, List<u8>)> {
   model = obj.parse(text).model
-  var sides = Set<(Point, Point, List<u8>)>()
-  for triangle in model.triangles {
-    points = triangle.corners().map(vertex => model.vertices[vertex])
-    material = model.palette.materials[triangle.material]
-    for at, point in points { sides.add((point, points[(at + 1) % 3], material)) }
-  }
-
-  sides.filter(((from, to, material)) => not sides.has((to, from, material)))
+  Set.of(boundary_sides(model.triangles).map(((from, to, material)) => {
+    (model.vertices[from], model.vertices[to], copy model.palette.materials[material])
+  }))
 }
 
 test "every exported OBJ has the original's boundaries, and no new ones" (

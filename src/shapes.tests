@@ -26,6 +26,9 @@ fn add_quad(
   triangles.extend([Triangle { a, b, c, material }, Triangle { a, b: c, c: d, material }])
 }
 
+// Few enough cells to a side that a test can look at every step.
+pub type Cells = Int where 3 <= it <= 6
+
 // An open square of ground with `cells` cells to a side, 10 units each. The vertices are listed row
 // by row. It's stone in the columns before `moss_from`, and moss from there on.
 pub fn ground(cells: Size, roughness: Size, moss_from: Size, seed: u64 = 1) -> Model {

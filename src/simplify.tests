@@ -1,38 +1,17 @@
 import ./arrivals { would_smear }
 import ./collapses { Move, assess, collapse_unless_spoiled }
+import ./measures { boundary_sides, front, volume }
 import ./model { Point, Triangle }
 import ./obj
-import ./shapes { Scrap, block, ground, lens, painted, roof, slate, stone_and_moss, torus }
+import ./shapes { Cells, Scrap, block, ground, lens, painted, roof, slate, stone_and_moss, torus }
+import ./steps { every_step }
 import ./texture_seams { texture_seam_vertices }
 
-// These helpers follow the spec's words, and share nothing with the code that they check.
-fn front(model: Model, triangle: Triangle) -> [Int; 3] {
-  corners = triangle.corners().map(vertex => model.vertices[vertex])
-  var sum = [0; 3]
-  for at, p in corners {
-    q = corners[(at + 1) % 3]
-    sum[0] += (p.y - q.y) * (p.z + q.z)
-    sum[1] += (p.z - q.z) * (p.x + q.x)
-    sum[2] += (p.x - q.x) * (p.y + q.y)
-  }
-
-  sum
-}
-
+// These helpers share nothing with the code that they check.
 fn is_unflipped(model: Model, before: Triangle, after: Triangle) -> Bool {
   if before == after { return true }
   (m, n) = (front(model, before), front(model, after))
   i128(m[0]) * n[0] + i128(m[1]) * n[1] + i128(m[2]) * n[2] > 0
-}
-
-// The sides of triangles that have no triangle of the same material across them.
-fn boundary_sides(triangles: [Triangle]) -> Set<(Size, Size, Size)> {
-  var sides = Set<(Size, Size, Size)>()
-  for t in triangles {
-    sides.extend([(t.a, t.b, t.material), (t.b, t.c, t.material), (t.c, t.a, t.material)])
-  }
-
-  sides.filter(((from, to, material)) => not sides.has((to, from, material)))
 }
 
 // Where a surface is pinched, two triangles run the same way along one side.
@@ -43,24 +22,17 @@ fn pinches(triangles: [Triangle]) -> Int {
 }
 
 fn expect_rules_at_every_step(model: Model) {
-  Progression { coarse, splits, .. } = simplify(model)
-  boundary = boundary_sides(model.triangles)
-  var mesh = copy coarse
-  for split in splits {
+  (steps, boundary) = (every_step(model), boundary_sides(model.triangles))
+  for at, mesh in steps {
     expect boundary_sides(mesh.triangles.values()) == boundary
     expect pinches(mesh.triangles.values()) == pinches(model.triangles)
     expect mesh.vertices.all((id, point) => point == model.vertices[id])
     expect mesh.triangles.all((_, t) => t.corners().all(vertex => mesh.vertices.has(vertex)))
     expect mesh.triangles.all((id, t) => is_unflipped(model, model.triangles[id], t))
-    collapsed = mesh.triangles
-    expect mesh.refine(split)
-    expect collapsed.all((id, t) => is_unflipped(model, mesh.triangles[id], t))
+    finer = steps.get(at + 1) else continue
+    expect mesh.triangles.all((id, t) => is_unflipped(model, finer.triangles[id], t))
   }
-
-  expect mesh.to_model(model.palette) == model
 }
-
-type Cells = Int where 3 <= it <= 6
 
 test "the rules hold for open ground" (cells: Cells, roughness: u8, moss_from: Cells, seed: u64) {
   expect_rules_at_every_step(ground(cells, roughness, moss_from, seed))
@@ -197,11 +169,6 @@ test "a solid keeps its corners while a flat face has a vertex to spare" {
   expect progression.coarse.triangles.size == 4
 }
 
-// Six times what the triangles enclose, which is negative if they face inward.
-fn volume(model: Model, triangles: [Triangle]) -> Int {
-  triangles.sum(t => front(model, t)[2] * t.corners().sum(vertex => model.vertices[vertex].z))
-}
-
 fn every_thousand(length: Size) -> List<Int> { List.filled_by(length / 1000 + 1, at => 1000 * at) }
 
 test "a thin wall or beam comes down to its exact box" {
@@ -213,9 +180,8 @@ test "a thin wall or beam comes down to its exact box" {
   model = block(cuts, u64(each(0..4)))
   expect model.triangles.size == count
 
-  Progression { coarse, splits, .. } = simplify(model)
-  var mesh = copy coarse
-  for split in splits[..(12 - coarse.triangles.size) / 2] { expect mesh.refine(split) }
+  steps = every_step(model)
+  mesh = steps.first_where(step => step.triangles.size == 12) else panic("it stopped too soon")
   expect volume(model, mesh.triangles.values()) == volume(model, model.triangles)
   ends: List<List<Int>> = cuts.map(along => [0, along[along.size - 1]])
   expect Set.of(mesh.vertices.values()) == Set.of(block([ends[0], ends[1], ends[2]]).vertices)
@@ -352,16 +318,12 @@ fn expect_solids_kept(pieces: [Model]) {
     piece_of.grow_by(piece.vertices.size, index)
   }
 
-  Progression { coarse, splits, .. } = simplify(model)
-  var mesh = copy coarse
-  for split in splits {
+  for mesh in every_step(model) {
     for index, piece in pieces {
       before = volume(piece, piece.triangles)
       left = mesh.triangles.values().filter(t => piece_of[t.a] == index)
       if before != 0 { expect volume(model, left).sign() == before.sign() }
     }
-
-    expect mesh.refine(split)
   }
 
   expect_nothing_left_to_collapse(model)
