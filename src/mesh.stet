@@ -10,7 +10,7 @@ import ./model {
   Corner, CornerId, MaterialId, Model, Palette, Point, Triangle, TriangleId, VertexId, materials_of,
 }
 import ./patches {
-  Patch, are_apart, collapse_layer, has_arrivals, refine_layer, ring_size_for, undoes, undoes_match,
+  Patch, collapse_layer, has_arrivals, refine_layer, ring_size_for, undoes, undoes_match,
   empty_patch_adds_nothing,
 }
 import ./skin { Skin }
