@@ -10,7 +10,7 @@ A *refinement* is the record that undoes one collapse, and puts its vertex and t
 
 The file is divided into *levels*, each with its own checksum. Level 0 is the coarse model, and each later level is a group of refinements. A file that's cut short still gives every level that arrived whole.
 
-Some vertices never go. Those on an open border, or on a boundary between materials, stay so that neighboring pieces still meet. So do those on a *texture seam*, where neighboring triangles take their picture from different parts of the texture.
+Some vertices never go. Those on an open border, where the surface ends, or on a boundary between materials, stay so that neighboring pieces still meet. So do those on a *texture seam*, where neighboring triangles take their picture from different parts of the texture.
 
 ## From a model to a client's file
 
@@ -96,7 +96,7 @@ The exit code is 1 if the input can't be used, the model has no such material, o
 
 ## What's proved
 
-The compiler proves the statements in this section for every input. The proofs start at the model that `pack` has read from OBJ, go through the file's bytes, and stop at the model that `export` writes as OBJ. They don't say how coarse a model gets, or how much it still looks like the original.
+The compiler proves what this section says, apart from the few things that it calls only tested. The proofs start at the model that `pack` has read from OBJ, go through the file's bytes, and stop at the model that `export` writes as OBJ. They don't say how coarse a model gets, or how much it still looks like the original.
 
 Without `--two-sided`, an export of a packed file is never refused if level 0 arrived whole and fits the budget. These rules hold for every such export, of any model. They have the same numbers in NOTES.md and [src/guarantees.stet](src/guarantees.stet).
 
