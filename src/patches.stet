@@ -19,17 +19,18 @@ pub type Patch<T> = List<Run<T>>
 // ring's, and the last wing's have those after it. FORMAT.md has a table of them all.
 const outer_corners = 2
 
-// The slot of the ring's corner at this position.
-fn ring_slot(at: Size) -> Int { outer_corners + at }
+// The slot of the ring's corner at this position. These helpers are inline because unpacking a
+// textured model is slower otherwise.
+inline fn ring_slot(at: Size) -> Int { outer_corners + at }
 
-fn slot_after_ring(ring_size: Size) -> Int { ring_slot(ring_size) }
-fn slot_count(ring_size: Size) -> Int { slot_after_ring(ring_size) + outer_corners }
+inline fn slot_after_ring(ring_size: Size) -> Int { ring_slot(ring_size) }
+inline fn slot_count(ring_size: Size) -> Int { slot_after_ring(ring_size) + outer_corners }
 
 // Claims count the slots for themselves, so that a slip in `slot_count` can't change them too.
 spec fn slots_around(ring_size: Int) -> Int { 2 + ring_size + 2 }
 
 // A ring has a corner of each moved triangle, and of the two wings.
-pub fn ring_size_for(moved: [TriangleId]) -> Size { moved.size + 2 }
+pub inline fn ring_size_for(moved: [TriangleId]) -> Size { moved.size + 2 }
 
 // The run that gives a value to every corner at the split's vertex.
 pub fn run_over_ring<T>(moved: [TriangleId], take value: T?) -> Run<T> {
@@ -271,14 +272,15 @@ fn correct<T: Equal + Copy + Owned>(edit slots: [T?], patch: [Run<T>]) {
 fn restored<T: Copy + Owned>(layer: Layer<T>, ring: [CornerId], slots: [T?], at: Size) -> Trio<T>? {
   require at < ring.size and slots.size == slot_count(ring.size)
 
-  corner = ring[at]
+  (corner, slot) = (ring[at], ring_slot(at))
   (next, previous) = if at == 0 {
     (slots[0], slots[1])
   } else if at == ring.size - 1 {
-    (slots[slot_after_ring(ring.size)], slots[slot_after_ring(ring.size) + 1])
+    // The last wing's outer corners come straight after it.
+    (slots[slot + 1], slots[slot + 2])
   } else {
     (value_at(layer, corner.next()), value_at(layer, corner.previous()))
   }
 
-  Trio.starting_at(corner.corner, try slots[ring_slot(at)], try next, try previous)
+  Trio.starting_at(corner.corner, try slots[slot], try next, try previous)
 }
